@@ -1,0 +1,36 @@
+// Addresses are compared as numbers and never as text, so their spelling can't matter.
+import addr { Addr }
+import json { Json }
+
+pub table Family | record_type: Str {
+  ipv4           | "A"
+  ipv6           | "AAAA"
+}
+
+pub Family is Json
+
+pub fn family_of(address: Addr) -> Family {
+  if address is :v4(_) { :ipv4 } else { :ipv6 }
+}
+
+// An address that the internet can reach. Nothing else can be put in an edit.
+pub type PublicAddress = Addr where it.scope() is :public
+
+// Reads any usual spelling of an address. An IPv4 address in IPv6's mapped form is read as IPv4.
+pub fn parse(text: Str) -> Addr? {
+  trimmed = text.trim()
+  bare = trimmed.strip_prefix("[")?.strip_suffix("]") else trimmed
+  address = try (addr.parse(bare) else parse_padded(bare))
+  address.unmapped()
+}
+
+// Reads an IPv4 address such as 093.184.216.034, whose zeros are padding and don't mean octal.
+fn parse_padded(text: Str) -> Addr? {
+  var octets = List<u8>()
+  for part in text.split('.') {
+    if part.size > 3 { return none }
+    octets.push(try u8.of(try part.parse_digits(10)))
+  }
+
+  if octets.size == 4 { addr.from_bytes(octets) } else { none }
+}
