@@ -1,0 +1,51 @@
+// Compares a provider's records with the office's address, and works out the edits.
+import addr { Addr }
+import json { Json }
+import ./address { PublicAddress }
+import ./name { HostName, Target }
+
+// A record as its provider spells it.
+pub data Record { id: Text, name: Text, kind: Text, content: Text, comment: Text? = none }
+pub Record is Json { kind as "type" }
+
+pub type Edit = create(PublicAddress) | update(id: Text, PublicAddress) | delete(id: Text)
+
+// What a provider holds for one target. Records with `mark` as their comment are the worker's.
+pub data Listing { target: Target, mark: Text, records: List<Record> }
+
+// Whether someone who looks the target up may be answered by this record.
+fn Listing.answers(self, record: Record) -> Bool {
+  HostName.parse(record.name) == @target.host
+    and (record.kind == @target.family.record_type or record.kind == "CNAME")
+}
+
+fn Listing.owns(self, record: Record) -> Bool {
+  @answers(record) and record.kind != "CNAME" and record.comment == @mark
+}
+
+fn Listing.points_at(self, record: Record, wanted: Addr) -> Bool {
+  @answers(record) and record.kind != "CNAME" and address.parse(record.content) == wanted
+}
+
+// The fewest edits after which none of the worker's records has another address, and the target
+// has this one. Nothing is created beside someone else's record, which would split its traffic.
+pub fn Listing.edits(self, wanted: PublicAddress) -> List<Edit> {
+  if not @records.any(record => @answers(record)) { return [:create(wanted)] }
+
+  var edits = List<Edit>(), has_address = @records.any(record => @points_at(record, wanted))
+  for record in @records {
+    if @owns(record) and not @points_at(record, wanted) {
+      // Providers refuse two records with one address, so a spare one is deleted.
+      edits.push(if has_address { :delete(record.id) } else { :update(record.id, wanted) })
+      has_address = true
+    }
+  }
+
+  edits
+}
+
+// Whether the target leads to this address and nowhere else.
+pub fn Listing.is_current(self, wanted: Addr) -> Bool {
+  @records.any(record => @answers(record))
+    and @records.all(record => not @answers(record) or @points_at(record, wanted))
+}
