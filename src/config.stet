@@ -1,0 +1,139 @@
+// The operator's config file. All of it is checked before the worker calls anyone.
+import json { Json }
+import rate_limit { WindowLimit }
+import settings
+import system { Setting }
+import time
+import url
+import ./address { Family }
+import ./name { HostName, Target }
+
+pub data Config { mark: Text, timing: Timing, witnesses: List<Witness>, providers: List<Provider> }
+
+pub data Timing {
+  ask_every: Interval = 1m,
+  poll_every: Interval = 10s,
+  resend_after: Interval = 2m,
+  recheck_every: Interval = 15m,
+}
+
+// With a `field`, the witness answers with a JSON object that has the address there.
+pub data Witness { label: Text, family: Family, url: Url, field: Text? }
+
+pub data Provider {
+  name: Text,
+  url: Url,
+  token: settings.Secret,
+  limit: WindowLimit,
+  resolver: Url?,
+  targets: List<Target>,
+}
+
+// These bounds are those of the rate limiter.
+pub type Interval = time.Seconds
+  where 0s < it <= 8784h, "must be above 0 and at most a year, in seconds"
+
+type Requests = Int where 1 <= it <= 0x7fff_ffff
+
+type Word = Text where not it.is_blank(), "can't be blank"
+
+data File {
+  owner: Word,
+  timing: Timing = Timing {},
+  witnesses: List<WitnessEntry>,
+  providers: List<ProviderEntry>,
+}
+
+data WitnessEntry { url: Setting, family: Family = :ipv4, field: Text? = none }
+
+data ProviderEntry {
+  name: Word,
+  url: Setting,
+  token: Setting,
+  limit: LimitEntry,
+  resolver: Setting? = none,
+  zones: List<ZoneEntry>,
+}
+
+data LimitEntry { requests: Requests, per: Interval }
+data ZoneEntry { id: Word, ipv4: List<Text> = [], ipv6: List<Text> = [] }
+
+File is Json
+
+// Call this inside `settings.load`.
+pub fn read_file(path: Path) -> Config {
+  file = settings.read_json<File>(path)
+  config = Config {
+    mark: "address-publisher:{file.owner}",
+    timing: file.timing,
+    witnesses: file.witnesses.map(entry => entry.checked()),
+    providers: file.providers.map(entry => entry.checked()),
+  }
+
+  config.check()
+  config
+}
+
+fn Config.check(self) {
+  // One service under two spellings could outvote the others.
+  refuse_repeats("witness", @witnesses.map(witness => "{witness.label} {witness.family.name}"))
+  refuse_repeats("provider", @providers.map(provider => provider.name))
+  if @providers.is_empty() { fail invalid("there are no providers") }
+
+  for provider in @providers {
+    if provider.targets.is_empty() { fail invalid("provider {provider.name} has no names") }
+    refuse_repeats("name", provider.targets.map(target => "{target}"))
+    for target in provider.targets {
+      if not @witnesses.any(witness => witness.family == target.family) {
+        fail invalid("{target.host} needs a witness for {target.family.name}")
+      }
+    }
+  }
+}
+
+fn WitnessEntry.checked(self) -> Witness {
+  location = checked_url(@url, "a witness")
+  parts = url.parse(location) else fail invalid("a witness's URL is malformed")
+  host = parts.normalized_host() else fail invalid("a witness's URL has no host")
+  label = if parts.port is some(number) and number is not 80 | 443 {
+    "{host}:{number}"
+  } else {
+    host
+  }
+
+  Witness { label, family: @family, url: location, field: @field }
+}
+
+fn ProviderEntry.checked(self) -> Provider {
+  Provider {
+    name: @name,
+    url: checked_url(@url, "provider {@name}"),
+    token: settings.Secret.of(@token),
+    limit: WindowLimit { n: @limit.requests, per: @limit.per },
+    resolver: @resolver.map(setting => checked_url(setting, "the resolver of {@name}")),
+    targets: @zones.flat_map(
+      zone => zone.targets(:ipv4, zone.ipv4) + zone.targets(:ipv6, zone.ipv6)
+    ),
+  }
+}
+
+fn ZoneEntry.targets(self, family: Family, hosts: [Text]) -> List<Target> {
+  hosts.map(text => {
+    host = HostName.parse(text) else fail invalid("{text} isn't a host name")
+    Target { zone: @id, host, family }
+  })
+}
+
+// The message leaves the URL out, since it may hold a key.
+fn checked_url(setting: Setting, whose: LogLine) -> Url {
+  settings.parse_url(setting) else fail invalid("{whose} needs an http or https URL")
+}
+
+fn refuse_repeats(what: LogLine, keys: [Text]) {
+  var seen = Set<Text>()
+  for key in keys {
+    if not seen.add(key) { fail invalid("{what} {key} is listed twice") }
+  }
+}
+
+fn invalid(reason: LogLine) -> settings.Invalid { settings.invalid("config", reason) }

@@ -1,0 +1,41 @@
+import server/scenarios { run_command }
+import ./main
+
+const valid = `
+  {
+    "owner": "office",
+    "timing": {"ask_every": 30},
+    "witnesses": [{"url": "https://one.example"}, {"url": "https://two.example"}],
+    "providers": [{
+      "name": "acme", "url": "https://acme.example", "token": "placeholder-token",
+      "limit": {"requests": 5, "per": 60},
+      "zones": [{"id": "z", "ipv4": ["vpn.example.com", "mail.example.com"]}]
+    }]
+  }
+  `
+
+test "a mistake in the config is refused by name" with scenarios {
+  (right, wrong, message) = each(
+    ("https://two.example", "http://ONE.example.:80/ip", "is listed twice"),
+    ("mail.example.com", "VPN.example.com.", "is listed twice"),
+    ("mail.example.com", "mail..com", "isn't a host name"),
+    ("https://two.example", "two.example", "a witness needs an http or https URL"),
+    (`"ipv4"`, `"ipv6"`, "needs a witness for ipv6"),
+    (`"vpn.example.com", "mail.example.com"`, "", "has no names"),
+    (`"requests": 5`, `"requests": 0`, "requests"),
+    (`"per": 60`, `"per": 1e9`, "at most a year"),
+    ("30", "0", "above 0"),
+    ("ask_every", "ask_evry", "ask_evry"),
+    ("office", " ", "can't be blank"),
+  )
+  scenarios.run(
+    main.main,
+    autostart: false,
+    files: [("c.json", valid.replace(right, wrong))],
+    () => {
+      run = run_command("--config c.json")
+      expect run.exit_code == 2 and run.stderr.contains(message)
+      expect not run.stderr.contains("placeholder-token")
+    },
+  )
+}
