@@ -33,7 +33,7 @@ test "a mistake in the config is refused by name" with scenarios {
     autostart: false,
     files: [("c.json", valid.replace(right, wrong))],
     () => {
-      run = run_command("--config c.json")
+      run = run_command("--config c.json --state state")
       expect run.exit_code == 2 and run.stderr.contains(message)
       expect not run.stderr.contains("placeholder-token")
     },

@@ -1,20 +1,50 @@
 import cli
 import io
 import settings
-import ./config
+import sockets
+import tasks
+import ./board { Board }
+import ./config { Config }
+import ./status
+import ./witness { Witness }
 
 // Keeps host names pointed at this office's changing internet addresses.
 data Options {
   config: cli.File,  // the JSON file that lists the witnesses, providers and names
+  state: cli.File,   // the folder to keep status.json in
 }
 
-Options is cli.Cli { config as "--config FILE" }
+Options is cli.Cli { config as "--config FILE", state as "--state FOLDER" }
+
+// Works until it's canceled. It fails only if it can't start.
+fn run(setup: Config, folder: Path) {
+  witnesses = setup.witnesses.map(entry => Witness.new(entry))
+
+  io.make_folders(folder)
+  _lock = io.lock("{folder}/lock", 0s) catch io.Error { reason: :busy, .. } {
+    fail settings.invalid("--state", "another worker is using that folder")
+  }
+
+  status_file: Path = "{folder}/status.json"
+  with Board = board.State.new() {
+    status.save(status_file)
+    _ = tasks.all(
+      () => witness.keep_asking(witnesses, setup.timing.ask_every),
+      () => status.keep_saving(status_file),
+    )
+    as_cleanup(() => { _ = status.try_save(status_file) })
+  }
+}
 
 fn main() -> u8 {
-  _ = cli.read<Options>("address-publisher") catch e { return cli.report(e) }
-  _ = settings.load(() => config.read_file(cli.given<Options>().config.path())) catch e {
+  options = cli.read<Options>("address-publisher") catch e { return cli.report(e) }
+  (_, received) = {
+    setup = settings.load(() => config.read_file(cli.given<Options>().config.path()))
+    sockets.until_signal([:int, :term, :hup], 5s, () => run(setup, options.state.path()))
+  } catch e {
     return io.report(2, "address-publisher: {e}")
   }
 
+  if received is some(signal) { Signals.exit_with_signal(signal) }
   0
 }

@@ -4,6 +4,16 @@ import ./address { Family, PublicAddress, family_of }
 
 pub type Verdict = agreed(PublicAddress) | not_public(Addr) | no_majority
 
+pub Verdict is Shown {
+  fn text(self) -> LogLine {
+    match self {
+      :agreed(winner) => "a majority sees {winner}"
+      :not_public(winner) => "a majority sees {winner}, which isn't public"
+      :no_majority => "no address has a majority"
+    }
+  }
+}
+
 // `votes` has an entry for each configured witness, which is none if it gave no address. So a
 // silent witness counts against every address.
 pub fn decide(family: Family, votes: [Addr?]) -> Verdict {
