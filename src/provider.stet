@@ -1,0 +1,88 @@
+// A name provider's API, which is Cloudflare's. Each call is exactly one request, with no retries,
+// so that the caller can count them.
+import error
+import json { Json }
+import web
+import ./config
+import ./name { Target }
+import ./plan { Edit, Listing, Record }
+
+// More records than DNS can serve for one name, so a listing never has to be pieced together from
+// pages that shift while they're read.
+const page_size = 5000
+
+// This TTL lets the provider choose.
+const automatic_ttl = 1
+
+pub type Provider { api: web.Client, mark: Text }
+
+// Only an edit that ends `in_doubt` may have been carried out.
+pub type Setback = throttled(retry_after: Duration?) | refused(Text) | in_doubt(Text)
+
+data Page is Json { result: List<Record>, result_info: PageInfo? = none }
+data PageInfo { total_pages: Int = 1 }
+
+pub fn Provider.new(entry: config.Provider, mark: Str) -> Provider {
+  auth = web.bearer_from_secret("{entry.token.expose()}", entry.url)
+
+  // Connections that are kept open go dead when the office's address changes.
+  network = web.Network { reuse: :never }
+  Provider { api: web.Client { site: web.site(entry.url), auth, timeout: 20s, network }, mark }
+}
+
+pub fn Provider.list(self, target: Target) -> Listing fails Setback {
+  path: Url = "/zones/{target.zone}/dns_records?name={target.host}&per_page={page_size}"
+  page = @call(path, "GET", :empty).parse_json<Page>() catch error.Error(e) {
+    fail Setback.refused(e.operator_message())
+  }
+
+  if page.result_info is some(info) and info.total_pages > 1 {
+    fail Setback.refused("the provider listed only some of this name's records")
+  }
+
+  Listing { target, mark: @mark, records: page.result }
+}
+
+pub fn Provider.apply(self, target: Target, change: Edit) fails Setback {
+  records: Url = "/zones/{target.zone}/dns_records"
+  _ = match change {
+    :create(to) => {
+      record = json.object()
+        .put("type", target.family.record_type)
+        .put("name", "{target.host}")
+        .put("content", "{to}")
+        .put("ttl", automatic_ttl)
+        .put("comment", @mark)
+      @call(records, "POST", :json(record.finish()))
+    }
+    // Sending only the address keeps the record's TTL and its other settings.
+    :update(id, to) =>
+      @call("{records}/{id}", "PATCH", :json(json.object().put("content", "{to}").finish()))
+    :delete(id) => @call("{records}/{id}", "DELETE", :empty)
+  }
+}
+
+fn Provider.call(self, path: Url, method: Str, body: web.Body) -> web.Response fails Setback {
+  // With `truncate_body`, Retry-After is kept even if the body breaks off.
+  request = web.Request { method, body, truncate_body: true }
+  sent = @api.send(path, request)
+  var explanation = ""
+  if sent is :response(response) and not response.ok() {
+    retry_after = response.retry_after(Clock.now())
+    if response.status == 429 or (response.status == 503 and retry_after is not none) {
+      fail Setback.throttled(retry_after)
+    }
+
+    if first_error(response) is some(message) { explanation = ": {message}" }
+  }
+
+  sent.require_success(request) catch e {
+    reason = e.operator_message() + explanation
+    fail if e.had_no_effect() { Setback.refused(reason) } else { Setback.in_doubt(reason) }
+  }
+}
+
+fn first_error(response: web.Response) -> Text? {
+  document = response.json() catch _ { return none }
+  document.at("errors").item(0).at("message").as_text()
+}

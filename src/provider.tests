@@ -1,0 +1,65 @@
+import rate_limit
+import settings
+import ./name { HostName }
+
+const vpn = Target { zone: "z", host: HostName("vpn.example.com"), family: :ipv4 }
+
+fn acme() -> Provider {
+  entry = config.Provider {
+    name: "acme",
+    url: "https://acme.example/v4",
+    token: settings.Secret.of("placeholder-token"),
+    limit: rate_limit.WindowLimit { n: 1, per: 1s },
+    resolver: none,
+    targets: [vpn],
+  }
+
+  Provider.new(entry, "mine")
+}
+
+test "each edit is one request, which says no more than it has to" {
+  var http = web.FakeHttp { replies: [web.reply(200), web.reply(200), web.reply(200)] }
+  with Http = edit http {
+    acme().apply(vpn, :create(:v4(0x0808_0808)))
+    acme().apply(vpn, :update("7", :v4(0x0909_0909)))
+    acme().apply(vpn, :delete("7"))
+  }
+
+  expect http.sent.map(each => each.method) == ["POST", "PATCH", "DELETE"]
+  expect http.sent[0].body
+    == `{"type":"A","name":"vpn.example.com","content":"8.8.8.8","ttl":1,"comment":"mine"}`
+  expect http.sent[1].body == `{"content":"9.9.9.9"}`
+}
+
+test "a listing may have fields that the worker doesn't know" {
+  body = `{"result":[{"id":"7","name":"a","type":"A","content":"b","comment":null,"ttl":1}]}`
+  with Http = web.FakeHttp { replies: [web.reply(200, body)] } {
+    expect acme().list(vpn).records == [Record { id: "7", name: "a", kind: "A", content: "b" }]
+  }
+}
+
+test "a broken or partial listing isn't taken for an empty one" {
+  body = each(
+    "",
+    "\{}",
+    `{"result":null}`,
+    `{"result":[`,
+    `{"result":[],"result_info":{"total_pages":2}}`,
+  )
+  with Http = web.FakeHttp { replies: [web.reply(200, body)] } {
+    expect acme().list(vpn) fails Setback.refused(_)
+  }
+}
+
+test "a setback says whether the edit may have been made" {
+  refusal = web.reply(400, `{"errors":[{"message":"zone is locked"}]}`)
+  with Http = web.FakeHttp { replies: [web.reply(429), web.reply(500), :timed_out, refusal] } {
+    api = acme()
+    expect api.apply(vpn, :delete("7")) fails :throttled(none)
+    expect api.apply(vpn, :delete("7")) fails :in_doubt(_)
+    expect api.apply(vpn, :delete("7")) fails :in_doubt(_)
+    var reason = ""
+    api.apply(vpn, :delete("7")) catch :refused(given) { reason = given }
+    expect reason.ends_with("zone is locked")
+  }
+}
