@@ -1,0 +1,54 @@
+// One target at one provider: when to look at it next, and what to do about what's found.
+import addr { Addr }
+import backoff
+import ./address { PublicAddress }
+import ./name { Target }
+import ./plan { Edit, Listing }
+
+pub type Job {
+  pub readonly target: Target,
+  last_visit: Visit? = none,
+  last_edit: SentEdit? = none,
+  failures: Int = 0,
+}
+
+data Visit { wanted: Addr, at: MonotonicTime, next_at: MonotonicTime }
+data SentEdit { change: Edit, wanted: PublicAddress, give_up_at: MonotonicTime }
+
+pub type Step = send(Edit) | keep_polling | current | blocked
+
+pub fn Job.new(target: Target) -> Job { Job { target } }
+
+// A new address makes a job due as of its last visit. So serving the earliest job first gives each
+// its turn, however often the address changes.
+pub fn Job.due_at(self, wanted: Addr) -> MonotonicTime {
+  visit = @last_visit else return MonotonicTime.distant_past()
+  if visit.wanted == wanted { visit.next_at } else { visit.at }
+}
+
+pub fn Job.next_step(self, listing: Listing, wanted: PublicAddress, now: MonotonicTime) -> Step {
+  // Acting on a listing that lacks the last edit could repeat that edit, or be undone by it.
+  if @last_edit is some(sent)
+      and now < sent.give_up_at
+      and listing.edits(sent.wanted).has(sent.change) {
+    return :keep_polling
+  }
+
+  if listing.edits(wanted).first() is some(change) { return :send(change) }
+  if listing.is_current(wanted) { :current } else { :blocked }
+}
+
+// Notes an edit that was carried out, or may have been.
+pub fn Job.note_edit(edit self, change: Edit, wanted: PublicAddress, give_up_at: MonotonicTime) {
+  @last_edit = SentEdit { change, wanted, give_up_at }
+}
+
+pub fn Job.note_visit(edit self, wanted: Addr, now: MonotonicTime, again_in: Duration) {
+  @failures = 0
+  @last_visit = Visit { wanted, at: now, next_at: now + again_in }
+}
+
+pub fn Job.note_failure(edit self, wanted: Addr, now: MonotonicTime) {
+  @failures += 1
+  @last_visit = Visit { wanted, at: now, next_at: now + backoff.delay_after(@failures, 5s, 5m) }
+}
