@@ -3,17 +3,48 @@ import addr { Addr }
 import json { Json }
 import tasks
 import ./address { Family, PublicAddress }
+import ./name { Target }
 import ./vote { Verdict }
 
 // Woken whenever the board changes.
 pub const changed = tasks.Notify.new()
 
-pub shared port Board = State { hear, agreed_address, revision, snapshot }
+pub shared port Board = State { hear, agreed_address, report, revision, snapshot }
 
 pub data Testimony { witness: Text, family: Family, seen: Addr? = none, problem: Text? = none }
 pub Testimony is Json
 
-pub type State { pub readonly round: List<Testimony> = [], changes: Int = 0 }
+// A name at a provider. Several providers may serve the same name.
+pub data Slot { provider: Text, target: Target }
+
+// How far a name has come toward the address `wanted`.
+pub data Finding { wanted: Addr, progress: Progress }
+
+pub type Progress = no_address | queued | throttled | failed(Text) | blocked | unconfirmed | current
+
+pub table label(progress: Progress) -> Str {
+  :no_address  => "no_address"
+  :queued      => "queued"
+  :throttled   => "throttled"
+  :failed(_)   => "failed"
+  :blocked     => "blocked"
+  :unconfirmed => "unconfirmed"
+  :current     => "current"
+}
+
+pub fn Progress.problem(self) -> Text? {
+  match self {
+    :failed(reason) => reason
+    :blocked => "a record that this worker doesn't own points elsewhere"
+    else => none
+  }
+}
+
+pub type State {
+  pub readonly round: List<Testimony> = [],
+  pub readonly findings: Map<Slot, Finding> = Map(),
+  changes: Int = 0,
+}
 
 pub fn State.new() -> State { State {} }
 
@@ -30,6 +61,28 @@ fn State.hear(edit self, take round: List<Testimony>) -> List<LogLine> {
 
 pub fn State.agreed_address(self, family: Family) -> PublicAddress? {
   verdict(@round, family).address()
+}
+
+// Returns a line for the log if the finding is new.
+fn State.report(edit self, slot: Slot, finding: Finding) -> LogLine? {
+  if @findings.get(slot) == finding { return none }
+  @findings[slot] = finding
+  @announce()
+
+  var news: LogLine =
+    "name {slot.target.host} at {slot.provider} for {finding.wanted}: {label(finding.progress)}"
+  if finding.progress.problem() is some(problem) { news.add(": {problem}") }
+  news
+}
+
+// A finding counts only while the witnesses agree on the address that it's about.
+pub fn State.progress(self, slot: Slot) -> Progress {
+  wanted = @agreed_address(slot.target.family) else return :no_address
+  if @findings.get(slot) is some(finding) and finding.wanted == wanted {
+    finding.progress
+  } else {
+    :queued
+  }
 }
 
 fn State.revision(self) -> Int { @changes }

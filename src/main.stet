@@ -3,9 +3,10 @@ import io
 import settings
 import sockets
 import tasks
-import ./board { Board }
+import ./board { Board, Slot }
 import ./config { Config }
-import ./status
+import ./publisher { Publisher }
+import ./status { StatusFile }
 import ./witness { Witness }
 
 // Keeps host names pointed at this office's changing internet addresses.
@@ -19,20 +20,27 @@ Options is cli.Cli { config as "--config FILE", state as "--state FOLDER" }
 // Works until it's canceled. It fails only if it can't start.
 fn run(setup: Config, folder: Path) {
   witnesses = setup.witnesses.map(entry => Witness.new(entry))
+  var publishers = setup.providers.map(entry => Publisher.new(entry, setup.mark, setup.timing))
 
   io.make_folders(folder)
   _lock = io.lock("{folder}/lock", 0s) catch io.Error { reason: :busy, .. } {
     fail settings.invalid("--state", "another worker is using that folder")
   }
 
-  status_file: Path = "{folder}/status.json"
+  slots = setup.providers.flat_map(entry => entry.targets.map(target => Slot {
+    provider: entry.name,
+    target,
+  }))
+
+  status_file = StatusFile { path: "{folder}/status.json", slots }
   with Board = board.State.new() {
-    status.save(status_file)
+    status_file.save()
     _ = tasks.all(
+      () => tasks.each(edit publishers, (_, each) => each.keep_publishing()),
       () => witness.keep_asking(witnesses, setup.timing.ask_every),
-      () => status.keep_saving(status_file),
+      () => status_file.keep_saving(),
     )
-    as_cleanup(() => { _ = status.try_save(status_file) })
+    as_cleanup(() => { _ = status_file.try_save() })
   }
 }
 

@@ -4,6 +4,7 @@ import server/scenarios {
   FakeResponse, HostProcess, PeerRequest, Peers, peer_address, read_file, run_command,
   set_disk_fault, set_peer, start_command, wait,
 }
+import ./plan { Record }
 
 with scenarios
 
@@ -13,16 +14,77 @@ shared type Internet {
   // What each witness answers.
   sights: Map<Text, Text> =
     Map.of_pairs([("w1", "8.8.8.8\n"), ("w2", "008.8.8.8"), ("w3", "8.8.8.8"), ("w6", "2A00::1")]),
+  // Each provider's records.
+  zones: Map<Text, List<Record>> =
+    Map.of_pairs([("acme", List<Record>()), ("bolt", List<Record>())]),
+  // Every edit that a provider has carried out.
+  edits: List<Text> = [],
+  edits_checked: Size = 0,
 }
 
 Internet is Peers {
   fn respond(edit self, request: PeerRequest) -> FakeResponse {
+    if @zones.has(request.peer) { return @provide(request) }
+
     sight = @sights.get(request.peer) else panic("an unknown service was called")
     if request.peer != "w3" { return FakeResponse { body: sight } }
 
     expect request.route == ["GET", "ip"] and request.query.get("format") == "json"
     FakeResponse { body: json.object().put("ip", sight).finish() }
   }
+}
+
+const mark = "address-publisher:office"
+
+fn Internet.provide(edit self, request: PeerRequest) -> FakeResponse {
+  expect request.header("authorization") == "Bearer {request.peer}-placeholder"
+  edit records = @zones.get(request.peer) else panic("it's a provider")
+  match request.route {
+    ["GET", "v4", "zones", "z", "dns_records"] => {
+      found = records.filter(record => request.query.get("name") == record.name)
+      return FakeResponse { body: "\{\"result\":{json.encode(found)}}" }
+    }
+    ["POST", "v4", "zones", "z", "dns_records"] => {
+      content = request.text_at("content")
+      records.push(Record {
+        id: "new{@edits.size}",
+        name: request.text_at("name"),
+        kind: request.text_at("type"),
+        content,
+        comment: request.text_at("comment"),
+      })
+
+      @edits.push("{request.peer} creates {content}")
+    }
+    [method, "v4", "zones", "z", "dns_records", id] => {
+      at = records.find_where(record => record.id == id) else return FakeResponse { status: 404 }
+      expect records[at].comment == mark  // Nobody else's record is ever touched.
+      if method == "DELETE" {
+        @edits.push("{request.peer} deletes {records.remove(at).id}")
+      } else {
+        records[at].content = request.text_at("content")
+        @edits.push("{request.peer} sets {records[at].content}")
+      }
+    }
+    else => panic("the provider has no such route")
+  }
+
+  FakeResponse {}
+}
+
+fn vpn_record(id: Str, kind: Str, content: Str, comment: Text? = mark) -> Record {
+  Record { id, name: "vpn.example.com", kind, content, comment }
+}
+
+fn contents(peer: Str) -> List<Text> {
+  (Peers.zones.get(peer) else panic("it's a provider")).map(record => record.content).sorted()
+}
+
+// The edits since the last call.
+fn new_edits() -> List<Text> {
+  edits = Peers.edits[Peers.edits_checked..].sorted()
+  Peers.edits_checked = Peers.edits.size
+  edits
 }
 
 with Peers = Internet {}
@@ -79,6 +141,11 @@ fn saved_status() -> status.Status {
   json.decode<status.Status>(read_file("state/status.json") else panic("there's no status file"))
 }
 
+// The states of vpn's A and AAAA records at acme, and of mail's A record at bolt.
+fn states() -> Text { saved_status().names.map(each => each.state).join(" ") }
+
+const all_current = "current current current"
+
 // ## Witnesses
 
 test "the status follows the majority" {
@@ -92,6 +159,74 @@ test "the status follows the majority" {
     wait(1m)
     expect saved_status().addresses[0].address is none
     expect saved_status().witnesses[1].problem is not none
+  })
+}
+
+// ## Publishing
+
+test "names are created, left alone, and then follow the address" {
+  in_office(() => {
+    _ = start_worker()
+    expect new_edits() == ["acme creates 2a00::1", "acme creates 8.8.8.8", "bolt creates 8.8.8.8"]
+    expect states() == all_current and saved_status().lagging == []
+
+    move_to("::ffff:8.8.8.8")
+    Peers.sights["w6"] = "[2a00:0:0::0001]"
+    wait(20m)
+    expect new_edits() == []
+
+    move_to("9.9.9.9")
+    wait(1m)
+    expect new_edits() == ["acme sets 9.9.9.9", "bolt sets 9.9.9.9"] and states() == all_current
+  })
+}
+
+test "a private or disputed address isn't published, and the old records stay" {
+  in_office(() => {
+    _ = start_worker()
+    _ = new_edits()
+    move_to(each("192.168.1.20", "100.64.3.4", "<html>Please sign in</html>", "2a00::2"))
+    Peers.sights["w1"] = "9.9.9.9"
+    wait(5m)
+    expect new_edits() == [] and states() == "no_address current no_address"
+  })
+}
+
+test "only the worker's own stale records are edited" {
+  in_office(() => {
+    kept: List<Record> = [
+      vpn_record("1", "A", "4.4.4.4", "address-publisher:branch"),
+      vpn_record("2", "TXT", "4.4.4.4"),
+      vpn_record("3", "AAAA", "2A00:0000::1"),
+    ]
+    Peers.zones["acme"] = kept + [vpn_record("4", "A", "5.5.5.5"), vpn_record("5", "A", "6.6.6.6")]
+    _ = start_worker()
+    expect new_edits() == ["acme deletes 5", "acme sets 8.8.8.8", "bolt creates 8.8.8.8"]
+    expect Peers.zones.get("acme") == kept + [vpn_record("4", "A", "8.8.8.8")]
+    expect states() == "blocked current current" and saved_status().lagging == ["vpn.example.com"]
+  })
+}
+
+test "a record that someone removes is put back at the next recheck" {
+  in_office(() => {
+    _ = start_worker()
+    Peers.zones["bolt"] = []
+    wait(16m)
+    expect contents("bolt") == ["8.8.8.8"]
+  })
+}
+
+test "a failing provider holds up no other, and catches up later" {
+  in_office(() => {
+    set_peer("acme", each(:stall, :down, :status(403), :status(500)))
+    worker = start_worker()
+    wait(20s)
+    expect states() == "failed failed current"
+    expect not "{worker.stderr()} {saved_status()}".contains("placeholder")
+
+    set_peer("acme", :ok)
+    wait(2m)
+    expect states() == all_current
   })
 }
 
@@ -115,7 +250,7 @@ test "the status is saved once a full disk has room again" {
     set_disk_fault(:full)
     move_to("9.9.9.9")
     wait(1m)
-    expect worker.stderr().contains("can't save the status")
+    expect worker.stderr().contains("can't save the status") and contents("bolt") == ["9.9.9.9"]
 
     set_disk_fault(:ok)
     wait(11s)

@@ -4,43 +4,68 @@ import io
 import json { Json }
 import tasks
 import ./address { Family }
-import ./board { Board, State, Testimony }
+import ./board { Board, Slot, State, Testimony }
 
 // Changes that come closer together than this share one save.
 const save_gap = 1s
 const retry_gap = 10s
 
-pub data Status { updated_at: Moment, addresses: List<AddressStatus>, witnesses: List<Testimony> }
+pub data Status {
+  updated_at: Moment,
+  lagging: List<Text>,
+  names: List<NameStatus>,
+  addresses: List<AddressStatus>,
+  witnesses: List<Testimony>,
+}
+
+pub data NameStatus { name: Text, family: Family, provider: Text, state: Text, problem: Text? }
 pub data AddressStatus { family: Family, address: Addr?, verdict: Text }
 pub Status is Json
 
-pub fn describe(state: State, now: Moment) -> Status {
+pub fn describe(state: State, slots: [Slot], now: Moment) -> Status {
+  var lagging = Set<Text>(), names = List<NameStatus>()
+  for slot in slots {
+    progress = state.progress(slot)
+    name = Text(slot.target.host)
+    if progress is not :current { lagging.add(name) }
+    names.push(NameStatus {
+      name,
+      family: slot.target.family,
+      provider: slot.provider,
+      state: board.label(progress),
+      problem: progress.problem(),
+    })
+  }
+
   families = Family.all.filter(family => state.round.any(each => each.family == family))
   addresses = families.map(family => {
     verdict = board.verdict(state.round, family)
     AddressStatus { family, address: verdict.address(), verdict: "{verdict}" }
   })
 
-  Status { updated_at: now, addresses, witnesses: state.round }
+  Status { updated_at: now, lagging: lagging.keys(), names, addresses, witnesses: state.round }
 }
 
-pub fn save(file: Path) {
-  io.save(file, json.pretty(json.encode(describe(Board.snapshot(), Clock.now()))) + "\n")
+pub data StatusFile { path: Path, slots: List<Slot> }
+
+pub fn StatusFile.save(self) {
+  status = describe(Board.snapshot(), @slots, Clock.now())
+  io.save(@path, json.pretty(json.encode(status)) + "\n")
 }
 
 // Saves after each change until it's canceled. A failing disk doesn't stop the publishing.
-pub fn keep_saving(file: Path) {
+pub fn StatusFile.keep_saving(self) {
   var saved: Int? = none
   while board.changed.wait_until(forever, () => saved != Board.revision()) {
     revision = Board.revision()
-    is_saved = try_save(file)
+    is_saved = @try_save()
     if is_saved { saved = revision }
     if tasks.sleep(if is_saved { save_gap } else { retry_gap }) is not :woke { return }
   }
 }
 
-pub fn try_save(file: Path) -> Bool {
-  save(file) catch e {
+pub fn StatusFile.try_save(self) -> Bool {
+  @save() catch e {
     Log.line("can't save the status: {e}")
     return false
   }
