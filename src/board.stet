@@ -9,7 +9,7 @@ import ./vote { Verdict }
 // Woken whenever the board changes.
 pub const changed = tasks.Notify.new()
 
-pub shared port Board = State { hear, agreed_address, report, revision, snapshot }
+pub shared port Board = State { hear, agreed_address, report, note_pause, revision, snapshot }
 
 pub data Testimony { witness: Text, family: Family, seen: Addr? = none, problem: Text? = none }
 pub Testimony is Json
@@ -43,6 +43,8 @@ pub fn Progress.problem(self) -> Text? {
 pub type State {
   pub readonly round: List<Testimony> = [],
   pub readonly findings: Map<Slot, Finding> = Map(),
+  // When each provider that has throttled may be called again.
+  pub readonly pauses: Map<Text, Moment> = Map(),
   changes: Int = 0,
 }
 
@@ -73,6 +75,11 @@ fn State.report(edit self, slot: Slot, finding: Finding) -> LogLine? {
     "name {slot.target.host} at {slot.provider} for {finding.wanted}: {label(finding.progress)}"
   if finding.progress.problem() is some(problem) { news.add(": {problem}") }
   news
+}
+
+fn State.note_pause(edit self, provider: Str, until: Moment) {
+  @pauses[provider] = until
+  @announce()
 }
 
 // A finding counts only while the witnesses agree on the address that it's about.

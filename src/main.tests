@@ -2,7 +2,7 @@
 import json
 import server/scenarios {
   FakeResponse, HostProcess, PeerRequest, Peers, peer_address, read_file, run_command,
-  set_disk_fault, set_peer, start_command, wait,
+  set_disk_fault, set_peer, start_command, wait, write_file,
 }
 import ./plan { Record }
 
@@ -20,10 +20,16 @@ shared type Internet {
   // Every edit that a provider has carried out.
   edits: List<Text> = [],
   edits_checked: Size = 0,
+  // When acme was called, and how it throttles.
+  calls: List<Moment> = [],
+  throttles_next: Text? = none,  // a method
+  min_gap: Duration = 0s,
+  closed_until: Moment = Moment.epoch(),
 }
 
 Internet is Peers {
   fn respond(edit self, request: PeerRequest) -> FakeResponse {
+    if request.peer == "acme" and @throttle(request) is some(refusal) { return refusal }
     if @zones.has(request.peer) { return @provide(request) }
 
     sight = @sights.get(request.peer) else panic("an unknown service was called")
@@ -35,6 +41,18 @@ Internet is Peers {
 }
 
 const mark = "address-publisher:office"
+
+fn Internet.throttle(edit self, request: PeerRequest) -> FakeResponse? {
+  expect request.at >= @closed_until  // Retry-After is always obeyed.
+  is_too_soon = @calls.last() is some(previous) and request.at - previous < @min_gap
+  @calls.push(request.at)
+  if is_too_soon { return FakeResponse { status: 429 } }
+  if @throttles_next != request.route[0] { return none }
+
+  @throttles_next = none
+  @closed_until = request.at + 5m
+  FakeResponse { status: 429, headers: [("retry-after", "300")] }
+}
 
 fn Internet.provide(edit self, request: PeerRequest) -> FakeResponse {
   expect request.header("authorization") == "Bearer {request.peer}-placeholder"
@@ -124,6 +142,12 @@ fn config_text() -> Text {
 
 fn in_office(story: fn()) {
   scenarios.run(main, autostart: false, files: [("c.json", config_text())], story)
+}
+
+fn reconfigure(from: Str, to: Str) {
+  text = read_file("c.json") else panic("there's no config")
+  expect text.contains(from)
+  write_file("c.json", text.replace(from, to))
 }
 
 // Starts the worker, and gives it time to publish.
@@ -226,6 +250,70 @@ test "a failing provider holds up no other, and catches up later" {
 
     set_peer("acme", :ok)
     wait(2m)
+    expect states() == all_current
+  })
+}
+
+// ## Limits
+
+// Leaves acme closed for five minutes, with an edit to 9.9.9.9 still owed.
+fn start_throttled_worker() -> HostProcess {
+  worker = start_worker()
+  Peers.throttles_next = "PATCH"
+  move_to("9.9.9.9")
+  wait(1m)
+  expect states() == "throttled current current" and saved_status().lagging == ["vpn.example.com"]
+  _ = new_edits()
+  worker
+}
+
+test "a throttled edit is retried later, with the newest address" {
+  in_office(() => {
+    _ = start_throttled_worker()
+    move_to("1.1.1.1")
+    wait(4m)
+    expect new_edits() == ["bolt sets 1.1.1.1"]
+    wait(1m)
+    expect new_edits() == ["acme sets 1.1.1.1"] and states() == all_current
+    expect saved_status().throttled_until.is_empty()
+  })
+}
+
+test "a throttled edit is dropped if the address comes back or loses its majority" {
+  in_office(() => {
+    _ = start_throttled_worker()
+    move_to(each("8.8.8.8", "unknown"))
+    wait(8m)
+    expect contents("acme") == ["2a00::1", "8.8.8.8"]
+    expect not new_edits().any(change => change.starts_with("acme"))
+  })
+}
+
+test "a record that someone takes over during a pause is left to them" {
+  in_office(() => {
+    _ = start_throttled_worker()
+    for edit record in Peers.zones.get_or_insert("acme", []) { record.comment = "Ann's" }
+    wait(6m)
+    expect new_edits() == [] and states() == "blocked current current"
+  })
+}
+
+test "a provider is called no faster than its limit" {
+  limit = each(1, 2, 3)
+  in_office(() => {
+    reconfigure(`"requests": 100`, "\"requests\": {limit}")
+    _ = start_worker()
+    wait(6m)
+    expect states() == all_current and Peers.calls.size == 6
+    for at in limit..6 { expect Peers.calls[at] - Peers.calls[at - limit] >= 1m }
+  })
+}
+
+test "a provider that's stricter than its configured limit still gets its edits" {
+  in_office(() => {
+    Peers.min_gap = each(1s, 15s)
+    _ = start_worker()
+    wait(9m)
     expect states() == all_current
   })
 }

@@ -5,19 +5,27 @@ import ./address { Family, PublicAddress }
 import ./board { Board, Finding, Progress, Slot }
 import ./config { Timing }
 import ./job { Job }
-import ./plan { Edit }
+import ./pacer { Pacer }
+import ./plan { Edit, Listing }
 import ./provider { Provider, Setback }
 
-pub type Publisher { name: Text, api: Provider, timing: Timing, jobs: List<Job> }
+pub type Publisher { name: Text, api: Provider, pacer: Pacer, timing: Timing, jobs: List<Job> }
 
 pub fn Publisher.new(entry: config.Provider, mark: Str, timing: Timing) -> Publisher {
   jobs = entry.targets.map(target => Job.new(target))
-  Publisher { name: entry.name, api: Provider.new(entry, mark), timing, jobs }
+  Publisher {
+    name: entry.name,
+    api: Provider.new(entry, mark),
+    pacer: Pacer.new(entry.limit),
+    timing,
+    jobs,
+  }
 }
 
 // Runs until it's canceled.
 pub fn Publisher.keep_publishing(edit self) {
-  while not tasks.is_canceled() {
+  // With room for two requests, an edit can follow its listing at once.
+  while @wait_for_room(2) {
     now = Clock.monotonic()
     match @earliest_job() {
       some((index, due_at)) if due_at <= now => @visit(index)
@@ -25,6 +33,15 @@ pub fn Publisher.keep_publishing(edit self) {
       none => { _ = board.changed.wait() }
     }
   }
+}
+
+// Returns false if it was canceled.
+fn Publisher.wait_for_room(self, requests: Int) -> Bool {
+  while @pacer.delay(requests, Clock.monotonic()) is some(delay) {
+    if tasks.sleep(delay) is not :woke { return false }
+  }
+
+  not tasks.is_canceled()
 }
 
 // A job whose family has no agreed address isn't due at all.
@@ -42,20 +59,37 @@ fn Publisher.earliest_job(self) -> (Int, MonotonicTime)? {
 
 fn Publisher.visit(edit self, index: Int) {
   @reconcile(index) catch setback {
-    if tasks.is_canceled() { return }
+    if not tasks.is_canceled() { @retry_later(index, setback) }
+    return
+  }
 
-    wanted = Board.agreed_address(@jobs[index].target.family) else return
-    @jobs[index].note_failure(wanted, Clock.monotonic())
-    @report(index, wanted, match setback {
-      :throttled(_) => :throttled
-      :refused(reason) | :in_doubt(reason) => :failed(reason)
-    })
+  @pacer.note_unthrottled_visit()
+}
+
+fn Publisher.retry_later(edit self, index: Int, setback: Setback) {
+  now = Clock.monotonic()
+  if setback is :throttled(asked) {
+    pause = @pacer.note_throttle(asked, now)
+    Board.note_pause(@name, Clock.now() + pause)
+    Log.line("provider {@name} is throttling, so it's left alone for {pause}")
+  }
+
+  wanted = Board.agreed_address(@jobs[index].target.family) else return
+  match setback {
+    :throttled(_) => @jobs[index].note_visit(wanted, now, 0s)  // It goes to the back of the line.
+    :refused(reason) | :in_doubt(reason) => {
+      @jobs[index].note_failure(wanted, now)
+      @report(index, wanted, :failed(reason))
+    }
   }
 }
 
 // Lists one target's records and sends at most one edit, so each edit rests on a fresh listing.
 fn Publisher.reconcile(edit self, index: Int) fails Setback {
-  listing = @api.list(@jobs[index].target)
+  listing = @list(index)
+  if @needs_edit(index, listing) {
+    if tasks.sleep(@pacer.gap_before_edit) is not :woke or not @wait_for_room(1) { return }
+  }
 
   // The address is read after the last wait, so that an edit has the newest one.
   wanted = Board.agreed_address(listing.target.family) else return
@@ -73,14 +107,36 @@ fn Publisher.reconcile(edit self, index: Int) fails Setback {
   @report(index, wanted, progress)
 }
 
+fn Publisher.needs_edit(self, index: Int, listing: Listing) -> Bool {
+  wanted = Board.agreed_address(listing.target.family) else return false
+  @jobs[index].next_step(listing, wanted, Clock.monotonic()) is :send(_)
+}
+
+fn Publisher.list(edit self, index: Int) -> Listing fails Setback {
+  listing = @api.list(@jobs[index].target) catch setback {
+    @pacer.count_request(Clock.monotonic())
+    fail setback
+  }
+
+  @pacer.count_request(Clock.monotonic())
+  listing
+}
+
 fn Publisher.send(edit self, index: Int, change: Edit, wanted: PublicAddress) fails Setback {
   // From here on, the name isn't known to have its old address, should that one come back.
   @report(index, wanted, :unconfirmed)
 
-  var doubt: Setback? = none
-  @api.apply(@jobs[index].target, change) catch :in_doubt(reason) { doubt = :in_doubt(reason) }
-  @jobs[index].note_edit(change, wanted, Clock.monotonic() + @timing.resend_after)
-  if doubt is some(setback) { fail setback }
+  var setback: Setback? = none
+  @api.apply(@jobs[index].target, change) catch e { setback = e }
+
+  now = Clock.monotonic()
+  @pacer.count_request(now)
+  @pacer.note_edit(was_throttled: setback is some(:throttled(_)))
+  if setback is none | some(:in_doubt(_)) {
+    @jobs[index].note_edit(change, wanted, now + @timing.resend_after)
+  }
+
+  if setback is some(e) { fail e }
 }
 
 fn Publisher.report(self, index: Int, wanted: PublicAddress, progress: Progress) {

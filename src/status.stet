@@ -14,6 +14,7 @@ pub data Status {
   updated_at: Moment,
   lagging: List<Text>,
   names: List<NameStatus>,
+  throttled_until: Map<Text, Moment>,
   addresses: List<AddressStatus>,
   witnesses: List<Testimony>,
 }
@@ -23,9 +24,16 @@ pub data AddressStatus { family: Family, address: Addr?, verdict: Text }
 pub Status is Json
 
 pub fn describe(state: State, slots: [Slot], now: Moment) -> Status {
+  var throttled_until = state.pauses
+  throttled_until.retain((_, until) => until > now)
+
   var lagging = Set<Text>(), names = List<NameStatus>()
   for slot in slots {
-    progress = state.progress(slot)
+    var progress = state.progress(slot)
+    if progress is :queued | :unconfirmed and throttled_until.has(slot.provider) {
+      progress = :throttled
+    }
+
     name = Text(slot.target.host)
     if progress is not :current { lagging.add(name) }
     names.push(NameStatus {
@@ -43,7 +51,14 @@ pub fn describe(state: State, slots: [Slot], now: Moment) -> Status {
     AddressStatus { family, address: verdict.address(), verdict: "{verdict}" }
   })
 
-  Status { updated_at: now, lagging: lagging.keys(), names, addresses, witnesses: state.round }
+  Status {
+    updated_at: now,
+    lagging: lagging.keys(),
+    names,
+    throttled_until,
+    addresses,
+    witnesses: state.round,
+  }
 }
 
 pub data StatusFile { path: Path, slots: List<Slot> }

@@ -1,0 +1,51 @@
+// Decides when one provider may next be called.
+import backoff
+import rate_limit { Window, WindowLimit }
+
+pub type Pacer {
+  limit: WindowLimit,
+  window: Window,
+  paused_until: MonotonicTime,
+  throttles: Int = 0,  // in a row
+  pub readonly gap_before_edit: Duration = 0s,
+}
+
+pub fn Pacer.new(limit: WindowLimit) -> Pacer {
+  Pacer { limit, window: Window.new(), paused_until: MonotonicTime.distant_past() }
+}
+
+// Returns none if this many requests may go now, or as many as the limit ever allows. Otherwise it
+// returns how long to wait before asking again.
+pub fn Pacer.delay(self, requests: Int, now: MonotonicTime) -> Duration? {
+  if now < @paused_until { return @paused_until - now }
+  if @window.remaining(@limit, now) >= min(requests, @limit.n) { return none }
+  @window.time_until_refill(@limit, now)
+}
+
+// A request is counted when it has ended, which is after the provider counted it. So delays on the
+// way can't bring requests closer together than the limit allows.
+pub fn Pacer.count_request(edit self, now: MonotonicTime) {
+  if @window.try_take(@limit, now) is not :allowed { panic("a request was sent out of turn") }
+}
+
+// Stops all calls for as long as the provider asked, or longer if it keeps throttling, and returns
+// how long that is.
+pub fn Pacer.note_throttle(edit self, asked: Duration?, now: MonotonicTime) -> Duration {
+  @throttles += 1
+  pause = max(asked else 0s, backoff.delay_after(@throttles, 5s, 5m))
+  @paused_until = now + pause
+  pause
+}
+
+pub fn Pacer.note_unthrottled_visit(edit self) { @throttles = 0 }
+
+// A provider that's stricter than its configured limit may allow each listing, and always throttle
+// the edit that follows it. Only a gap between the two gets the edit through. The gap is kept
+// short, since the listing goes stale meanwhile, and shrinks again as edits get through.
+pub fn Pacer.note_edit(edit self, was_throttled: Bool) {
+  @gap_before_edit = if was_throttled {
+    min(max(@gap_before_edit * 2, 5s), 1m)
+  } else {
+    @gap_before_edit / 2
+  }
+}
