@@ -2,9 +2,9 @@
 import addr { Addr }
 import json { Json }
 
-pub table Family | record_type: Str {
-  ipv4           | "A"
-  ipv6           | "AAAA"
+pub table Family | record_type: Str | record_number: Int {
+  ipv4           | "A"              | 1
+  ipv6           | "AAAA"           | 28
 }
 
 pub Family is Json

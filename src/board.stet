@@ -9,7 +9,16 @@ import ./vote { Verdict }
 // Woken whenever the board changes.
 pub const changed = tasks.Notify.new()
 
-pub shared port Board = State { hear, agreed_address, report, note_pause, revision, snapshot }
+pub shared port Board = State {
+  hear,
+  agreed_address,
+  report,
+  propagating,
+  report_lookup,
+  note_pause,
+  revision,
+  snapshot,
+}
 
 pub data Testimony { witness: Text, family: Family, seen: Addr? = none, problem: Text? = none }
 pub Testimony is Json
@@ -20,22 +29,32 @@ pub data Slot { provider: Text, target: Target }
 // How far a name has come toward the address `wanted`.
 pub data Finding { wanted: Addr, progress: Progress }
 
-pub type Progress = no_address | queued | throttled | failed(Text) | blocked | unconfirmed | current
+pub type Progress =
+  | no_address
+  | queued
+  | throttled
+  | failed(Text)
+  | blocked
+  | unconfirmed
+  | propagating(problem: Text?)
+  | current
 
 pub table label(progress: Progress) -> Str {
-  :no_address  => "no_address"
-  :queued      => "queued"
-  :throttled   => "throttled"
-  :failed(_)   => "failed"
-  :blocked     => "blocked"
-  :unconfirmed => "unconfirmed"
-  :current     => "current"
+  :no_address     => "no_address"
+  :queued         => "queued"
+  :throttled      => "throttled"
+  :failed(_)      => "failed"
+  :blocked        => "blocked"
+  :unconfirmed    => "unconfirmed"
+  :propagating(_) => "propagating"
+  :current        => "current"
 }
 
 pub fn Progress.problem(self) -> Text? {
   match self {
     :failed(reason) => reason
     :blocked => "a record that this worker doesn't own points elsewhere"
+    :propagating(problem) => problem
     else => none
   }
 }
@@ -65,8 +84,33 @@ pub fn State.agreed_address(self, family: Family) -> PublicAddress? {
   verdict(@round, family).address()
 }
 
-// Returns a line for the log if the finding is new.
+// Takes a publisher's finding. A recheck that finds the same address doesn't undo what DNS showed.
 fn State.report(edit self, slot: Slot, finding: Finding) -> LogLine? {
+  known = @progress_toward(slot, finding.wanted)
+  if finding.progress is :propagating(_) and known is :propagating(_) | :current { return none }
+  @record(slot, finding)
+}
+
+// The names that this provider holds but DNS hasn't shown yet.
+fn State.propagating(self, provider: Str) -> List<(Slot, Addr)> {
+  var waiting = List<(Slot, Addr)>()
+  for slot, finding in @findings {
+    if slot.provider == provider and finding.progress is :propagating(_) {
+      waiting.push((slot, finding.wanted))
+    }
+  }
+
+  waiting
+}
+
+// Takes a resolver's finding, unless the publisher has found something else during the lookup.
+fn State.report_lookup(edit self, slot: Slot, finding: Finding) -> LogLine? {
+  if @progress_toward(slot, finding.wanted) is not :propagating(_) { return none }
+  @record(slot, finding)
+}
+
+// Returns a line for the log if the finding is new.
+fn State.record(edit self, slot: Slot, finding: Finding) -> LogLine? {
   if @findings.get(slot) == finding { return none }
   @findings[slot] = finding
   @announce()
@@ -85,6 +129,10 @@ fn State.note_pause(edit self, provider: Str, until: Moment) {
 // A finding counts only while the witnesses agree on the address that it's about.
 pub fn State.progress(self, slot: Slot) -> Progress {
   wanted = @agreed_address(slot.target.family) else return :no_address
+  @progress_toward(slot, wanted)
+}
+
+fn State.progress_toward(self, slot: Slot, wanted: Addr) -> Progress {
   if @findings.get(slot) is some(finding) and finding.wanted == wanted {
     finding.progress
   } else {

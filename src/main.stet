@@ -6,6 +6,7 @@ import tasks
 import ./board { Board, Slot }
 import ./config { Config }
 import ./publisher { Publisher }
+import ./resolver { Resolver }
 import ./status { StatusFile }
 import ./witness { Witness }
 
@@ -21,6 +22,8 @@ Options is cli.Cli { config as "--config FILE", state as "--state FOLDER" }
 fn run(setup: Config, folder: Path) {
   witnesses = setup.witnesses.map(entry => Witness.new(entry))
   var publishers = setup.providers.map(entry => Publisher.new(entry, setup.mark, setup.timing))
+  resolvers =
+    setup.providers.filter_map(entry => entry.resolver.map(url => Resolver.new(entry.name, url)))
 
   io.make_folders(folder)
   _lock = io.lock("{folder}/lock", 0s) catch io.Error { reason: :busy, .. } {
@@ -37,6 +40,7 @@ fn run(setup: Config, folder: Path) {
     status_file.save()
     _ = tasks.all(
       () => tasks.each(edit publishers, (_, each) => each.keep_publishing()),
+      () => tasks.map(resolvers, each => each.keep_polling(setup.timing.poll_every)),
       () => witness.keep_asking(witnesses, setup.timing.ask_every),
       () => status_file.keep_saving(),
     )

@@ -20,6 +20,9 @@ shared type Internet {
   // Every edit that a provider has carried out.
   edits: List<Text> = [],
   edits_checked: Size = 0,
+  // While this is set, bolt lists these in place of its records.
+  stale_listing: List<Record>? = none,
+  dns_answer: Text = "",
   // When acme was called, and how it throttles.
   calls: List<Moment> = [],
   throttles_next: Text? = none,  // a method
@@ -31,6 +34,7 @@ Internet is Peers {
   fn respond(edit self, request: PeerRequest) -> FakeResponse {
     if request.peer == "acme" and @throttle(request) is some(refusal) { return refusal }
     if @zones.has(request.peer) { return @provide(request) }
+    if request.peer == "dns" { return @resolve(request) }
 
     sight = @sights.get(request.peer) else panic("an unknown service was called")
     if request.peer != "w3" { return FakeResponse { body: sight } }
@@ -41,6 +45,13 @@ Internet is Peers {
 }
 
 const mark = "address-publisher:office"
+
+fn Internet.resolve(self, request: PeerRequest) -> FakeResponse {
+  expect request.route == ["GET", "resolve"] and request.header("authorization") is none
+  expect request.query.get("name") == "mail.example.net" and request.query.get("type") == "A"
+  if @dns_answer == "" { return FakeResponse { body: `{"Status":3}` } }
+  FakeResponse { body: `{"Status":0,"Answer":[{"type":1,"data":"?"}]}`.replace("?", @dns_answer) }
+}
 
 fn Internet.throttle(edit self, request: PeerRequest) -> FakeResponse? {
   expect request.at >= @closed_until  // Retry-After is always obeyed.
@@ -59,7 +70,8 @@ fn Internet.provide(edit self, request: PeerRequest) -> FakeResponse {
   edit records = @zones.get(request.peer) else panic("it's a provider")
   match request.route {
     ["GET", "v4", "zones", "z", "dns_records"] => {
-      found = records.filter(record => request.query.get("name") == record.name)
+      shown = if request.peer == "bolt" { @stale_listing else records } else { records }
+      found = shown.filter(record => request.query.get("name") == record.name)
       return FakeResponse { body: "\{\"result\":{json.encode(found)}}" }
     }
     ["POST", "v4", "zones", "z", "dns_records"] => {
@@ -251,6 +263,51 @@ test "a failing provider holds up no other, and catches up later" {
     set_peer("acme", :ok)
     wait(2m)
     expect states() == all_current
+  })
+}
+
+// ## Visibility
+
+test "an edit is sent once, and its name lags until the provider lists it" {
+  in_office(() => {
+    Peers.stale_listing = []
+    _ = start_worker()
+    wait(1m)
+    expect saved_status().lagging == ["mail.example.net"]
+    expect states() == "current current unconfirmed"
+
+    Peers.stale_listing = none
+    wait(12s)
+    expect states() == all_current and contents("bolt") == ["8.8.8.8"]
+  })
+}
+
+test "with a resolver, a name lags until DNS has the newest address" {
+  in_office(() => {
+    reconfigure(`"bolt",`, "\"bolt\", \"resolver\": \"{peer_address("dns")}/resolve\",")
+    _ = start_worker()
+    expect states() == "current current propagating"
+
+    Peers.dns_answer = "8.8.8.8"
+    wait(12s)
+    expect states() == all_current
+
+    // A recheck at the provider doesn't make it lag again.
+    set_peer("dns", :down)
+    wait(16m)
+    expect states() == all_current
+
+    move_to("9.9.9.9")
+    wait(2m)
+    expect saved_status().names[2].problem is not none
+
+    set_peer("dns", :ok)
+    wait(1m)
+    expect states() == "current current propagating" and saved_status().names[2].problem is none
+
+    Peers.dns_answer = "9.9.9.9"
+    wait(12s)
+    expect states() == all_current and Peers.edits.size == 5
   })
 }
 

@@ -9,7 +9,14 @@ import ./pacer { Pacer }
 import ./plan { Edit, Listing }
 import ./provider { Provider, Setback }
 
-pub type Publisher { name: Text, api: Provider, pacer: Pacer, timing: Timing, jobs: List<Job> }
+pub type Publisher {
+  name: Text,
+  api: Provider,
+  pacer: Pacer,
+  timing: Timing,
+  has_resolver: Bool,
+  jobs: List<Job>,
+}
 
 pub fn Publisher.new(entry: config.Provider, mark: Str, timing: Timing) -> Publisher {
   jobs = entry.targets.map(target => Job.new(target))
@@ -18,6 +25,7 @@ pub fn Publisher.new(entry: config.Provider, mark: Str, timing: Timing) -> Publi
     api: Provider.new(entry, mark),
     pacer: Pacer.new(entry.limit),
     timing,
+    has_resolver: entry.resolver is not none,
     jobs,
   }
 }
@@ -99,6 +107,7 @@ fn Publisher.reconcile(edit self, index: Int) fails Setback {
       (Progress.unconfirmed, @timing.poll_every)
     }
     :keep_polling => (Progress.unconfirmed, @timing.poll_every)
+    :current if @has_resolver => (Progress.propagating(none), @timing.recheck_every)
     :current => (Progress.current, @timing.recheck_every)
     :blocked => (Progress.blocked, @timing.recheck_every)
   }

@@ -1,0 +1,14 @@
+import ./name { HostName }
+
+fn is_visible(answers: [(Int, Str)]) -> Bool {
+  target = Target { zone: "z", host: HostName("vpn.example.com"), family: :ipv6 }
+  reply = Reply { status: 0, answers: answers.map(((kind, content)) => Answer { kind, content }) }
+  reply.shows_only(target, :v6(0x2a00_0000_0000_0000, 1))
+}
+
+test "an address is visible once DNS gives it and no other" {
+  expect is_visible([(28, "2A00:0::1"), (46, "a signature")])
+  expect not is_visible([])
+  expect not is_visible([(28, "2a00::1"), (28, "2a00::2")])
+  expect not is_visible([(16, "2a00::1")])
+}
