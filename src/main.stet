@@ -37,7 +37,10 @@ fn run(setup: Config, folder: Path) {
 
   status_file = StatusFile { path: "{folder}/status.json", slots }
   with Board = board.State.new() {
+    pauses = status_file.earlier_pauses()
+    for edit each in publishers { each.resume_pause(pauses) }
     status_file.save()
+
     _ = tasks.all(
       () => tasks.each(edit publishers, (_, each) => each.keep_publishing()),
       () => tasks.map(resolvers, each => each.keep_polling(setup.timing.poll_every)),

@@ -402,3 +402,32 @@ test "the status is saved once a full disk has room again" {
     expect saved_status().addresses[0].verdict == "a majority sees 9.9.9.9"
   })
 }
+
+test "a restart doesn't cut a provider's pause short" {
+  in_office(() => {
+    worker = start_throttled_worker()
+    worker.signal(each(:term, :kill))
+    _ = worker.wait_for_exit(1s)
+    _ = start_worker()
+    expect states() == "throttled throttled current"
+    wait(5m)
+    expect new_edits() == ["acme sets 9.9.9.9"] and states() == all_current
+  })
+}
+
+test "a damaged status is reported and replaced" {
+  in_office(() => {
+    write_file("state/status.json", "junk")
+    expect start_worker().stderr().contains("damaged") and states() == all_current
+  })
+}
+
+test "a saved pause that ends in the far future lasts a day" {
+  in_office(() => {
+    write_file("state/status.json", `{"throttled_until":{"acme":"2999-01-01T00:00:00Z"}}`)
+    _ = start_worker()
+    saved = saved_status()
+    expect saved.throttled_until.get("acme") is some(until)
+      and 23h < until - saved.updated_at <= 24h
+  })
+}

@@ -14,6 +14,9 @@ const page_size = 5000
 // This TTL lets the provider choose.
 const automatic_ttl = 1
 
+// A Retry-After beyond this is taken for a mistake.
+pub const longest_pause = 24h
+
 pub type Provider { api: web.Client, mark: Text }
 
 // Only an edit that ends `in_doubt` may have been carried out.
@@ -68,7 +71,7 @@ fn Provider.call(self, path: Url, method: Str, body: web.Body) -> web.Response f
   sent = @api.send(path, request)
   var explanation = ""
   if sent is :response(response) and not response.ok() {
-    retry_after = response.retry_after(Clock.now())
+    retry_after = response.retry_after(Clock.now(), longest_pause)
     if response.status == 429 or (response.status == 503 and retry_after is not none) {
       fail Setback.throttled(retry_after)
     }

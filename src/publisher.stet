@@ -30,6 +30,12 @@ pub fn Publisher.new(entry: config.Provider, mark: Str, timing: Timing) -> Publi
   }
 }
 
+// Carries on with a pause that an earlier run began. The date may have been set back since then.
+pub fn Publisher.resume_pause(edit self, pauses: Map<Text, Moment>) {
+  left = (pauses.get(@name) else return) - Clock.now()
+  if left > 0s { @pause(min(left, provider.longest_pause)) }
+}
+
 // Runs until it's canceled.
 pub fn Publisher.keep_publishing(edit self) {
   // With room for two requests, an edit can follow its listing at once.
@@ -76,11 +82,7 @@ fn Publisher.visit(edit self, index: Int) {
 
 fn Publisher.retry_later(edit self, index: Int, setback: Setback) {
   now = Clock.monotonic()
-  if setback is :throttled(asked) {
-    pause = @pacer.note_throttle(asked, now)
-    Board.note_pause(@name, Clock.now() + pause)
-    Log.line("provider {@name} is throttling, so it's left alone for {pause}")
-  }
+  if setback is :throttled(asked) { @pause(asked) }
 
   wanted = Board.agreed_address(@jobs[index].target.family) else return
   match setback {
@@ -90,6 +92,12 @@ fn Publisher.retry_later(edit self, index: Int, setback: Setback) {
       @report(index, wanted, :failed(reason))
     }
   }
+}
+
+fn Publisher.pause(edit self, asked: Duration?) {
+  length = @pacer.note_throttle(asked, Clock.monotonic())
+  Board.note_pause(@name, Clock.now() + length)
+  Log.line("provider {@name} is throttling, so it's left alone for {length}")
 }
 
 // Lists one target's records and sends at most one edit, so each edit rests on a fresh listing.

@@ -68,6 +68,19 @@ pub fn StatusFile.save(self) {
   io.save(@path, json.pretty(json.encode(status)) + "\n")
 }
 
+// The part of the file that the next run reads.
+data Remembered { throttled_until: Map<Text, Moment> }
+Remembered is Json { is_saved = true }
+
+// The pauses that the last run was in. A damaged file isn't worth leaving the names stale for.
+pub fn StatusFile.earlier_pauses(self) -> Map<Text, Moment> {
+  saved = io.read(@path) catch io.Error { reason: :missing, .. } { return Map() }
+  json.decode<Remembered>(saved).throttled_until catch e {
+    Log.line("the last status is damaged, so any pauses in it are forgotten: {e}")
+    Map()
+  }
+}
+
 // Saves after each change until it's canceled. A failing disk doesn't stop the publishing.
 pub fn StatusFile.keep_saving(self) {
   var saved: Int? = none
