@@ -81,6 +81,13 @@ fn State.hear(edit self, take round: List<Testimony>) -> List<LogLine> {
 }
 
 pub fn State.agreed_address(self, family: Family) -> PublicAddress? {
+  claim if result is some(winner) {
+    2 * @round.count(each => each.family == family and each.seen == some(winner))
+      > @round.count(each => each.family == family)
+  }
+
+  claim if result is some(winner) { not vote.is_private(winner) }
+
   verdict(@round, family).address()
 }
 
@@ -128,6 +135,13 @@ fn State.note_pause(edit self, provider: Str, until: Moment) {
 
 // A finding counts only while the witnesses agree on the address that it's about.
 pub fn State.progress(self, slot: Slot) -> Progress {
+  claim if result is :current {
+    @findings.get(slot) is some(finding)
+      and finding.progress is :current
+      and @agreed_address(slot.target.family) is some(newest)
+      and finding.wanted == newest
+  }
+
   wanted = @agreed_address(slot.target.family) else return :no_address
   @progress_toward(slot, wanted)
 }

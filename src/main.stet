@@ -5,10 +5,14 @@ import sockets
 import tasks
 import ./board { Board, Slot }
 import ./config { Config }
+import ./provider
 import ./publisher { Publisher }
 import ./resolver { Resolver }
 import ./status { StatusFile }
 import ./witness { Witness }
+
+// So the claims on `reconcile` cover every edit.
+claim never uses provider.Provider.apply except [Publisher.reconcile]
 
 // Keeps host names pointed at this office's changing internet addresses.
 data Options {

@@ -30,6 +30,16 @@ fn Listing.points_at(self, record: Record, wanted: Addr) -> Bool {
 // The fewest edits after which none of the worker's records has another address, and the target
 // has this one. Nothing is created beside someone else's record, which would split its traffic.
 pub fn Listing.edits(self, wanted: PublicAddress) -> List<Edit> {
+  claim every change in result { @allows(change, wanted) }
+
+  // One edit for each stale record, which is the least that could mend them all.
+  claim result.size
+    == if @records.any(record => @answers(record)) {
+      @records.count(record => @owns(record) and not @points_at(record, wanted))
+    } else {
+      1
+    }
+
   if not @records.any(record => @answers(record)) { return [:create(wanted)] }
 
   var edits = List<Edit>(), has_address = @records.any(record => @points_at(record, wanted))
@@ -42,6 +52,27 @@ pub fn Listing.edits(self, wanted: PublicAddress) -> List<Edit> {
   }
 
   edits
+}
+
+// What an edit may do, said without the helpers that choose it.
+pub spec fn Listing.allows(self, change: Edit, wanted: Addr) -> Bool {
+  match change {
+    :create(to) => to == wanted and every record in @records {
+      HostName.parse(record.name) != @target.host or record.kind != @target.family.record_type
+    }
+    :update(id, to) => to == wanted and @is_ours_and_stale(id, wanted)
+    :delete(id) => @is_ours_and_stale(id, wanted)
+  }
+}
+
+spec fn Listing.is_ours_and_stale(self, id: Text, wanted: Addr) -> Bool {
+  any record in @records {
+    record.id == id
+      and record.comment == @mark
+      and HostName.parse(record.name) == @target.host
+      and record.kind == @target.family.record_type
+      and address.parse(record.content) != wanted
+  }
 }
 
 // Whether the target leads to this address and nowhere else.

@@ -34,6 +34,8 @@ pub fn Provider.new(entry: config.Provider, mark: Str) -> Provider {
 }
 
 pub fn Provider.list(self, target: Target) -> Listing fails Setback {
+  claim if succeeds { result.target == target and result.mark == @mark }
+
   path: Url = "/zones/{target.zone}/dns_records?name={target.host}&per_page={page_size}"
   page = @call(path, "GET", :empty).parse_json<Page>() catch error.Error(e) {
     fail Setback.refused(e.operator_message())

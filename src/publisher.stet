@@ -102,6 +102,14 @@ fn Publisher.pause(edit self, asked: Duration?) {
 
 // Lists one target's records and sends at most one edit, so each edit rests on a fresh listing.
 fn Publisher.reconcile(edit self, index: Int) fails Setback {
+  claim before Provider.apply(_, target, change) {
+    last Provider.list(_, listed) returned held
+      and listed == target
+      and last Board.agreed_address(family) returned some(newest)
+      and family == target.family
+      and held.allows(change, newest)
+  }
+
   listing = @list(index)
   if @needs_edit(index, listing) {
     if tasks.sleep(@pacer.gap_before_edit) is not :woke or not @wait_for_room(1) { return }

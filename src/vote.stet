@@ -22,6 +22,14 @@ pub fn decide(family: Family, votes: [Addr?]) -> Verdict {
   }
 
   claim if result is :agreed(winner) { not is_private(winner) }
+  claim if result is :not_public(winner) { winner.scope() is not :public }
+  claim if result is :no_majority {
+    every vote in votes {
+      if vote is some(loser) and family_of(loser) == family {
+        2 * votes.count(other => other == some(loser)) <= votes.size
+      }
+    }
+  }
 
   for vote in votes {
     candidate = vote else continue
@@ -39,7 +47,7 @@ pub fn Verdict.address(self) -> PublicAddress? {
 }
 
 // The ranges that would hurt most if they were published, written without the library's help.
-spec fn is_private(candidate: Addr) -> Bool {
+pub spec fn is_private(candidate: Addr) -> Bool {
   match candidate {
     :v4(n) => 0x0a00_0000 <= n <= 0x0aff_ffff  // 10.0.0.0/8
       or 0x6440_0000 <= n <= 0x647f_ffff  // 100.64.0.0/10
