@@ -431,3 +431,39 @@ test "a saved pause that ends in the far future lasts a day" {
       and 23h < until - saved.updated_at <= 24h
   })
 }
+
+// ## Faults
+
+test "whatever fails, the names catch up and other records survive" {
+  set_time_limit(120s)
+  in_office(() => {
+    foreign = vpn_record("1", "A", "4.4.4.4", none)
+    Peers.zones["acme"] = [foreign, vpn_record("2", "A", "5.5.5.5")]
+    worker = simulate(() => start_worker())
+    if worker.exit_code() is not none { _ = start_worker() }
+
+    wait(5m)
+    expect states() == "blocked current current"
+    expect Set.of(contents("acme")) == Set.of(["2a00::1", "4.4.4.4", "8.8.8.8"])
+    expect Set.of(contents("bolt")) == Set.of(["8.8.8.8"])
+    expect Peers.zones.get("acme")?.first() == foreign
+  })
+}
+
+test "lost replies and late work leave no spare record, while the address moves" {
+  in_office(() => {
+    for peer in ["acme", "bolt"] { set_peer(peer, :flaky(40), optional: true) }
+    simulate(only: [], () => {
+      _ = start_worker()
+      for text in ["9.9.9.9", "8.8.8.8"] {
+        move_to(text)
+        wait(1m)
+      }
+    })
+
+    for peer in ["acme", "bolt"] { set_peer(peer, :ok) }
+    wait(5m)
+    expect states() == all_current
+    expect contents("acme") == ["2a00::1", "8.8.8.8"] and contents("bolt") == ["8.8.8.8"]
+  })
+}

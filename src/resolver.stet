@@ -60,7 +60,7 @@ fn Resolver.progress(self, target: Target, wanted: Addr) -> Progress {
 }
 
 fn Resolver.look_up(self, target: Target) -> Reply fails error.Error {
-  reply = @api.get_json<Reply>("/?name={target.host}&type={target.family.record_type}")
+  reply = @api.get_json<Reply>("?name={target.host}&type={target.family.record_type}")
   if reply.status != no_error and reply.status != no_such_name {
     fail error.other("the resolver answered with DNS code {reply.status}")
   }
