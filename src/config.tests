@@ -24,6 +24,8 @@ test "a mistake in the config is refused by name" with scenarios {
     (`"vpn.example.com", "mail.example.com"`, "", "has no names"),
     (`"requests": 5`, `"requests": 0`, "requests"),
     (`"per": 60`, `"per": 1e9`, "at most a year"),
+    ("https://acme", "http://acme", "provider acme needs an https URL"),
+    ("placeholder-token", "placeholder-token ", "a token with no spaces"),
     ("30", "0", "above 0"),
     ("ask_every", "ask_evry", "ask_evry"),
     ("office", " ", "can't be blank"),

@@ -26,7 +26,9 @@ data Page is Json { result: List<Record>, result_info: PageInfo? = none }
 data PageInfo { total_pages: Int = 1 }
 
 pub fn Provider.new(entry: config.Provider, mark: Str) -> Provider {
-  auth = web.bearer_from_secret("{entry.token.expose()}", entry.url)
+  auth = web.bearer_from_secret("{entry.token.expose()}", entry.url) catch _ {
+    fail error.other("provider {entry.name} needs an https URL, and a token with no spaces")
+  }
 
   // Connections that are kept open go dead when the office's address changes.
   network = web.Network { reuse: :never }
