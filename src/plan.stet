@@ -32,10 +32,10 @@ fn Listing.points_at(self, record: Record, wanted: Addr) -> Bool {
 pub fn Listing.edits(self, wanted: PublicAddress) -> List<Edit> {
   claim every change in result { @allows(change, wanted) }
 
-  // One edit for each stale record, which is the least that could mend them all.
+  // An edit mends one record, so no plan could be shorter.
   claim result.size
     == if @records.any(record => @answers(record)) {
-      @records.count(record => @owns(record) and not @points_at(record, wanted))
+      @records.count(record => @is_ours_and_stale(record, wanted))
     } else {
       1
     }
@@ -43,7 +43,9 @@ pub fn Listing.edits(self, wanted: PublicAddress) -> List<Edit> {
   if not @records.any(record => @answers(record)) { return [:create(wanted)] }
 
   var edits = List<Edit>(), has_address = @records.any(record => @points_at(record, wanted))
-  for record in @records {
+  for at, record in @records {
+    invariant edits.size == @records[..at].count(seen => @is_ours_and_stale(seen, wanted))
+
     if @owns(record) and not @points_at(record, wanted) {
       // Providers refuse two records with one address, so a spare one is deleted.
       edits.push(if has_address { :delete(record.id) } else { :update(record.id, wanted) })
@@ -60,19 +62,20 @@ pub spec fn Listing.allows(self, change: Edit, wanted: Addr) -> Bool {
     :create(to) => to == wanted and every record in @records {
       HostName.parse(record.name) != @target.host or record.kind != @target.family.record_type
     }
-    :update(id, to) => to == wanted and @is_ours_and_stale(id, wanted)
-    :delete(id) => @is_ours_and_stale(id, wanted)
+    :update(id, to) => to == wanted and @may_change(id, wanted)
+    :delete(id) => @may_change(id, wanted)
   }
 }
 
-spec fn Listing.is_ours_and_stale(self, id: Text, wanted: Addr) -> Bool {
-  any record in @records {
-    record.id == id
-      and record.comment == @mark
-      and HostName.parse(record.name) == @target.host
-      and record.kind == @target.family.record_type
-      and address.parse(record.content) != wanted
-  }
+spec fn Listing.may_change(self, id: Text, wanted: Addr) -> Bool {
+  any record in @records { record.id == id and @is_ours_and_stale(record, wanted) }
+}
+
+spec fn Listing.is_ours_and_stale(self, record: Record, wanted: Addr) -> Bool {
+  record.comment == @mark
+    and HostName.parse(record.name) == @target.host
+    and record.kind == @target.family.record_type
+    and address.parse(record.content) != wanted
 }
 
 // Whether the target leads to this address and nowhere else.
