@@ -19,3 +19,24 @@
 6. A provider is never called faster than its limit, or sooner than it asked, and an edit that had
    to wait carries the newest address.
 7. The status file never calls a name current until the newest address has been seen there.
+
+## Other rules
+- IPv4 and IPv6 each have their own witnesses and their own majority. A witness that fails, takes
+  over 10 s, redirects or gives the other family's address still counts toward the total.
+- Two witnesses of one family at the same host and port are refused, as one service voting twice.
+- "Private" means anything that isn't public, so multicast and documentation ranges too.
+- Zeros in front of an IPv4 number are padding and not octal, and `::ffff:a.b.c.d` is `a.b.c.d`.
+- Nothing is created beside someone else's record of the same type, or beside a CNAME. A record of
+  the worker's that's already there is still kept up to date.
+- Of several stale records of its own, the worker updates one and deletes the rest. Nothing is
+  deleted because a name left the config or an address was lost.
+- An update changes only the address. A new record gets the provider's automatic TTL.
+- A name's records are listed just before each edit. The API has no conditional edit, so a record
+  that's taken over between those two calls can still be changed. They're back to back, unless the
+  limit is one request per period, or edits were lately throttled, which adds up to a minute.
+- A 429, or a 503 with Retry-After, pauses the whole provider for as long as it asks, up to a day.
+  Other failures delay only that name. Both waits are at least 5 s, doubling to 5 minutes.
+- A pause outlasts a restart, by way of the status file. The count toward the configured limit
+  starts again with each run.
+- Only one worker may use a state folder. If the status can't be saved once it's running, the
+  worker logs that and goes on publishing.
