@@ -34,7 +34,7 @@ pub fn Listing.edits(self, wanted: PublicAddress) -> List<Edit> {
 
   // An edit mends one record, so no plan could be shorter.
   claim result.size
-    == if @records.any(record => @answers(record)) {
+    == if @records.any(record => @is_address_record(record) or @is_alias(record)) {
       @records.count(record => @is_ours_and_stale(record, wanted))
     } else {
       1
@@ -56,12 +56,12 @@ pub fn Listing.edits(self, wanted: PublicAddress) -> List<Edit> {
   edits
 }
 
-// What an edit may do, said without the helpers that choose it.
+// What an edit may do. The spec functions here use none of the planner's helpers, so that a slip in
+// one of those can't change the claims too.
 pub spec fn Listing.allows(self, change: Edit, wanted: Addr) -> Bool {
   match change {
-    :create(to) => to == wanted and every record in @records {
-      HostName.parse(record.name) != @target.host or record.kind != @target.family.record_type
-    }
+    :create(to) => to == wanted
+      and every record in @records { not @is_address_record(record) and not @is_alias(record) }
     :update(id, to) => to == wanted and @may_change(id, wanted)
     :delete(id) => @may_change(id, wanted)
   }
@@ -72,14 +72,29 @@ spec fn Listing.may_change(self, id: Text, wanted: Addr) -> Bool {
 }
 
 spec fn Listing.is_ours_and_stale(self, record: Record, wanted: Addr) -> Bool {
-  record.comment == @mark
-    and HostName.parse(record.name) == @target.host
-    and record.kind == @target.family.record_type
-    and address.parse(record.content) != wanted
+  record.comment == @mark and @is_address_record(record) and address.parse(record.content) != wanted
+}
+
+spec fn Listing.is_address_record(self, record: Record) -> Bool {
+  HostName.parse(record.name) == @target.host and record.kind == @target.family.record_type
+}
+
+spec fn Listing.is_alias(self, record: Record) -> Bool {
+  HostName.parse(record.name) == @target.host and record.kind == "CNAME"
+}
+
+// The name has a record with this address, none with another, and no CNAME.
+pub spec fn Listing.shows_only(self, wanted: Addr) -> Bool {
+  (any record in @records { @is_address_record(record) }) and every record in @records {
+    not @is_alias(record)
+      and (if @is_address_record(record) { address.parse(record.content) == wanted })
+  }
 }
 
 // Whether the target leads to this address and nowhere else.
 pub fn Listing.is_current(self, wanted: Addr) -> Bool {
+  claim result == @shows_only(wanted)
+
   @records.any(record => @answers(record))
     and @records.all(record => not @answers(record) or @points_at(record, wanted))
 }

@@ -37,6 +37,16 @@ test "someone else's record is neither changed nor joined" {
   expect held.edits(office) == [] and not held.is_current(office)
 }
 
+test "a name isn't current while anything there leads elsewhere" {
+  other = each(theirs("2", "9.9.9.9"), ours("2", "junk"), Record {
+    ..theirs("2", "8.8.8.8"),
+    kind: "CNAME",
+  })
+
+  expect listing([ours("1", "8.8.8.8")]).is_current(office)
+  expect not listing([ours("1", "8.8.8.8"), other]).is_current(office)
+}
+
 test "records of other names and types are ignored, even with the mark" {
   held = listing([
     Record { ..ours("1", "9.9.9.9"), name: "www.example.com" },
