@@ -27,7 +27,10 @@ pub fn Job.due_at(self, wanted: Addr) -> MonotonicTime {
 }
 
 pub fn Job.next_step(self, listing: Listing, wanted: PublicAddress, now: MonotonicTime) -> Step {
-  claim if result is :send(change) { listing.allows(change, wanted) }
+  claim if result is :send(change) {
+    listing.allows(change, wanted) and listing.has_address_after([change], wanted)
+  }
+
   claim if result is :current { listing.shows_only(wanted) }
 
   // Acting on a listing that lacks the last edit could repeat that edit, or be undone by it.

@@ -11,7 +11,13 @@ pub Record is Json { kind as "type" }
 pub type Edit = create(PublicAddress) | update(id: Text, PublicAddress) | delete(id: Text)
 
 // What a provider holds for one target. Records with `mark` as their comment are the worker's.
-pub data Listing { target: Target, mark: Text, records: List<Record> }
+pub data Listing { target: Target, mark: Text, records: Records }
+
+// An edit names its record by id, so it could reach the wrong one of two that shared an id.
+pub type Records = List<Record>
+  where every i in 0..it.size {
+    every j in 0..i { it[i].id != it[j].id }
+  }
 
 // Whether someone who looks the target up may be answered by this record.
 fn Listing.answers(self, record: Record) -> Bool {
@@ -40,15 +46,37 @@ pub fn Listing.edits(self, wanted: PublicAddress) -> List<Edit> {
       1
     }
 
+  // None of the worker's records is left with another address.
+  claim every record in @records {
+    if @is_ours_and_stale(record, wanted) {
+      result.has(:update(record.id, wanted)) or result.has(:delete(record.id))
+    }
+  }
+
+  // The name has the address from the first edit on, so the plan can be cut short anywhere.
+  claim every sent in 1..=result.size { @has_address_after(result[..sent], wanted) }
+
   if not @records.any(record => @answers(record)) { return [:create(wanted)] }
 
   var edits = List<Edit>(), has_address = @records.any(record => @points_at(record, wanted))
+
+  // The position of a record that has the address, or that the first edit gives it to.
+  spec var keeper = @records.find_where(record => @points_at(record, wanted)) else 0
   for at, record in @records {
     invariant edits.size == @records[..at].count(seen => @is_ours_and_stale(seen, wanted))
+    invariant has_address or edits.is_empty()
+    invariant if has_address {
+      0 <= keeper < @records.size
+        and @is_address_record(@records[keeper])
+        and not edits.has(:delete(@records[keeper].id))
+        and (address.parse(@records[keeper].content) == wanted
+          or (keeper < at and edits.size > 0 and edits[0] == :update(@records[keeper].id, wanted)))
+    }
 
     if @owns(record) and not @points_at(record, wanted) {
       // Providers refuse two records with one address, so a spare one is deleted.
       edits.push(if has_address { :delete(record.id) } else { :update(record.id, wanted) })
+      spec keeper = if has_address { keeper } else { at }
       has_address = true
     }
   }
@@ -68,7 +96,18 @@ pub spec fn Listing.allows(self, change: Edit, wanted: Addr) -> Bool {
 }
 
 spec fn Listing.may_change(self, id: Text, wanted: Addr) -> Bool {
-  any record in @records { record.id == id and @is_ours_and_stale(record, wanted) }
+  (any record in @records { record.id == id }) and every record in @records {
+    if record.id == id { @is_ours_and_stale(record, wanted) }
+  }
+}
+
+// Whether the name has a record with this address, once the provider has carried out these edits.
+pub spec fn Listing.has_address_after(self, edits: [Edit], wanted: PublicAddress) -> Bool {
+  edits.has(:create(wanted)) or any record in @records {
+    @is_address_record(record)
+      and not edits.has(:delete(record.id))
+      and (address.parse(record.content) == wanted or edits.has(:update(record.id, wanted)))
+  }
 }
 
 spec fn Listing.is_ours_and_stale(self, record: Record, wanted: Addr) -> Bool {

@@ -5,7 +5,7 @@ import json { Json }
 import web
 import ./config
 import ./name { Target }
-import ./plan { Edit, Listing, Record }
+import ./plan { Edit, Listing, Record, Records }
 
 // More records than DNS can serve for one name, so a listing never has to be pieced together from
 // pages that shift while they're read.
@@ -47,7 +47,9 @@ pub fn Provider.list(self, target: Target) -> Listing fails Setback {
     fail Setback.refused("the provider listed only some of this name's records")
   }
 
-  Listing { target, mark: @mark, records: page.result }
+  records =
+    Records.of(page.result) else fail Setback.refused("the provider listed two records with one id")
+  Listing { target, mark: @mark, records }
 }
 
 pub fn Provider.apply(self, target: Target, change: Edit) fails Setback {

@@ -51,6 +51,14 @@ test "a broken or partial listing isn't taken for an empty one" {
   }
 }
 
+test "a listing in which two records share an id is refused" {
+  record = Record { id: "7", name: "vpn.example.com", kind: "A", content: "9.9.9.9" }
+  records: List<Record> = [record, Record { ..record, comment: "mine" }]
+  with Http = web.FakeHttp { replies: [web.reply(200, "\{\"result\":{json.encode(records)}}")] } {
+    expect acme().list(vpn) fails Setback.refused(_)
+  }
+}
+
 test "a setback says whether the edit may have been made" {
   refusal = web.reply(400, `{"errors":[{"message":"zone is locked"}]}`)
   with Http = web.FakeHttp { replies: [web.reply(429), web.reply(500), :timed_out, refusal] } {

@@ -108,6 +108,7 @@ fn Publisher.reconcile(edit self, index: Int) fails Setback {
       and last Board.agreed_address(family) returned some(newest)
       and family == target.family
       and held.allows(change, newest)
+      and held.has_address_after([change], newest)
   }
 
   listing = @list(index)
