@@ -30,6 +30,8 @@
   the worker's that's already there is still kept up to date.
 - Of several stale records of its own, the worker updates one and deletes the rest. Nothing is
   deleted because a name left the config or an address was lost.
+- A listing counts as failed if its body reports a failure, even with status 200, if it leaves
+  records out, or if two of its records share an id. Nothing is edited on its word.
 - An update changes only the address. A new record gets the provider's automatic TTL.
 - A name's records are listed just before each edit. The API has no conditional edit, so a record
   that's taken over between those two calls can still be changed. They're back to back, unless the

@@ -22,6 +22,8 @@ shared type Internet {
   edits_checked: Size = 0,
   // While this is set, bolt lists these in place of its records.
   stale_listing: List<Record>? = none,
+  // While this is set, a listing has status 200 and a body that says it failed.
+  fails_listings: Bool = false,
   dns_answer: Text = "",
   // When acme was called, and how it throttles.
   calls: List<Moment> = [],
@@ -70,6 +72,10 @@ fn Internet.provide(edit self, request: PeerRequest) -> FakeResponse {
   edit records = @zones.get(request.peer) else panic("it's a provider")
   match request.route {
     ["GET", "v4", "zones", "z", "dns_records"] => {
+      if @fails_listings {
+        return FakeResponse { body: `{"success":false,"result":[]}` }
+      }
+
       shown = if request.peer == "bolt" { @stale_listing else records } else { records }
       found = shown.filter(record => request.query.get("name") == record.name)
       return FakeResponse { body: "\{\"result\":{json.encode(found)}}" }
@@ -240,6 +246,19 @@ test "only the worker's own stale records are edited" {
     expect new_edits() == ["acme deletes 5", "acme sets 8.8.8.8", "bolt creates 8.8.8.8"]
     expect Peers.zones.get("acme") == kept + [vpn_record("4", "A", "8.8.8.8")]
     expect states() == "blocked current current" and saved_status().lagging == ["vpn.example.com"]
+  })
+}
+
+test "nothing is created on the word of a listing that failed" {
+  in_office(() => {
+    Peers.zones["acme"] = [vpn_record("1", "A", "4.4.4.4", none)]
+    Peers.fails_listings = true
+    _ = start_worker()
+    expect new_edits() == [] and states() == "failed failed failed"
+
+    Peers.fails_listings = false
+    wait(2m)
+    expect contents("acme") == ["2a00::1", "4.4.4.4"] and states() == "blocked current current"
   })
 }
 

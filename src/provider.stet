@@ -23,7 +23,7 @@ pub type Provider { api: web.Client, mark: Text }
 pub type Setback = throttled(retry_after: Duration?) | refused(Text) | in_doubt(Text)
 
 data Page is Json { result: List<Record>, result_info: PageInfo? = none }
-data PageInfo { total_pages: Int = 1 }
+data PageInfo { total_pages: Int = 1, total_count: Int = 0 }
 
 pub fn Provider.new(entry: config.Provider, mark: Str) -> Provider {
   auth = web.bearer_from_secret("{entry.token.expose()}", entry.url) catch _ {
@@ -39,11 +39,14 @@ pub fn Provider.list(self, target: Target) -> Listing fails Setback {
   claim if succeeds { result.target == target and result.mark == @mark }
 
   path: Url = "/zones/{target.zone}/dns_records?name={target.host}&per_page={page_size}"
-  page = @call(path, "GET", :empty).parse_json<Page>() catch error.Error(e) {
+  response = @call(path, "GET", :empty)
+  if failure_in_body(response) is some(reason) { fail Setback.refused(reason) }
+  page = response.parse_json<Page>() catch error.Error(e) {
     fail Setback.refused(e.operator_message())
   }
 
-  if page.result_info is some(info) and info.total_pages > 1 {
+  if page.result_info is some(info)
+      and (info.total_pages > 1 or info.total_count > page.result.size) {
     fail Setback.refused("the provider listed only some of this name's records")
   }
 
@@ -54,7 +57,7 @@ pub fn Provider.list(self, target: Target) -> Listing fails Setback {
 
 pub fn Provider.apply(self, target: Target, change: Edit) fails Setback {
   records: Url = "/zones/{target.zone}/dns_records"
-  _ = match change {
+  response = match change {
     :create(to) => {
       record = json.object()
         .put("type", target.family.record_type)
@@ -69,6 +72,8 @@ pub fn Provider.apply(self, target: Target, change: Edit) fails Setback {
       @call("{records}/{id}", "PATCH", :json(json.object().put("content", "{to}").finish()))
     :delete(id) => @call("{records}/{id}", "DELETE", :empty)
   }
+
+  if failure_in_body(response) is some(reason) { fail Setback.in_doubt(reason) }
 }
 
 fn Provider.call(self, path: Url, method: Str, body: web.Body) -> web.Response fails Setback {
@@ -88,6 +93,18 @@ fn Provider.call(self, path: Url, method: Str, body: web.Body) -> web.Response f
   sent.require_success(request) catch e {
     reason = e.operator_message() + explanation
     fail if e.had_no_effect() { Setback.refused(reason) } else { Setback.in_doubt(reason) }
+  }
+}
+
+// A response can report a failure in its body even though its status is 200.
+fn failure_in_body(response: web.Response) -> Text? {
+  document = response.json() catch _ { return none }
+  success = document.at("success")
+  if (success.has_value() and success.as_bool() != true)
+      or document.at("errors").item(0).has_value() {
+    "the provider says that the call failed: {first_error(response) else "it gave no reason"}"
+  } else {
+    none
   }
 }
 

@@ -38,6 +38,13 @@ test "a listing may have fields that the worker doesn't know" {
   }
 }
 
+test "a listing that says it succeeded may be empty" {
+  body = `{"success":true,"errors":[],"result":[],"result_info":{"total_pages":0,"total_count":0}}`
+  with Http = web.FakeHttp { replies: [web.reply(200, body)] } {
+    expect acme().list(vpn).records == []
+  }
+}
+
 test "a broken or partial listing isn't taken for an empty one" {
   body = each(
     "",
@@ -45,6 +52,10 @@ test "a broken or partial listing isn't taken for an empty one" {
     `{"result":null}`,
     `{"result":[`,
     `{"result":[],"result_info":{"total_pages":2}}`,
+    `{"result":[],"result_info":{"total_count":1}}`,
+    `{"success":false,"result":[]}`,
+    `{"success":"false","result":[]}`,
+    `{"errors":[{"code":1000}],"result":[]}`,
   )
   with Http = web.FakeHttp { replies: [web.reply(200, body)] } {
     expect acme().list(vpn) fails Setback.refused(_)
@@ -68,6 +79,15 @@ test "a setback says whether the edit may have been made" {
     expect api.apply(vpn, :delete("7")) fails :in_doubt(_)
     var reason = ""
     api.apply(vpn, :delete("7")) catch :refused(given) { reason = given }
+    expect reason.ends_with("zone is locked")
+  }
+}
+
+test "an edit whose status and body disagree is in doubt" {
+  body = `{"success":false,"errors":[{"message":"zone is locked"}]}`
+  with Http = web.FakeHttp { replies: [web.reply(200, body)] } {
+    var reason = ""
+    acme().apply(vpn, :delete("7")) catch :in_doubt(given) { reason = given }
     expect reason.ends_with("zone is locked")
   }
 }
