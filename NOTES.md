@@ -9,6 +9,10 @@
   config names a resolver.
 - **Does an agreement last?** Only until the witnesses are next asked. If they then disagree, edits
   that were still owed wait too.
+- **What about a provider that can't take two calls together?** Its limit forces a wait between a
+  listing and the edit, and the API has no conditional edit, so rules 4 and 6 can't both be kept
+  while it's published to. The worker keeps the rules and leaves the names lagging, unless the
+  operator accepts that risk for the provider with `edits_may_wait`.
 
 ## Rules that must always hold
 1. An address is published only when more than half of the configured witnesses agree on it.
@@ -33,9 +37,7 @@
 - A listing counts as failed if its body reports a failure, even with status 200, if it leaves
   records out, or if two of its records share an id. Nothing is edited on its word.
 - An update changes only the address. A new record gets the provider's automatic TTL.
-- A name's records are listed just before each edit. The API has no conditional edit, so a record
-  that's taken over between those two calls can still be changed. They're back to back, unless the
-  limit is one request per period, or edits were lately throttled, which adds up to a minute.
+- A name's records are listed just before each edit, and again after an edit is throttled.
 - A 429, or a 503 with Retry-After, pauses the whole provider for as long as it asks, up to a day.
   Other failures delay only that name. Both waits are at least 5 s, doubling to 5 minutes.
 - A pause outlasts a restart, by way of the status file. The count toward the configured limit

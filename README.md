@@ -41,6 +41,11 @@ start. The config holds your tokens, so keep it private, and outside the state f
   hosts that have only the one family, since a witness sees whichever the connection used.
 - A **provider** has Cloudflare's v4 API for DNS records. It gets at most `requests` calls in any
   `per` seconds.
+- An edit follows its listing at once, so `requests` has to be 2 or more. The API has no conditional
+  edit, so a record that's taken over while those two calls are on their way can still be changed.
+  If a provider can't take two calls together, give it `"edits_may_wait": true`, or its names stay
+  `throttled`. An edit then waits for the limit, and for up to a minute if edits were lately
+  throttled. **A record that someone takes over during that wait is overwritten.**
 - The worker **owns** the A and AAAA records of these names whose comment is
   `address-publisher:main-office`, after `owner`. It marks those that it creates. To hand it an
   existing record, give that record the comment.

@@ -25,6 +25,7 @@ pub data Provider {
   url: Url,
   token: settings.Secret,
   limit: WindowLimit,
+  edits_may_wait: Bool,
   resolver: Url?,
   targets: List<Target>,
 }
@@ -51,6 +52,7 @@ data ProviderEntry {
   url: Setting,
   token: Setting,
   limit: LimitEntry,
+  edits_may_wait: Bool = false,
   resolver: Setting? = none,
   zones: List<ZoneEntry>,
 }
@@ -82,6 +84,12 @@ fn Config.check(self) {
 
   for provider in @providers {
     if provider.targets.is_empty() { fail invalid("provider {provider.name} has no names") }
+    if provider.limit.n == 1 and not provider.edits_may_wait {
+      fail invalid(
+        "provider {provider.name} needs a limit of 2 requests or more, so that an edit can follow its listing at once. Or set edits_may_wait, and a record that's taken over during the wait may be overwritten"
+      )
+    }
+
     refuse_repeats("name", provider.targets.map(target => "{target}"))
     for target in provider.targets {
       if not @witnesses.any(witness => witness.family == target.family) {
@@ -110,6 +118,7 @@ fn ProviderEntry.checked(self) -> Provider {
     url: checked_url(@url, "provider {@name}"),
     token: settings.Secret.of(@token),
     limit: WindowLimit { n: @limit.requests, per: @limit.per },
+    edits_may_wait: @edits_may_wait,
     resolver: @resolver.map(setting => checked_url(setting, "the resolver of {@name}")),
     targets: @zones.flat_map(
       zone => zone.targets(:ipv4, zone.ipv4) + zone.targets(:ipv6, zone.ipv6)

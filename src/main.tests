@@ -28,8 +28,12 @@ shared type Internet {
   // When acme was called, and how it throttles.
   calls: List<Moment> = [],
   throttles_next: Text? = none,  // a method
+  burst: Size = 1,               // the most calls that it takes within `min_gap`
   min_gap: Duration = 0s,
   closed_until: Moment = Moment.epoch(),
+  // Once this is set, Ann takes over acme's records a second after they're next listed.
+  ann_is_watching: Bool = false,
+  ann_takes_over_at: Moment? = none,
 }
 
 Internet is Peers {
@@ -57,7 +61,8 @@ fn Internet.resolve(self, request: PeerRequest) -> FakeResponse {
 
 fn Internet.throttle(edit self, request: PeerRequest) -> FakeResponse? {
   expect request.at >= @closed_until  // Retry-After is always obeyed.
-  is_too_soon = @calls.last() is some(previous) and request.at - previous < @min_gap
+  is_too_soon =
+    @calls.get(@calls.size - @burst) is some(previous) and request.at - previous < @min_gap
   @calls.push(request.at)
   if is_too_soon { return FakeResponse { status: 429 } }
   if @throttles_next != request.route[0] { return none }
@@ -69,6 +74,7 @@ fn Internet.throttle(edit self, request: PeerRequest) -> FakeResponse? {
 
 fn Internet.provide(edit self, request: PeerRequest) -> FakeResponse {
   expect request.header("authorization") == "Bearer {request.peer}-placeholder"
+  if request.peer == "acme" { @let_ann_act(request) }
   edit records = @zones.get(request.peer) else panic("it's a provider")
   match request.route {
     ["GET", "v4", "zones", "z", "dns_records"] => {
@@ -106,6 +112,14 @@ fn Internet.provide(edit self, request: PeerRequest) -> FakeResponse {
   }
 
   FakeResponse {}
+}
+
+fn Internet.let_ann_act(edit self, request: PeerRequest) {
+  if @ann_takes_over_at is some(at) and at <= request.at {
+    for edit record in @zones.get_or_insert("acme", []) { record.comment = "Ann's" }
+  }
+
+  if @ann_is_watching and @ann_takes_over_at is none { @ann_takes_over_at = request.at + 1s }
 }
 
 fn vpn_record(id: Str, kind: Str, content: Str, comment: Text? = mark) -> Record {
@@ -167,6 +181,12 @@ fn reconfigure(from: Str, to: Str) {
   expect text.contains(from)
   write_file("c.json", text.replace(from, to))
 }
+
+fn limit_acme(requests: Int, seconds: Int) {
+  reconfigure(`"requests": 100, "per": 60`, "\"requests\": {requests}, \"per\": {seconds}")
+}
+
+fn let_acmes_edits_wait() { reconfigure(`"acme",`, `"acme", "edits_may_wait": true,`) }
 
 // Starts the worker, and gives it time to publish.
 fn start_worker() -> HostProcess {
@@ -374,10 +394,51 @@ test "a record that someone takes over during a pause is left to them" {
   })
 }
 
-test "a provider is called no faster than its limit" {
-  limit = each(1, 2, 3)
+// In the next two tests, the fake provider fails the test if it gets an edit to a record of Ann's.
+test "an edit doesn't wait for the limit once its record has been listed" {
+  limit = each(2, 3)
   in_office(() => {
-    reconfigure(`"requests": 100`, "\"requests\": {limit}")
+    limit_acme(limit, 3)
+    Peers.zones["acme"] = [vpn_record("1", "A", "5.5.5.5"), vpn_record("2", "AAAA", "2a00::5")]
+    Peers.ann_is_watching = true
+    _ = start_worker()
+    expect contents("acme") == ["2a00::5", "8.8.8.8"] and states() == "current blocked current"
+  })
+}
+
+test "an edit that was throttled doesn't wait once its record has been listed again" {
+  in_office(() => {
+    _ = start_throttled_worker()
+    Peers.ann_is_watching = true
+    wait(6m)
+    expect new_edits() == ["acme sets 9.9.9.9"] and states() == all_current
+  })
+}
+
+test "a limit that would hold up every edit is refused, unless edits may wait" {
+  in_office(() => {
+    limit_acme(1, 3)
+    run = run_command(arguments)
+    expect run.exit_code == 2 and run.stderr.contains("edits_may_wait") and Peers.calls == []
+  })
+}
+
+test "a provider that throttles every edit that follows a listing is sent no later one" {
+  in_office(() => {
+    Peers.min_gap = 2s
+    Peers.zones["acme"] = [vpn_record("1", "A", "5.5.5.5")]
+    Peers.ann_is_watching = true
+    _ = start_worker()
+    wait(9m)
+    expect contents("acme") == ["5.5.5.5"] and states() == "blocked throttled current"
+  })
+}
+
+test "a provider is called no faster than its limit" {
+  (limit, edits_may_wait) = each((1, true), (2, true), (2, false), (3, false))
+  in_office(() => {
+    limit_acme(limit, 60)
+    if edits_may_wait { let_acmes_edits_wait() }
     _ = start_worker()
     wait(6m)
     expect states() == all_current and Peers.calls.size == 6
@@ -385,9 +446,20 @@ test "a provider is called no faster than its limit" {
   })
 }
 
-test "a provider that's stricter than its configured limit still gets its edits" {
+test "a provider that's stricter than its configured limit gets edits that may wait" {
   in_office(() => {
+    let_acmes_edits_wait()
     Peers.min_gap = each(1s, 15s)
+    _ = start_worker()
+    wait(9m)
+    expect states() == all_current
+  })
+}
+
+test "a stricter provider that takes two calls together gets its edits with no wait" {
+  in_office(() => {
+    Peers.burst = each(2, 3)
+    Peers.min_gap = each(15s, 1m)
     _ = start_worker()
     wait(9m)
     expect states() == all_current

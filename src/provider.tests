@@ -9,7 +9,8 @@ fn acme() -> Provider {
     name: "acme",
     url: "https://acme.example/v4",
     token: settings.Secret.of("placeholder-token"),
-    limit: rate_limit.WindowLimit { n: 1, per: 1s },
+    limit: rate_limit.WindowLimit { n: 2, per: 1s },
+    edits_may_wait: false,
     resolver: none,
     targets: [vpn],
   }

@@ -15,6 +15,7 @@ pub type Publisher {
   pacer: Pacer,
   timing: Timing,
   has_resolver: Bool,
+  edits_may_wait: Bool,
   jobs: List<Job>,
 }
 
@@ -26,6 +27,7 @@ pub fn Publisher.new(entry: config.Provider, mark: Str, timing: Timing) -> Publi
     pacer: Pacer.new(entry.limit),
     timing,
     has_resolver: entry.resolver is not none,
+    edits_may_wait: entry.edits_may_wait,
     jobs,
   }
 }
@@ -112,9 +114,7 @@ fn Publisher.reconcile(edit self, index: Int) fails Setback {
   }
 
   listing = @list(index)
-  if @needs_edit(index, listing) {
-    if tasks.sleep(@pacer.gap_before_edit) is not :woke or not @wait_for_room(1) { return }
-  }
+  if @edits_may_wait and @needs_edit(index, listing) and not @wait_before_edit() { return }
 
   // The address is read after the last wait, so that an edit has the newest one.
   wanted = Board.agreed_address(listing.target.family) else return
@@ -131,6 +131,12 @@ fn Publisher.reconcile(edit self, index: Int) fails Setback {
 
   @jobs[index].note_visit(wanted, Clock.monotonic(), again_in)
   @report(index, wanted, progress)
+}
+
+// The listing goes stale meanwhile, so this is only for a provider that can't take two calls
+// together. Returns false if it was canceled.
+fn Publisher.wait_before_edit(self) -> Bool {
+  tasks.sleep(@pacer.gap_before_edit) is :woke and @wait_for_room(1)
 }
 
 fn Publisher.needs_edit(self, index: Int, listing: Listing) -> Bool {
