@@ -11,8 +11,16 @@ import ./resolver { Resolver }
 import ./status { StatusFile }
 import ./witness { Witness }
 
-// So the claims on `reconcile` cover every edit.
+// So the claims on `reconcile` cover every call to a provider.
+claim never uses provider.Provider.list except [Publisher.reconcile]
 claim never uses provider.Provider.apply except [Publisher.reconcile]
+
+claim never uses network except [
+  provider.Provider.list,
+  provider.Provider.apply,
+  Witness.ask,
+  Resolver.look_up,
+]
 
 // Keeps host names pointed at this office's changing internet addresses.
 data Options {

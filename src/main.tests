@@ -385,6 +385,19 @@ test "a throttled edit is dropped if the address comes back or loses its majorit
   })
 }
 
+test "an edit that waits for the limit has the address that's agreed when the wait ends" {
+  (sight, expected) = each(("9.9.9.9", "9.9.9.9"), ("unknown", "5.5.5.5"))
+  in_office(() => {
+    limit_acme(1, 100)
+    let_acmes_edits_wait()
+    Peers.zones["acme"] = [vpn_record("1", "A", "5.5.5.5")]
+    _ = start_worker()
+    move_to(sight)
+    wait(80s)
+    expect contents("acme") == [expected] and not new_edits().has("acme sets 8.8.8.8")
+  })
+}
+
 test "a record that someone takes over during a pause is left to them" {
   in_office(() => {
     _ = start_throttled_worker()

@@ -18,6 +18,8 @@ const automatic_ttl = 1
 pub const longest_pause = 24h
 
 pub type Provider { api: web.Client, mark: Text }
+  // The client would wait for either, and its retries wouldn't be counted.
+  claim @api.retry is none and @api.max_rate is none
 
 // Only an edit that ends `in_doubt` may have been carried out.
 pub type Setback = throttled(retry_after: Duration?) | refused(Text) | in_doubt(Text)
@@ -37,6 +39,8 @@ pub fn Provider.new(entry: config.Provider, mark: Str) -> Provider {
 
 pub fn Provider.list(self, target: Target) -> Listing fails Setback {
   claim if succeeds { result.target == target and result.mark == @mark }
+  claim before Provider.call(_, _, method, _) { method == "GET" }
+  claim web.Client.send.calls.size <= 1
 
   path: Url = "/zones/{target.zone}/dns_records?name={target.host}&per_page={page_size}"
   response = @call(path, "GET", :empty)
@@ -56,6 +60,8 @@ pub fn Provider.list(self, target: Target) -> Listing fails Setback {
 }
 
 pub fn Provider.apply(self, target: Target, change: Edit) fails Setback {
+  claim web.Client.send.calls.size <= 1
+
   records: Url = "/zones/{target.zone}/dns_records"
   response = match change {
     :create(to) => {

@@ -1,6 +1,7 @@
 // Keeps one provider's names pointed at the agreed addresses. Each provider has a task of its own,
 // so a slow one holds up no other.
 import tasks
+import web
 import ./address { Family, PublicAddress }
 import ./board { Board, Finding, Progress, Slot }
 import ./config { Timing }
@@ -17,6 +18,8 @@ pub type Publisher {
   has_resolver: Bool,
   edits_may_wait: Bool,
   jobs: List<Job>,
+  // Lines for the log. Writing one can block, so they're held until the visit is over.
+  news: List<LogLine> = [],
 }
 
 pub fn Publisher.new(entry: config.Provider, mark: Str, timing: Timing) -> Publisher {
@@ -74,12 +77,14 @@ fn Publisher.earliest_job(self) -> (Int, MonotonicTime)? {
 }
 
 fn Publisher.visit(edit self, index: Int) {
-  @reconcile(index) catch setback {
-    if not tasks.is_canceled() { @retry_later(index, setback) }
-    return
+  var setback: Setback? = none
+  @reconcile(index) catch e { setback = e }
+  match setback {
+    none => @pacer.note_unthrottled_visit()
+    some(e) => if not tasks.is_canceled() { @retry_later(index, e) }
   }
 
-  @pacer.note_unthrottled_visit()
+  for line in replace(edit @news, []) { Log.line(line) }
 }
 
 fn Publisher.retry_later(edit self, index: Int, setback: Setback) {
@@ -113,10 +118,26 @@ fn Publisher.reconcile(edit self, index: Int) fails Setback {
       and held.has_address_after([change], newest)
   }
 
+  // The address is read after every wait, so nothing can hold up the edit that carries it.
+  claim before Provider.apply(_, _, _) {
+    (after Provider.list returned _ { Board.agreed_address called })
+      and (after Publisher.wait_before_edit returned _ { Board.agreed_address called })
+  }
+
+  // Nothing comes between a listing and its edit, unless the operator has allowed that.
+  claim if not old @edits_may_wait { Publisher.wait_before_edit never called }
+  claim Provider.list.calls.size <= 1 and Provider.apply.calls.size <= 1
+
+  // It has no other way to wait. The board's methods can wake tasks, but can't wait.
+  claim never uses tasks except [web.Client.send, Publisher.wait_before_edit, Board.report]
+  claim never uses Timer
+  claim never uses files
+  claim never uses Log except [web.Client.send]
+  claim never uses Stdout
+
   listing = @list(index)
   if @edits_may_wait and @needs_edit(index, listing) and not @wait_before_edit() { return }
 
-  // The address is read after the last wait, so that an edit has the newest one.
   wanted = Board.agreed_address(listing.target.family) else return
   (progress, again_in) = match @jobs[index].next_step(listing, wanted, Clock.monotonic()) {
     :send(change) => {
@@ -171,7 +192,7 @@ fn Publisher.send(edit self, index: Int, change: Edit, wanted: PublicAddress) fa
   if setback is some(e) { fail e }
 }
 
-fn Publisher.report(self, index: Int, wanted: PublicAddress, progress: Progress) {
+fn Publisher.report(edit self, index: Int, wanted: PublicAddress, progress: Progress) {
   slot = Slot { provider: @name, target: @jobs[index].target }
-  if Board.report(slot, Finding { wanted, progress }) is some(news) { Log.line(news) }
+  if Board.report(slot, Finding { wanted, progress }) is some(line) { @news.push(line) }
 }
