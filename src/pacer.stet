@@ -1,36 +1,46 @@
 // Decides when one provider may next be called.
 import backoff
-import rate_limit { Window, WindowLimit }
+import rate_limit { WindowLimit }
+import ./tally { Tally }
 
 pub type Pacer {
-  limit: WindowLimit,
-  window: Window,
+  calls: Tally,
   paused_until: MonotonicTime,
   throttles: Int = 0,  // in a row
   pub readonly gap_before_edit: Duration = 0s,
 }
 
 pub fn Pacer.new(limit: WindowLimit) -> Pacer {
-  Pacer { limit, window: Window.new(), paused_until: MonotonicTime.distant_past() }
+  Pacer { calls: Tally.new(limit), paused_until: MonotonicTime.distant_past() }
 }
 
 // Returns none if this many requests may go now, or as many as the limit ever allows. Otherwise it
 // returns how long to wait before asking again.
 pub fn Pacer.delay(self, requests: Int, now: MonotonicTime) -> Duration? {
+  claim if result is none { now >= @paused_until }
+  claim if result is none and now >= @calls.last_call_at {
+    @calls.recent_calls(now) + min(requests, @calls.limit.n) <= @calls.limit.n
+  }
+
   if now < @paused_until { return @paused_until - now }
-  if @window.remaining(@limit, now) >= min(requests, @limit.n) { return none }
-  @window.time_until_refill(@limit, now)
+  if @calls.room(now) >= min(requests, @calls.limit.n) { return none }
+  @calls.time_until_more_room(now)
 }
 
 // A request is counted when it has ended, which is after the provider counted it. So delays on the
 // way can't bring requests closer together than the limit allows.
 pub fn Pacer.count_request(edit self, now: MonotonicTime) {
-  if @window.try_take(@limit, now) is not :allowed { panic("a request was sent out of turn") }
+  claim @calls.ends == old @calls.ends + [now]
+
+  @calls.count(now)
 }
 
 // Stops all calls for as long as the provider asked, or longer if it keeps throttling, and returns
 // how long that is.
 pub fn Pacer.note_throttle(edit self, asked: Duration?, now: MonotonicTime) -> Duration {
+  claim if asked is some(length) { @paused_until >= now + length }
+  claim @paused_until == now + result
+
   @throttles += 1
   pause = max(asked else 0s, backoff.delay_after(@throttles, 5s, 5m))
   @paused_until = now + pause

@@ -43,7 +43,14 @@ pub fn Publisher.resume_pause(edit self, pauses: Map<Text, Moment>) {
 
 // Runs until it's canceled.
 pub fn Publisher.keep_publishing(edit self) {
-  // With room for two requests, an edit can follow its listing at once.
+  // Each visit has a turn of its own, with room for a listing and an edit.
+  claim before Publisher.reconcile(_, _) {
+    last Pacer.delay(_, requests, _) returned none
+      and requests == 2
+      and (after Publisher.reconcile returned _ { Pacer.delay called })
+      and (after Publisher.reconcile failed _ { Pacer.delay called })
+  }
+
   while @wait_for_room(2) {
     now = Clock.monotonic()
     match @earliest_job() {
@@ -124,9 +131,15 @@ fn Publisher.reconcile(edit self, index: Int) fails Setback {
       and (after Publisher.wait_before_edit returned _ { Board.agreed_address called })
   }
 
+  // An edit that has waited goes on only if there's room for it.
+  claim before Provider.apply(_, _, _) { Publisher.wait_before_edit never returned false }
+
   // Nothing comes between a listing and its edit, unless the operator has allowed that.
   claim if not old @edits_may_wait { Publisher.wait_before_edit never called }
+
+  // It makes two calls at most, and counts each one, however it ends.
   claim Provider.list.calls.size <= 1 and Provider.apply.calls.size <= 1
+  claim Pacer.count_request.calls.size == Provider.list.calls.size + Provider.apply.calls.size
 
   // It has no other way to wait. The board's methods can wake tasks, but can't wait.
   claim never uses tasks except [web.Client.send, Publisher.wait_before_edit, Board.report]
@@ -157,6 +170,10 @@ fn Publisher.reconcile(edit self, index: Int) fails Setback {
 // The listing goes stale meanwhile, so this is only for a provider that can't take two calls
 // together. Returns false if it was canceled.
 fn Publisher.wait_before_edit(self) -> Bool {
+  claim if result {
+    last Pacer.delay(_, requests, _) returned none and requests == 1
+  }
+
   tasks.sleep(@pacer.gap_before_edit) is :woke and @wait_for_room(1)
 }
 
