@@ -40,7 +40,10 @@
 - A name's records are listed just before each edit, and again after an edit is throttled.
 - A 429, or a 503 with Retry-After, pauses the whole provider for as long as it asks, up to a day.
   Other failures delay only that name. Both waits are at least 5 s, doubling to 5 minutes.
-- A pause outlasts a restart, by way of the status file. The count toward the configured limit
-  starts again with each run.
+- A pause and the count toward the limit both outlast a restart on the same state folder, going by
+  the date and the provider's name. A tenth of the limit, or two calls if that's more, is reserved
+  on disk at a time. After a kill or a power cut all of that counts as just used, and if the count
+  is damaged, the whole limit does. Either can hold calls up for one period.
 - Only one worker may use a state folder. If the status can't be saved once it's running, the
-  worker logs that and goes on publishing.
+  worker logs that and goes on publishing. If calls can't be reserved, it makes no more in each
+  period than it last reserved.

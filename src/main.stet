@@ -33,7 +33,8 @@ Options is cli.Cli { config as "--config FILE", state as "--state FOLDER" }
 // Works until it's canceled. It fails only if it can't start.
 fn run(setup: Config, folder: Path) {
   witnesses = setup.witnesses.map(entry => Witness.new(entry))
-  var publishers = setup.providers.map(entry => Publisher.new(entry, setup.mark, setup.timing))
+  var publishers =
+    setup.providers.map(entry => Publisher.new(entry, setup.mark, setup.timing, folder))
   resolvers =
     setup.providers.filter_map(entry => entry.resolver.map(url => Resolver.new(entry.name, url)))
 
@@ -50,7 +51,11 @@ fn run(setup: Config, folder: Path) {
   status_file = StatusFile { path: "{folder}/status.json", slots }
   with Board = board.State.new() {
     pauses = status_file.earlier_pauses()
-    for edit each in publishers { each.resume_pause(pauses) }
+    for edit each in publishers {
+      each.resume_count()
+      each.resume_pause(pauses)
+    }
+
     status_file.save()
 
     _ = tasks.all(

@@ -4,7 +4,7 @@ import rate_limit { WindowLimit }
 import ./tally { Tally }
 
 pub type Pacer {
-  calls: Tally,
+  pub readonly calls: Tally,
   paused_until: MonotonicTime,
   throttles: Int = 0,  // in a row
   pub readonly gap_before_edit: Duration = 0s,
@@ -13,6 +13,9 @@ pub type Pacer {
 pub fn Pacer.new(limit: WindowLimit) -> Pacer {
   Pacer { calls: Tally.new(limit), paused_until: MonotonicTime.distant_past() }
 }
+
+// Starts from the calls of earlier runs.
+pub fn Pacer.resume(edit self, take earlier: Tally) { @calls = earlier }
 
 // Returns none if this many requests may go now, or as many as the limit ever allows. Otherwise it
 // returns how long to wait before asking again.

@@ -6,14 +6,18 @@ import ./address { Family, PublicAddress }
 import ./board { Board, Finding, Progress, Slot }
 import ./config { Timing }
 import ./job { Job }
+import ./ledger { Ledger }
 import ./pacer { Pacer }
 import ./plan { Edit, Listing }
 import ./provider { Provider, Setback }
+
+const disk_retry_gap = 10s
 
 pub type Publisher {
   name: Text,
   api: Provider,
   pacer: Pacer,
+  ledger: Ledger,
   timing: Timing,
   has_resolver: Bool,
   edits_may_wait: Bool,
@@ -22,17 +26,25 @@ pub type Publisher {
   news: List<LogLine> = [],
 }
 
-pub fn Publisher.new(entry: config.Provider, mark: Str, timing: Timing) -> Publisher {
+pub fn Publisher.new(entry: config.Provider, mark: Str, timing: Timing, folder: Path) -> Publisher {
   jobs = entry.targets.map(target => Job.new(target))
   Publisher {
     name: entry.name,
     api: Provider.new(entry, mark),
     pacer: Pacer.new(entry.limit),
+    ledger: Ledger.new(folder, entry.name, entry.limit),
     timing,
     has_resolver: entry.resolver is not none,
     edits_may_wait: entry.edits_may_wait,
     jobs,
   }
+}
+
+// Carries on with the count of earlier runs. Saving it at once dates what they had reserved, which
+// every later start would otherwise count anew.
+pub fn Publisher.resume_count(edit self) {
+  @pacer.resume(@ledger.earlier_calls(@pacer.calls.limit))
+  @ledger.settle(@pacer.calls)
 }
 
 // Carries on with a pause that an earlier run began. The date may have been set back since then.
@@ -51,6 +63,14 @@ pub fn Publisher.keep_publishing(edit self) {
       and (after Publisher.reconcile failed _ { Pacer.delay called })
   }
 
+  // And the next run would know of those calls, even if this one were killed.
+  claim before Publisher.reconcile(_, _) {
+    last Ledger.reserve(_, requests, _) returned _
+      and requests == 2
+      and (after Publisher.reconcile returned _ { Ledger.reserve called })
+      and (after Publisher.reconcile failed _ { Ledger.reserve called })
+  }
+
   while @wait_for_room(2) {
     now = Clock.monotonic()
     match @earliest_job() {
@@ -58,6 +78,10 @@ pub fn Publisher.keep_publishing(edit self) {
       some((_, due_at)) => { _ = board.changed.wait(due_at - now) }
       none => { _ = board.changed.wait() }
     }
+  }
+
+  as_cleanup(() => @ledger.settle(@pacer.calls)) catch e {
+    Log.line("can't save the count of calls to {@name}: {e}")
   }
 }
 
@@ -84,6 +108,15 @@ fn Publisher.earliest_job(self) -> (Int, MonotonicTime)? {
 }
 
 fn Publisher.visit(edit self, index: Int) {
+  @ledger.reserve(2, @pacer.calls) catch e {
+    if not tasks.is_canceled() {
+      Log.line("can't reserve calls to {@name}, so they wait: {e}")
+    }
+
+    _ = tasks.sleep(disk_retry_gap)
+    return
+  }
+
   var setback: Setback? = none
   @reconcile(index) catch e { setback = e }
   match setback {
@@ -140,6 +173,7 @@ fn Publisher.reconcile(edit self, index: Int) fails Setback {
   // It makes two calls at most, and counts each one, however it ends.
   claim Provider.list.calls.size <= 1 and Provider.apply.calls.size <= 1
   claim Pacer.count_request.calls.size == Provider.list.calls.size + Provider.apply.calls.size
+  claim Ledger.count_request.calls.size == Provider.list.calls.size + Provider.apply.calls.size
 
   // It has no other way to wait. The board's methods can wake tasks, but can't wait.
   claim never uses tasks except [web.Client.send, Publisher.wait_before_edit, Board.report]
@@ -184,11 +218,11 @@ fn Publisher.needs_edit(self, index: Int, listing: Listing) -> Bool {
 
 fn Publisher.list(edit self, index: Int) -> Listing fails Setback {
   listing = @api.list(@jobs[index].target) catch setback {
-    @pacer.count_request(Clock.monotonic())
+    @count_request(Clock.monotonic())
     fail setback
   }
 
-  @pacer.count_request(Clock.monotonic())
+  @count_request(Clock.monotonic())
   listing
 }
 
@@ -200,13 +234,18 @@ fn Publisher.send(edit self, index: Int, change: Edit, wanted: PublicAddress) fa
   @api.apply(@jobs[index].target, change) catch e { setback = e }
 
   now = Clock.monotonic()
-  @pacer.count_request(now)
+  @count_request(now)
   @pacer.note_edit(was_throttled: setback is some(:throttled(_)))
   if setback is none | some(:in_doubt(_)) {
     @jobs[index].note_edit(change, wanted, now + @timing.resend_after)
   }
 
   if setback is some(e) { fail e }
+}
+
+fn Publisher.count_request(edit self, now: MonotonicTime) {
+  @pacer.count_request(now)
+  @ledger.count_request(now)
 }
 
 fn Publisher.report(edit self, index: Int, wanted: PublicAddress, progress: Progress) {

@@ -36,19 +36,20 @@ pub fn Tally.time_until_more_room(self, now: MonotonicTime) -> Duration {
   @window.time_until_refill(@limit, now)
 }
 
-// Panics if there was no room for the call.
-pub fn Tally.count(edit self, now: MonotonicTime) {
-  claim @ends == old @ends + [now] and @limit == old @limit
+// Panics if there was no room for them.
+pub fn Tally.count(edit self, now: MonotonicTime, calls: Size = 1) {
+  claim @ends == old @ends + List.filled(calls, now) and @limit == old @limit
 
   spec earlier = @window
-  if @window.try_take(@limit, now) is not :allowed { panic("a request was sent out of turn") }
+  decision = @window.try_take_many(@limit, now, calls) catch _ { panic("that's over the limit") }
+  if decision is not :allowed { panic("a request was sent out of turn") }
   @last_call_at = max(@last_call_at, now)
-  @ends = proof_only(@ends + [now])
+  @ends = proof_only(@ends + List.filled(calls, now))
 
-  proof rate_limit.take_keeps_well_formed(earlier, @window, @limit, now, 1)
+  proof rate_limit.take_keeps_well_formed(earlier, @window, @limit, now, calls)
   prove every time: MonotonicTime {
-    @window.has_counted_take(earlier, @limit, micros_of(now), 1, micros_of(time))
+    @window.has_counted_take(earlier, @limit, micros_of(now), calls, micros_of(time))
   } by {
-    rate_limit.take_counts_once(earlier, @window, @limit, now, 1, micros_of(time))
+    rate_limit.take_counts_once(earlier, @window, @limit, now, calls, micros_of(time))
   }
 }
