@@ -13,6 +13,8 @@
   listing and the edit, and the API has no conditional edit, so rules 4 and 6 can't both be kept
   while it's published to. The worker keeps the rules and leaves the names lagging, unless the
   operator accepts that risk for the provider with `edits_may_wait`.
+- **Can a provider ask for a pause of over a day?** That's taken for a mistake, so it's tried again
+  after a day, with one call. Keeping to it would let one bad header stop the updates for years.
 
 ## Rules that must always hold
 1. An address is published only when more than half of the configured witnesses agree on it.
@@ -38,7 +40,7 @@
   records out, or if two of its records share an id. Nothing is edited on its word.
 - An update changes only the address. A new record gets the provider's automatic TTL.
 - A name's records are listed just before each edit, and again after an edit is throttled.
-- A 429, or a 503 with Retry-After, pauses the whole provider for as long as it asks, up to a day.
+- A 429, or any error status with Retry-After, pauses the whole provider for as long as it asks.
   Other failures delay only that name. Both waits are at least 5 s, doubling to 5 minutes.
 - A pause and the count toward the limit both outlast a restart on the same state folder, going by
   the date and the provider's name. A tenth of the limit, or two calls if that's more, is reserved

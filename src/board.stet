@@ -16,6 +16,7 @@ pub shared port Board = State {
   propagating,
   report_lookup,
   note_pause,
+  noted_pauses,
   revision,
   snapshot,
 }
@@ -154,6 +155,7 @@ fn State.progress_toward(self, slot: Slot, wanted: Addr) -> Progress {
   }
 }
 
+fn State.noted_pauses(self) -> Map<Text, Moment> { @pauses }
 fn State.revision(self) -> Int { @changes }
 fn State.snapshot(self) -> State { self }
 

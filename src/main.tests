@@ -28,7 +28,8 @@ shared type Internet {
   // When acme was called, and how it throttles.
   calls: List<Moment> = [],
   throttles_next: Text? = none,  // a method
-  burst: Size = 1,               // the most calls that it takes within `min_gap`
+  throttle_status: Int = 429,
+  burst: Size = 1,  // the most calls that it takes within `min_gap`
   min_gap: Duration = 0s,
   closed_until: Moment = Moment.epoch(),
   // Once this is set, Ann takes over acme's records a second after they're next listed.
@@ -69,7 +70,7 @@ fn Internet.throttle(edit self, request: PeerRequest) -> FakeResponse? {
 
   @throttles_next = none
   @closed_until = request.at + 5m
-  FakeResponse { status: 429, headers: [("retry-after", "300")] }
+  FakeResponse { status: @throttle_status, headers: [("retry-after", "300")] }
 }
 
 fn Internet.provide(edit self, request: PeerRequest) -> FakeResponse {
@@ -375,6 +376,15 @@ test "a throttled edit is retried later, with the newest address" {
   })
 }
 
+test "Retry-After is obeyed whatever failure it comes with" {
+  in_office(() => {
+    Peers.throttle_status = each(403, 502, 503)
+    _ = start_throttled_worker()
+    wait(6m)
+    expect new_edits() == ["acme sets 9.9.9.9"] and states() == all_current
+  })
+}
+
 test "a throttled edit is dropped if the address comes back or loses its majority" {
   in_office(() => {
     _ = start_throttled_worker()
@@ -520,6 +530,19 @@ test "a restart doesn't cut a provider's pause short" {
     expect states() == "throttled throttled current"
     wait(5m)
     expect new_edits() == ["acme sets 9.9.9.9"] and states() == all_current
+  })
+}
+
+test "a pause outlasts a run that ends a moment after it began" {
+  ending = each(Ending.all)
+  in_office(() => {
+    Peers.throttles_next = "POST"
+    worker = start_command(arguments)
+    wait(300ms)
+    expect Peers.throttles_next is none
+    end_run(worker, ending)
+    _ = start_worker()
+    expect states() == "throttled throttled current"
   })
 }
 

@@ -21,8 +21,12 @@ pub type Provider { api: web.Client, mark: Text }
   // The client would wait for either, and its retries wouldn't be counted.
   claim @api.retry is none and @api.max_rate is none
 
-// Only an edit that ends `in_doubt` may have been carried out.
-pub type Setback = throttled(retry_after: Duration?) | refused(Text) | in_doubt(Text)
+// Only an edit that ends `overloaded` or `in_doubt` may have been carried out.
+pub type Setback =
+  | throttled(retry_after: Duration?)
+  | overloaded(retry_after: Duration)
+  | refused(Text)
+  | in_doubt(Text)
 
 data Page is Json { result: List<Record>, result_info: PageInfo? = none }
 data PageInfo { total_pages: Int = 1, total_count: Int = 0 }
@@ -89,8 +93,10 @@ fn Provider.call(self, path: Url, method: Str, body: web.Body) -> web.Response f
   var explanation = ""
   if sent is :response(response) and not response.ok() {
     retry_after = response.retry_after(Clock.now(), longest_pause)
-    if response.status == 429 or (response.status == 503 and retry_after is not none) {
-      fail Setback.throttled(retry_after)
+    if response.status == 429 { fail Setback.throttled(retry_after) }
+    if retry_after is some(asked) {
+      was_turned_away = response.status < 500 or response.status == 503
+      fail if was_turned_away { Setback.throttled(asked) } else { Setback.overloaded(asked) }
     }
 
     if first_error(response) is some(message) { explanation = ": {message}" }

@@ -92,3 +92,14 @@ test "an edit whose status and body disagree is in doubt" {
     expect reason.ends_with("zone is locked")
   }
 }
+
+test "a gateway that asks for a pause may still have passed the edit on" {
+  (status, expected) =
+    each((403, Setback.throttled(7s)), (503, Setback.throttled(7s)), (504, Setback.overloaded(7s)))
+  with Http = web.FakeHttp { replies: [web.reply(u16(status), "", [("retry-after", "7")])] } {
+    api = acme()
+    var setback: Setback? = none
+    api.apply(vpn, :delete("7")) catch e { setback = e }
+    expect setback == expected
+  }
+}

@@ -108,6 +108,12 @@ fn Publisher.earliest_job(self) -> (Int, MonotonicTime)? {
 }
 
 fn Publisher.visit(edit self, index: Int) {
+  // Every pause that the provider asks for is taken, even as the worker stops.
+  claim after Publisher.reconcile failed :throttled(asked) { Pacer.note_throttle(_, asked) called }
+  claim after Publisher.reconcile failed :overloaded(asked) {
+    Pacer.note_throttle(_, some(asked)) called
+  }
+
   @ledger.reserve(2, @pacer.calls) catch e {
     if not tasks.is_canceled() {
       Log.line("can't reserve calls to {@name}, so they wait: {e}")
@@ -121,7 +127,7 @@ fn Publisher.visit(edit self, index: Int) {
   @reconcile(index) catch e { setback = e }
   match setback {
     none => @pacer.note_unthrottled_visit()
-    some(e) => if not tasks.is_canceled() { @retry_later(index, e) }
+    some(e) => @retry_later(index, e)
   }
 
   for line in replace(edit @news, []) { Log.line(line) }
@@ -130,10 +136,13 @@ fn Publisher.visit(edit self, index: Int) {
 fn Publisher.retry_later(edit self, index: Int, setback: Setback) {
   now = Clock.monotonic()
   if setback is :throttled(asked) { @pause(asked) }
+  if setback is :overloaded(asked) { @pause(asked) }
+  if tasks.is_canceled() { return }
 
   wanted = Board.agreed_address(@jobs[index].target.family) else return
   match setback {
-    :throttled(_) => @jobs[index].note_visit(wanted, now, 0s)  // It goes to the back of the line.
+    // It goes to the back of the line.
+    :throttled(_) | :overloaded(_) => @jobs[index].note_visit(wanted, now, 0s)
     :refused(reason) | :in_doubt(reason) => {
       @jobs[index].note_failure(wanted, now)
       @report(index, wanted, :failed(reason))
@@ -236,7 +245,7 @@ fn Publisher.send(edit self, index: Int, change: Edit, wanted: PublicAddress) fa
   now = Clock.monotonic()
   @count_request(now)
   @pacer.note_edit(was_throttled: setback is some(:throttled(_)))
-  if setback is none | some(:in_doubt(_)) {
+  if setback is none | some(:overloaded(_) | :in_doubt(_)) {
     @jobs[index].note_edit(change, wanted, now + @timing.resend_after)
   }
 

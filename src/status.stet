@@ -86,9 +86,14 @@ pub fn StatusFile.keep_saving(self) {
   var saved: Int? = none
   while board.changed.wait_until(forever, () => saved != Board.revision()) {
     revision = Board.revision()
+    pauses = Board.noted_pauses()
     is_saved = @try_save()
     if is_saved { saved = revision }
-    if tasks.sleep(if is_saved { save_gap } else { retry_gap }) is not :woke { return }
+
+    // A new pause is saved at once, since the next run has to keep to it.
+    gap = if is_saved { save_gap } else { retry_gap }
+    _ = board.changed.wait_until(gap, () => Board.noted_pauses() != pauses)
+    if tasks.is_canceled() { return }
   }
 }
 
