@@ -24,6 +24,8 @@ shared type Internet {
   stale_listing: List<Record>? = none,
   // While this is set, a listing has status 200 and a body that says it failed.
   fails_listings: Bool = false,
+  // How long a provider takes to answer an edit that it has carried out.
+  edit_delay: Duration = 0s,
   dns_answer: Text = "",
   // When acme was called, and how it throttles.
   calls: List<Moment> = [],
@@ -112,7 +114,7 @@ fn Internet.provide(edit self, request: PeerRequest) -> FakeResponse {
     else => panic("the provider has no such route")
   }
 
-  FakeResponse {}
+  FakeResponse { delay_ms: @edit_delay.ms() }
 }
 
 fn Internet.let_ann_act(edit self, request: PeerRequest) {
@@ -319,6 +321,24 @@ test "an edit is sent once, and its name lags until the provider lists it" {
     Peers.stale_listing = none
     wait(12s)
     expect states() == all_current and contents("bolt") == ["8.8.8.8"]
+  })
+}
+
+test "an edit that's unanswered as the majority is lost is undone when the old address is back" {
+  in_office(() => {
+    reconfigure(`"office",`, `"office", "timing": {"ask_every": 5},`)
+    _ = start_worker()
+    Peers.edit_delay = 1m
+    move_to("9.9.9.9")
+    wait(6s)
+    Peers.edit_delay = 0s
+    move_to("unknown")
+    wait(30s)
+    expect contents("bolt") == ["9.9.9.9"]
+
+    move_to("8.8.8.8")
+    wait(30s)
+    expect contents("bolt") == ["8.8.8.8"] and states() == all_current
   })
 }
 
