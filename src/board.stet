@@ -94,6 +94,11 @@ pub fn State.agreed_address(self, family: Family) -> PublicAddress? {
 
 // Takes a publisher's finding. A recheck that finds the same address doesn't undo what DNS showed.
 fn State.report(edit self, slot: Slot, finding: Finding) -> LogLine? {
+  claim @has_only_taken(old self, slot, finding)
+
+  // Bad news is always taken.
+  claim if finding.progress is not :propagating(_) { @findings.get(slot) == finding }
+
   known = @progress_toward(slot, finding.wanted)
   if finding.progress is :propagating(_) and known is :propagating(_) | :current { return none }
   @record(slot, finding)
@@ -113,8 +118,22 @@ fn State.propagating(self, provider: Str) -> List<(Slot, Addr)> {
 
 // Takes a resolver's finding, unless the publisher has found something else during the lookup.
 fn State.report_lookup(edit self, slot: Slot, finding: Finding) -> LogLine? {
+  claim @has_only_taken(old self, slot, finding)
+  claim @findings.get(slot) == (old @findings).get(slot)
+    or ((old @findings).get(slot) is some(earlier)
+      and earlier.wanted == finding.wanted
+      and earlier.progress is :propagating(_))
+
   if @progress_toward(slot, finding.wanted) is not :propagating(_) { return none }
   @record(slot, finding)
+}
+
+// No finding has changed, except that this slot may now have this one.
+spec fn State.has_only_taken(self, earlier: State, slot: Slot, finding: Finding) -> Bool {
+  every each: Slot {
+    @findings.get(each) == earlier.findings.get(each)
+      or (each == slot and @findings.get(each) == finding)
+  }
 }
 
 // Returns a line for the log if the finding is new.

@@ -11,9 +11,12 @@ import ./resolver { Resolver }
 import ./status { StatusFile }
 import ./witness { Witness }
 
-// So the claims on `reconcile` cover every call to a provider.
+// So the claims on `reconcile` and its callers cover every call to a provider.
 claim never uses provider.Provider.list except [Publisher.reconcile]
 claim never uses provider.Provider.apply except [Publisher.reconcile]
+
+claim never uses Publisher.reconcile except [Publisher.visit]
+claim never uses Publisher.visit except [Publisher.keep_publishing]
 
 claim never uses network except [
   provider.Provider.list,
@@ -21,6 +24,10 @@ claim never uses network except [
   Witness.ask,
   Resolver.look_up,
 ]
+
+// And so the claims on `visit` and `poll` cover every finding.
+claim never uses Board.report except [Publisher.visit]
+claim never uses Board.report_lookup except [Resolver.poll]
 
 // Keeps host names pointed at this office's changing internet addresses.
 data Options {

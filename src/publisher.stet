@@ -108,6 +108,16 @@ fn Publisher.earliest_job(self) -> (Int, MonotonicTime)? {
 }
 
 fn Publisher.visit(edit self, index: Int) {
+  // Good news about a name rests on its latest listing. With a resolver, DNS has the last word.
+  claim before Board.report(slot, finding) {
+    if finding.progress is :current | :propagating(_) {
+      last Provider.list(_, listed) returned held
+        and slot == Slot { provider: old @name, target: listed }
+        and held.shows_only(finding.wanted)
+        and (finding.progress is :propagating(_)) == old @has_resolver
+    }
+  }
+
   // Every pause that the provider asks for is taken, even as the worker stops.
   claim after Publisher.reconcile failed :throttled(asked) { Pacer.note_throttle(_, asked) called }
   claim after Publisher.reconcile failed :overloaded(asked) {

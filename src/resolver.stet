@@ -49,6 +49,20 @@ pub fn Resolver.keep_polling(self, interval: Duration) {
 }
 
 fn Resolver.poll(self, slot: Slot, wanted: Addr) {
+  // A name is current only if DNS has just given this address for it, and no other.
+  claim before Board.report_lookup(reported, finding) {
+    if finding.progress is :current {
+      last Resolver.look_up(_, target) returned reply
+        and target == reported.target
+        and (any answer in reply.answers { answer.kind == target.family.record_number })
+        and every answer in reply.answers {
+          if answer.kind == target.family.record_number {
+            address.parse(answer.content) == finding.wanted
+          }
+        }
+    }
+  }
+
   progress = @progress(slot.target, wanted)
   if tasks.is_canceled() { return }
   if Board.report_lookup(slot, Finding { wanted, progress }) is some(news) { Log.line(news) }

@@ -12,3 +12,12 @@ test "an address is visible once DNS gives it and no other" {
   expect not is_visible([(28, "2a00::1"), (28, "2a00::2")])
   expect not is_visible([(16, "2a00::1")])
 }
+
+test "an answer that comes with an error code shows nothing" {
+  target = Target { zone: "z", host: HostName("vpn.example.com"), family: :ipv4 }
+  body = `{"Status":2,"Answer":[{"type":1,"data":"8.8.8.8"}]}`
+  with Http = web.FakeHttp { replies: [web.reply(200, body)] } {
+    progress = Resolver.new("acme", "https://dns.example").progress(target, :v4(0x0808_0808))
+    expect progress is :propagating(some(_))
+  }
+}

@@ -24,11 +24,24 @@ pub data AddressStatus { family: Family, address: Addr?, verdict: Text }
 pub Status is Json
 
 pub fn describe(state: State, slots: [Slot], now: Moment) -> Status {
+  // Each name is shown as current if the board says so, and as lagging if it doesn't.
+  claim result.names.size == slots.size
+  claim every at, slot in slots { result.names[at].is_about(slot, state) }
+  claim every slot in slots {
+    state.progress(slot) is :current or result.lagging.has(Text(slot.target.host))
+  }
+
   var throttled_until = state.pauses
   throttled_until.retain((_, until) => until > now)
 
   var lagging = Set<Text>(), names = List<NameStatus>()
-  for slot in slots {
+  for done, slot in slots {
+    invariant names.size == done
+    invariant every at in 0..done { names[at].is_about(slots[at], state) }
+    invariant every at in 0..done {
+      state.progress(slots[at]) is :current or lagging.has(Text(slots[at].target.host))
+    }
+
     var progress = state.progress(slot)
     if progress is :queued | :unconfirmed and throttled_until.has(slot.provider) {
       progress = :throttled
@@ -59,6 +72,13 @@ pub fn describe(state: State, slots: [Slot], now: Moment) -> Status {
     addresses,
     witnesses: state.round,
   }
+}
+
+pub spec fn NameStatus.is_about(self, slot: Slot, state: State) -> Bool {
+  @name == Text(slot.target.host)
+    and @family == slot.target.family
+    and @provider == slot.provider
+    and (@state == "current") == (state.progress(slot) is :current)
 }
 
 pub data StatusFile { path: Path, slots: List<Slot> }
