@@ -20,7 +20,7 @@ pub type PublicAddress = Addr where it.scope() is :public
 pub fn parse(text: Str) -> Addr? {
   trimmed = text.trim()
   bare = trimmed.strip_prefix("[")?.strip_suffix("]") else trimmed
-  address = try (addr.parse(bare) else parse_padded(bare))
+  address = try (addr.parse(bare) else parse_padded(bare) else parse_padded_tail(bare))
   address.unmapped()
 }
 
@@ -33,4 +33,10 @@ fn parse_padded(text: Str) -> Addr? {
   }
 
   if octets.size == 4 { addr.from_bytes(octets) } else { none }
+}
+
+// Reads an IPv6 address that ends in one of those, such as ::ffff:093.184.216.034.
+fn parse_padded_tail(text: Str) -> Addr? {
+  (head, tail) = text.cut_last(':')
+  addr.parse("{head}:{try parse_padded(try tail)}")
 }

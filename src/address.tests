@@ -4,6 +4,7 @@ test "every spelling of an IPv4 address is the same address" {
     " 93.184.216.34\r\n",
     "093.184.216.034",
     "::ffff:93.184.216.34",
+    "::ffff:093.184.216.034",
     "[::FFFF:5DB8:D822]",
   )
   expect parse(spelling) == :v4(0x5db8_d822)
@@ -47,4 +48,27 @@ test "an address reads back from the text that's published" (address: Addr) {
 
 test "padding changes nothing" (octets: [u8; 4]) {
   expect parse(octets.map(octet => Int(octet).zero_pad(3)).join(".")) == addr.from_bytes(octets)
+}
+
+data Group { value: u16, is_padded: Bool, is_upper: Bool }
+type Position = Int where 0 <= it <= 8
+
+test "case, padding and `::` change nothing in IPv6" (
+  groups: [Group; 8],
+  gap_from: Position,
+  gap_to: Position,
+) {
+  var octets = List<u8>(), spellings = List<Text>()
+  for at, group in groups {
+    value = if gap_from <= at < gap_to { 0 } else { group.value }
+    octets.put_be16(value)
+    digits = Int(value).hex(if group.is_padded { 4 } else { 1 })
+    spellings.push(if group.is_upper { digits.upper_ascii() } else { digits })
+  }
+
+  expected = addr.from_bytes(octets)?.unmapped()
+  expect parse(spellings.join(":")) == expected
+  if gap_from < gap_to {
+    expect parse(spellings[..gap_from].join(":") + "::" + spellings[gap_to..].join(":")) == expected
+  }
 }

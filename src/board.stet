@@ -72,6 +72,8 @@ pub fn State.new() -> State { State {} }
 
 // Replaces the witnesses' last answers, and returns a line for each verdict that has changed.
 fn State.hear(edit self, take round: List<Testimony>) -> List<LogLine> {
+  claim @round == old round
+
   earlier = replace(edit @round, round)
   @announce()
 

@@ -102,7 +102,13 @@ fn Config.check(self) {
 fn WitnessEntry.checked(self) -> Witness {
   location = checked_url(@url, "a witness")
   parts = url.parse(location) else fail invalid("a witness's URL is malformed")
-  host = parts.normalized_host() else fail invalid("a witness's URL has no host")
+  spelled = parts.normalized_host() else fail invalid("a witness's URL has no host")
+  host: Text = match address.parse(spelled) {
+    some(literal) if literal is :v6(_, _) => "[{literal}]"
+    some(literal) => "{literal}"
+    none => spelled
+  }
+
   label = if parts.port is some(number) and number is not 80 | 443 {
     "{host}:{number}"
   } else {

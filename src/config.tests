@@ -17,6 +17,16 @@ const valid = `
 test "a mistake in the config is refused by name" with scenarios {
   (right, wrong, message) = each(
     ("https://two.example", "http://ONE.example.:80/ip", "is listed twice"),
+    (
+      `one.example"}, {"url": "https://two.example`,
+      `[2a00::1]"}, {"url": "https://[2A00:0::01]`,
+      "twice",
+    ),
+    (
+      `one.example"}, {"url": "https://two.example`,
+      `8.8.8.8"}, {"url": "https://[::ffff:808:808]`,
+      "twice",
+    ),
     ("mail.example.com", "VPN.example.com.", "is listed twice"),
     ("mail.example.com", "mail..com", "isn't a host name"),
     ("https://two.example", "two.example", "a witness needs an http or https URL"),

@@ -25,7 +25,8 @@ claim never uses network except [
   Resolver.look_up,
 ]
 
-// And so the claims on `visit` and `poll` cover every finding.
+// And so the claims on `keep_asking`, `visit` and `poll` cover every round and finding.
+claim never uses Board.hear except [witness.keep_asking]
 claim never uses Board.report except [Publisher.visit]
 claim never uses Board.report_lookup except [Resolver.poll]
 

@@ -49,12 +49,20 @@ pub fn Verdict.address(self) -> PublicAddress? {
 // The ranges that would hurt most if they were published, written without the library's help.
 pub spec fn is_private(candidate: Addr) -> Bool {
   match candidate {
-    :v4(n) => 0x0a00_0000 <= n <= 0x0aff_ffff  // 10.0.0.0/8
-      or 0x6440_0000 <= n <= 0x647f_ffff  // 100.64.0.0/10
-      or 0x7f00_0000 <= n <= 0x7fff_ffff  // 127.0.0.0/8
-      or 0xa9fe_0000 <= n <= 0xa9fe_ffff  // 169.254.0.0/16
-      or 0xac10_0000 <= n <= 0xac1f_ffff  // 172.16.0.0/12
-      or 0xc0a8_0000 <= n <= 0xc0a8_ffff  // 192.168.0.0/16
-    :v6(high, low) => high >= 0xfc00_0000_0000_0000 or (high == 0 and low <= 1)
+    :v4(n) => is_private_v4(n)
+    :v6(high, low) => high >= 0xfc00_0000_0000_0000
+      or (high == 0 and low <= 1)
+      or (high == 0
+        and 0xffff_0000_0000 <= low <= 0xffff_ffff_ffff
+        and is_private_v4(Int(low) - 0xffff_0000_0000))
   }
+}
+
+spec fn is_private_v4(n: Int) -> Bool {
+  0x0a00_0000 <= n <= 0x0aff_ffff  // 10.0.0.0/8
+    or 0x6440_0000 <= n <= 0x647f_ffff  // 100.64.0.0/10
+    or 0x7f00_0000 <= n <= 0x7fff_ffff  // 127.0.0.0/8
+    or 0xa9fe_0000 <= n <= 0xa9fe_ffff  // 169.254.0.0/16
+    or 0xac10_0000 <= n <= 0xac1f_ffff  // 172.16.0.0/12
+    or 0xc0a8_0000 <= n <= 0xc0a8_ffff  // 192.168.0.0/16
 }

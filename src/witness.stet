@@ -20,6 +20,9 @@ pub fn Witness.new(entry: config.Witness) -> Witness {
 
 // Asks all of them at once, again and again until it's canceled.
 pub fn keep_asking(witnesses: [Witness], interval: Duration) {
+  // A round is never short, so a witness that fails can't make a majority easier to reach.
+  claim before Board.hear(round) { round.size == witnesses.size }
+
   loop {
     round = tasks.map(witnesses, witness => witness.testimony())
     if tasks.is_canceled() { return }
@@ -30,6 +33,9 @@ pub fn keep_asking(witnesses: [Witness], interval: Duration) {
 }
 
 fn Witness.testimony(self) -> Testimony {
+  claim result.witness == @entry.label and result.family == @entry.family
+  claim if result.seen is some(seen) { last Witness.ask returned answer and answer == seen }
+
   silent = Testimony { witness: @entry.label, family: @entry.family }
   seen = @ask() catch e { return Testimony { ..silent, problem: e.operator_message() } }
   Testimony { ..silent, seen }
