@@ -723,6 +723,72 @@ test "any name will do for a provider" {
   })
 }
 
+// ## A model of the spec
+
+table Sight   | text: Str         | means: Str    | is_public: Bool {
+  home        | "8.8.8.8"         | "8.8.8.8"     | true
+  home_mapped | "::ffff:808:808"  | "8.8.8.8"     | true
+  away        | "9.9.9.9"         | "9.9.9.9"     | true
+  away_padded | "009.009.009.009" | "9.9.9.9"     | true
+  router      | "192.168.1.1"     | "192.168.1.1" | false
+  nothing     | "<html>"          | ""            | false
+}
+
+// `rewrite` is someone setting vpn's A record by hand, and keeping it or leaving it to the worker.
+type Event = see([Sight; 3]) | rewrite(Sight, is_taken: Bool) | restart(Ending)
+type Events = List<Event> where it.size <= 6
+
+test "the worker makes just the edits that the spec calls for" (events: Events) {
+  set_time_limit(120s)
+  in_office(() => {
+    reconfigure(`"office",`, `"office", "timing": {"recheck_every": 60},`)
+    var sights = [Sight.home; 3], held = Sight.home, is_ours = true
+    Peers.zones["acme"] = [vpn_record("1", "A", held.text), vpn_record("2", "AAAA", "2a00::1")]
+    var worker = start_worker()
+    for event in events {
+      match event {
+        :see(seen) => {
+          sights = seen
+          for at, sight in seen { Peers.sights["w{at + 1}"] = sight.text }
+        }
+        :rewrite(content, is_taken) => {
+          held = content
+          is_ours = not is_taken
+          Peers.zones.get_or_insert("acme", [])[0] =
+            vpn_record("1", "A", content.text, if is_taken { none } else { mark })
+        }
+        :restart(ending) => {
+          end_run(worker, ending)
+          worker = start_command(arguments)
+        }
+      }
+
+      // A record that's rewritten soon after an edit looks like a listing that lags, so this leaves
+      // time for that edit to be given up on.
+      wait(3m)
+      edits = new_edits().filter(change => change.starts_with("acme"))
+      agreed = sights.first_where(
+        sight => sight.is_public and sights.count(other => other.means == sight.means) >= 2
+      )
+      if agreed is some(wanted) and is_ours and wanted.means != held.means {
+        expect edits == ["acme sets {wanted.means}"]
+        held = wanted
+      } else {
+        expect edits == []
+      }
+
+      state = match agreed {
+        none => "no_address"
+        some(wanted) if wanted.means == held.means => "current"
+        some(_) => "blocked"
+      }
+
+      expect saved_status().names[0].state == state
+      expect saved_status().lagging.has("vpn.example.com") == (state != "current")
+    }
+  })
+}
+
 // ## Faults
 
 test "whatever fails, the names catch up and other records survive" {
