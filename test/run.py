@@ -15,6 +15,7 @@ foreign = {"id": names[0], "name": names[0], "type": "A", "content": "4.4.4.4", 
 records = {names[0]: dict(foreign)}  # A record's id is its name.
 office = {"address": "8.8.8.8", "throttles": False}
 edits = []
+calls = []
 
 
 class Services(http.server.BaseHTTPRequestHandler):
@@ -49,6 +50,8 @@ class Services(http.server.BaseHTTPRequestHandler):
         return json.loads(self.rfile.read(int(self.headers["Content-Length"])))
 
     def reply(self, text, status=200):
+        if self.path.startswith("/zones/"):
+            calls.append(self.command)
         self.send_response(status)
         self.send_header("Content-Length", str(len(text)))
         self.end_headers()
@@ -63,6 +66,13 @@ def serve():
     server.socket.listen(64)
     threading.Thread(target=server.serve_forever, daemon=True).start()
     return f"http://127.0.0.1:{server.server_port}"
+
+
+def start_worker(folder):
+    with open("config.json", "w") as file:
+        json.dump(config, file)
+    with open("log", "a") as log:
+        return subprocess.Popen([os.environ["PROGRAM"], "--config", "config.json", "--state", folder], stderr=log)
 
 
 def wait_until_published(address):
@@ -91,11 +101,7 @@ config = {
     "witnesses": [{"url": serve() + "/ip"} for _ in range(3)],
     "providers": [provider],
 }
-with open("config.json", "w") as file:
-    json.dump(config, file)
-
-with open("log", "w") as log:
-    worker = subprocess.Popen([os.environ["PROGRAM"], "--config", "config.json", "--state", "state"], stderr=log)
+worker = start_worker("state")
 try:
     wait_until_published("8.8.8.8")
     office.update(address="9.9.9.9", throttles=True)
@@ -108,3 +114,21 @@ finally:
 owned = len(names) - 1
 assert edits == ["8.8.8.8"] * owned + ["1.1.1.1"] * owned, len(edits)
 assert records[names[0]] == foreign
+
+# Runs on one state folder share a limit, however they end. The first makes two listings, which
+# leaves no room for another listing and its edit.
+provider["limit"] = {"requests": 3, "per": 3600}
+calls.clear()
+for ending in [signal.SIGKILL, signal.SIGTERM, signal.SIGKILL, signal.SIGTERM]:
+    worker = start_worker("limited")
+    try:
+        deadline = time.monotonic() + 60
+        while len(calls) < 2 and time.monotonic() < deadline:
+            time.sleep(0.1)
+        time.sleep(1)
+        worker.send_signal(ending)
+        assert worker.wait(10) == -ending
+    finally:
+        worker.kill()
+
+assert calls == ["GET", "GET"], calls
