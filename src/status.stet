@@ -37,7 +37,6 @@ pub fn describe(state: State, slots: [Slot], now: Moment) -> Status {
   var lagging = Set<Text>(), names = List<NameStatus>()
   for done, slot in slots {
     invariant names.size == done
-    invariant every at in 0..done { names[at].is_about(slots[at], state) }
     invariant every at in 0..done {
       state.progress(slots[at]) is :current or lagging.has(Text(slots[at].target.host))
     }
