@@ -33,6 +33,11 @@ pub fn Job.next_step(self, listing: Listing, wanted: PublicAddress, now: Monoton
 
   claim if result is :current { listing.shows_only(wanted) }
 
+  // It holds back an edit that's needed only while an earlier one has time left to show.
+  claim if result is :keep_polling { @last_edit is some(sent) and now < sent.give_up_at }
+  claim if result is :current | :blocked { listing.edits(wanted).is_empty() }
+  claim if result is :blocked { not listing.shows_only(wanted) }
+
   // Acting on a listing that lacks the last edit could repeat that edit, or be undone by it.
   if @last_edit is some(sent)
       and now < sent.give_up_at

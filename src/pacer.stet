@@ -33,7 +33,7 @@ pub fn Pacer.delay(self, requests: Int, now: MonotonicTime) -> Duration? {
 // A request is counted when it has ended, which is after the provider counted it. So delays on the
 // way can't bring requests closer together than the limit allows.
 pub fn Pacer.count_request(edit self, now: MonotonicTime) {
-  claim @calls.ends == old @calls.ends + [now]
+  claim @calls.ends == old @calls.ends + [now] and @paused_until == old @paused_until
 
   @calls.count(now)
 }
@@ -42,7 +42,7 @@ pub fn Pacer.count_request(edit self, now: MonotonicTime) {
 // how long that is.
 pub fn Pacer.note_throttle(edit self, asked: Duration?, now: MonotonicTime) -> Duration {
   claim if asked is some(length) { @paused_until >= now + length }
-  claim @paused_until == now + result
+  claim @paused_until == now + result and @calls.ends == old @calls.ends
 
   @throttles += 1
   pause = max(asked else 0s, backoff.delay_after(@throttles, 5s, 5m))
@@ -50,12 +50,18 @@ pub fn Pacer.note_throttle(edit self, asked: Duration?, now: MonotonicTime) -> D
   pause
 }
 
-pub fn Pacer.note_unthrottled_visit(edit self) { @throttles = 0 }
+pub fn Pacer.note_unthrottled_visit(edit self) {
+  claim @paused_until == old @paused_until and @calls.ends == old @calls.ends
+
+  @throttles = 0
+}
 
 // A provider that's stricter than its configured limit may allow each listing, and always throttle
 // the edit that follows it. Only a gap between the two gets the edit through. The gap is kept
 // short, since the listing goes stale meanwhile, and shrinks again as edits get through.
 pub fn Pacer.note_edit(edit self, was_throttled: Bool) {
+  claim @paused_until == old @paused_until and @calls.ends == old @calls.ends
+
   @gap_before_edit = if was_throttled {
     min(max(@gap_before_edit * 2, 5s), 1m)
   } else {
