@@ -40,6 +40,7 @@
   records out, or if two of its records share an id. Nothing is edited on its word.
 - An update changes only the address. A new record gets the provider's automatic TTL.
 - A name's records are listed just before each edit, and again after an edit is throttled.
+- An edit that hasn't shown is remembered only while the worker runs. A new run goes by the listing.
 - A 429, or any error status with Retry-After, pauses the whole provider for as long as it asks.
   Other failures delay only that name. Both waits are at least 5 s, doubling to 5 minutes.
 - A pause and the count toward the limit both outlast a restart on the same state folder, going by

@@ -10,7 +10,8 @@ polls until the edits show. Witnesses, providers and resolvers are all worked on
     tmp/main --config config.json --state state
 
 It logs to standard error, and runs until SIGINT, SIGTERM or SIGHUP. It exits with 2 if it can't
-start. The config holds your tokens, so keep it private, and outside the state folder.
+start. The config holds your tokens, so keep it private, and outside the state folder. That
+folder has the status, and each provider's count of calls, so that a restart keeps to its limit.
 
 ```json
 {
@@ -74,18 +75,49 @@ after every round, so an old `updated_at` means that the worker has stopped or c
 
 ## What's proved, and what's tested
 
-Proved:
-- An address is agreed only if more than half of a round's witnesses for its family gave it,
-  counting the silent ones, and it's never private, loopback, link-local or carrier-grade NAT.
-- Every create or update that's sent has the agreed address, as it was last read.
-- Every update or delete is for a record that, in the latest listing, had the worker's mark, the
-  right name and type, and content that doesn't parse as that address. A record is created only if
-  the listing had none of its name and type.
-- A plan has just as many edits as the worker has stale records, or one if the name has no record.
-- The worker counts a name as current only on a finding about the address that's agreed now.
+The numbers are those of the rules in NOTES.md. The proofs say what the worker never does. That it
+does publish, retry and catch up is tested, with lost replies, full disks, kills and power cuts, and
+against a model of the spec. The tests use fake services, and the worker hasn't been run against a
+real provider.
 
-Only tested: that all spellings parse alike, that each configured witness is in each round once,
-turning edits into requests and findings into the status file, limits and pauses, retrying with the
-newest address, polling, and catching up after lost replies, kills and power cuts. The configured
-limit is also checked after every call. The tests use fake services, and the worker hasn't been run
-against a real provider.
+**The address (1, 2, 3)**
+- Proved: an address is agreed only if more than half of a round's witnesses for its family gave it,
+  counting the silent ones, and a round has as many answers as there are witnesses. It's never
+  private, loopback, link-local or carrier-grade NAT, even in IPv6's mapped form. Every create or
+  update that's sent has the agreed address.
+- Only tested: reading a witness's answer, that each place in a round is a different witness's, and
+  that all spellings of an address or a name parse alike. The proofs take the parsers as they are.
+
+**The edits (3, 4, 5)**
+- Proved: every update or delete is for a record that, in the latest listing, had the worker's mark,
+  the right name and type, and content that doesn't parse as the agreed address. A record is created
+  only if the listing had none of its name and type, and no CNAME there.
+- Proved: a plan mends each of the worker's stale records with one edit, or creates the missing one,
+  and has no other edits. Every edit that's sent leaves the listed name with the agreed address.
+- Proved: each edit has a listing of its own. Unless `edits_may_wait` is set, the worker doesn't
+  sleep, log or use the disk between the two.
+- Only tested: reading a listing, refusing one that's failed or partial, turning an edit into its
+  request, and not repeating an edit that has yet to show.
+- Not covered: these are all about the listing. A change that's made after it isn't seen. If it
+  lags, an edit can be repeated after `resend_after` or a restart.
+
+**Limits and pauses (6)**
+- Proved: the address is read after an edit's last wait. From there to the HTTP client, the worker
+  doesn't sleep, log or use the disk.
+- Proved: a listing and its edit begin only once the pacer has allowed two calls, or one at a time at
+  a limit of one, and the ledger has been asked to reserve them and hasn't failed. Every call is
+  counted, and every pause that a call reports is passed to the pacer. The pacer allows nothing
+  until that pause is over, or beyond the limit for the calls that it has counted.
+- Checked on every call: that it was within the limit and the reservation. The worker stops if not.
+- Only tested: reading Retry-After, giving the pacer the right time, and carrying the count and the
+  pauses across restarts. Of that, just the sum that a new run starts from is proved.
+- Not covered: a date that jumps forward between runs makes earlier calls and pauses look older. A
+  pause is forgotten if the run ends before the status can be saved, or the status is damaged.
+
+**The status (7)**
+- Proved: a name is given as `current` only on a finding about the address that's agreed now, and
+  every other name is in `lagging`. Such a finding needs a listing with that address, no other and
+  no CNAME. With a resolver, it also needs an answer from DNS with that address and no other.
+- Only tested: reading the resolver's answer, and writing the status as JSON.
+- Not covered: the file is true as of `updated_at`. It can be a second behind, or more if the disk
+  fails, and a change that someone else makes to a settled name shows at its next recheck.
