@@ -24,8 +24,9 @@ shared type Internet {
   stale_listing: List<Record>? = none,
   // While this is set, a listing has status 200 and a body that says it failed.
   fails_listings: Bool = false,
-  // How long a provider takes to answer an edit that it has carried out.
+  // How long a provider takes to answer an edit, and the status with which it turns edits away.
   edit_delay: Duration = 0s,
+  edit_refusal: Int? = none,
   dns_answer: Text = "",
   // When acme was called, and how it throttles.
   calls: List<Moment> = [],
@@ -78,6 +79,10 @@ fn Internet.throttle(edit self, request: PeerRequest) -> FakeResponse? {
 fn Internet.provide(edit self, request: PeerRequest) -> FakeResponse {
   expect request.header("authorization") == "Bearer {request.peer}-placeholder"
   if request.peer == "acme" { @let_ann_act(request) }
+  if request.route[0] != "GET" and @edit_refusal is some(code) {
+    return FakeResponse { status: code, delay_ms: @edit_delay.ms() }
+  }
+
   edit records = @zones.get(request.peer) else panic("it's a provider")
   match request.route {
     ["GET", "v4", "zones", "z", "dns_records"] => {
@@ -335,6 +340,23 @@ test "an edit that's unanswered as the majority is lost is undone when the old a
     move_to("unknown")
     wait(30s)
     expect contents("bolt") == ["9.9.9.9"]
+
+    move_to("8.8.8.8")
+    wait(30s)
+    expect contents("bolt") == ["8.8.8.8"] and states() == all_current
+  })
+}
+
+test "an edit that's refused as the majority is lost doesn't leave the old address lagging" {
+  in_office(() => {
+    reconfigure(`"office",`, `"office", "timing": {"ask_every": 5},`)
+    _ = start_worker()
+    Peers.edit_delay = 15s
+    Peers.edit_refusal = 403
+    move_to("9.9.9.9")
+    wait(6s)
+    move_to("unknown")
+    wait(30s)
 
     move_to("8.8.8.8")
     wait(30s)
