@@ -364,6 +364,29 @@ test "an edit that's refused as the majority is lost doesn't leave the old addre
   })
 }
 
+test "however an edit ends, and whatever is agreed meanwhile, the names settle soon after" {
+  refusal: Int? = each(none, 403, 429, 500)
+  delay = each(15s, 1m)
+  meanwhile = each("unknown", "8.8.8.8", "1.1.1.1")
+  final = each("8.8.8.8", "9.9.9.9")
+  in_office(() => {
+    reconfigure(`"office",`, `"office", "timing": {"ask_every": 5, "resend_after": 30},`)
+    _ = start_worker()
+    Peers.edit_delay = delay
+    Peers.edit_refusal = refusal
+    move_to("9.9.9.9")
+    wait(6s)
+    Peers.edit_delay = 0s
+    Peers.edit_refusal = none
+    move_to(meanwhile)
+    wait(25s)
+
+    move_to(final)
+    wait(50s)
+    expect contents("bolt") == [final] and states() == all_current
+  })
+}
+
 test "with a resolver, a name lags until DNS has the newest address" {
   in_office(() => {
     reconfigure(`"bolt",`, "\"bolt\", \"resolver\": \"{peer_address("dns")}/resolve\",")
