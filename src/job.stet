@@ -49,11 +49,12 @@ pub fn Job.next_step(self, listing: Listing, wanted: PublicAddress, now: Monoton
   if listing.is_current(wanted) { :current } else { :blocked }
 }
 
-// Notes an edit that was carried out, or may have been. What the last visit found no longer holds,
-// so the job is due until this visit is noted, whatever the address.
+// The last visit no longer counts, so the job is due for every address until this one is noted.
+pub fn Job.begin_visit(edit self) { @last_visit = none }
+
+// Notes an edit that was carried out, or may have been.
 pub fn Job.note_edit(edit self, change: Edit, wanted: PublicAddress, give_up_at: MonotonicTime) {
   @last_edit = SentEdit { change, wanted, give_up_at }
-  @last_visit = none
 }
 
 pub fn Job.note_visit(edit self, wanted: Addr, now: MonotonicTime, again_in: Duration) {

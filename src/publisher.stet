@@ -201,6 +201,7 @@ fn Publisher.reconcile(edit self, index: Int) fails Setback {
   claim never uses Log except [web.Client.send]
   claim never uses Stdout
 
+  @jobs[index].begin_visit()
   listing = @list(index)
   if @edits_may_wait and @needs_edit(index, listing) and not @wait_before_edit() { return }
 
