@@ -183,8 +183,11 @@ fn Publisher.reconcile(edit self, index: Int) fails Setback {
       and (after Publisher.wait_before_edit returned _ { Board.agreed_address called })
   }
 
-  // An edit that has waited goes on only if there's room for it.
-  claim before Provider.apply(_, _, _) { Publisher.wait_before_edit never returned false }
+  // Where edits may wait, each one goes only once there's room for it.
+  claim before Provider.apply(_, _, _) {
+    Publisher.wait_before_edit never returned false
+      and (if old @edits_may_wait { last Publisher.wait_before_edit returned true })
+  }
 
   // Nothing comes between a listing and its edit, unless the operator has allowed that.
   claim if not old @edits_may_wait { Publisher.wait_before_edit never called }
