@@ -206,10 +206,16 @@ fn Publisher.reconcile(edit self, index: Int) fails Setback {
 
   @jobs[index].begin_visit()
   listing = @list(index)
-  if @edits_may_wait and @needs_edit(index, listing) and not @wait_before_edit() { return }
+  listed_at = Clock.monotonic()
+  var wanted = Board.agreed_address(listing.target.family) else return
+  var step = @jobs[index].next_step(listing, wanted, listed_at)
+  if @edits_may_wait and step is :send(_) {
+    if not @wait_before_edit() { return }
+    wanted = Board.agreed_address(listing.target.family) else return
+    step = @jobs[index].next_step(listing, wanted, listed_at)
+  }
 
-  wanted = Board.agreed_address(listing.target.family) else return
-  (progress, again_in) = match @jobs[index].next_step(listing, wanted, Clock.monotonic()) {
+  (progress, again_in) = match step {
     :send(change) => {
       @send(index, change, wanted)
       (Progress.unconfirmed, @timing.poll_every)
@@ -232,11 +238,6 @@ fn Publisher.wait_before_edit(self) -> Bool {
   }
 
   tasks.sleep(@pacer.gap_before_edit) is :woke and @wait_for_room(1)
-}
-
-fn Publisher.needs_edit(self, index: Int, listing: Listing) -> Bool {
-  wanted = Board.agreed_address(listing.target.family) else return false
-  @jobs[index].next_step(listing, wanted, Clock.monotonic()) is :send(_)
 }
 
 fn Publisher.list(edit self, index: Int) -> Listing fails Setback {
