@@ -473,6 +473,21 @@ test "an edit that waits for the limit has the address that's agreed when the wa
   })
 }
 
+test "a name lags from the moment that a recheck finds it wrong" {
+  in_office(() => {
+    limit_acme(1, 100)
+    let_acmes_edits_wait()
+    Peers.zones["acme"] = [vpn_record("1", "A", "8.8.8.8"), vpn_record("2", "AAAA", "2a00::1")]
+    _ = start_worker()
+    wait(14m)
+    expect states() == all_current and Peers.calls.size == 2
+
+    Peers.zones["acme"] = [vpn_record("1", "A", "5.5.5.5")]
+    wait(33s)
+    expect Peers.calls.size > 2 and saved_status().lagging == ["vpn.example.com"]
+  })
+}
+
 test "a record that someone takes over during a pause is left to them" {
   in_office(() => {
     _ = start_throttled_worker()
