@@ -189,6 +189,10 @@ fn Publisher.reconcile(edit self, index: Int) fails Setback {
       and (if old @edits_may_wait { last Publisher.wait_before_edit returned true })
   }
 
+  // A name whose listing calls for an edit lags before any more time is spent on it.
+  claim before Publisher.wait_before_edit(_) { listed_name_lags() }
+  claim before Provider.apply(_, _, _) { listed_name_lags() }
+
   // Nothing comes between a listing and its edit, unless the operator has allowed that.
   claim if not old @edits_may_wait { Publisher.wait_before_edit never called }
 
@@ -228,6 +232,13 @@ fn Publisher.reconcile(edit self, index: Int) fails Setback {
 
   @jobs[index].note_visit(wanted, Clock.monotonic(), again_in)
   @report(index, wanted, progress)
+}
+
+spec fn listed_name_lags() -> Bool {
+  last Provider.list(_, listed) returned _
+    and last Board.report(slot, finding) returned _
+    and slot.target == listed
+    and finding.progress is not :current | :propagating(_)
 }
 
 // The listing goes stale meanwhile, so this is only for a provider that can't take two calls
