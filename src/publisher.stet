@@ -214,6 +214,7 @@ fn Publisher.reconcile(edit self, index: Int) fails Setback {
   var wanted = Board.agreed_address(listing.target.family) else return
   var step = @jobs[index].next_step(listing, wanted, listed_at)
   if @edits_may_wait and step is :send(_) {
+    @report(index, wanted, :queued)
     if not @wait_before_edit() { return }
     wanted = Board.agreed_address(listing.target.family) else return
     step = @jobs[index].next_step(listing, wanted, listed_at)
