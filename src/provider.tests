@@ -103,3 +103,20 @@ test "a gateway that asks for a pause may still have passed the edit on" {
     expect setback == expected
   }
 }
+
+test "a pause until a date is measured on the provider's clock" {
+  headers = [
+    ("date", "Sun, 06 Nov 1994 08:00:00 GMT"),
+    ("retry-after", "Sun, 06 Nov 1994 08:05:00 GMT"),
+  ]
+  with Http = web.FakeHttp { replies: [web.reply(429, "", headers)] } {
+    expect acme().list(vpn) fails Setback.throttled(some(5m))
+  }
+}
+
+test "a failure with status 200 can ask for a pause" {
+  reply = web.reply(200, `{"success":false}`, [("retry-after", "300")])
+  with Http = web.FakeHttp { replies: [reply] } {
+    expect acme().list(vpn) fails Setback.overloaded(5m)
+  }
+}
