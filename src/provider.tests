@@ -1,5 +1,6 @@
 import rate_limit
 import settings
+import time
 import ./name { HostName }
 
 const vpn = Target { zone: "z", host: HostName("vpn.example.com"), family: :ipv4 }
@@ -118,5 +119,31 @@ test "a failure with status 200 can ask for a pause" {
   reply = web.reply(200, `{"success":false}`, [("retry-after", "300")])
   with Http = web.FakeHttp { replies: [reply] } {
     expect acme().list(vpn) fails Setback.overloaded(5m)
+  }
+}
+
+type FailingStatus = u16 where 200 <= it <= 599
+type PauseSeconds = Int where 1 <= it <= 86_400
+
+test "every failed call gives the pause that was asked for, whatever the office's date" (
+  status: FailingStatus,
+  seconds: PauseSeconds,
+  providers_date: u32,
+) {
+  now = Moment.from_seconds(providers_date)
+  asked = 1s * seconds
+  retry_after: Text = each("{seconds}", time.format_http(now + asked))
+  date = time.format_http(now)
+  reply = web.reply(status, `{"success":false}`, [("date", date), ("retry-after", retry_after)])
+  with Http = web.FakeHttp { replies: [reply] } {
+    api = acme()
+    var setback: Setback? = none
+    {
+      if each(true, false) { _ = api.list(vpn) } else { api.apply(vpn, :delete("7")) }
+    } catch e {
+      setback = e
+    }
+
+    expect setback == Setback.throttled(asked) or setback == Setback.overloaded(asked)
   }
 }
