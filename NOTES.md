@@ -41,8 +41,9 @@
 - An update changes only the address. A new record gets the provider's automatic TTL.
 - A name's records are listed just before each edit, and again after an edit is throttled.
 - An edit that hasn't shown is remembered only while the worker runs. A new run goes by the listing.
-- A 429, or any error status with Retry-After, pauses the whole provider for as long as it asks.
+- A 429, or any failed call with Retry-After, pauses the whole provider for as long as it asks.
   Other failures delay only that name. Both waits are at least 5 s, doubling to 5 minutes.
+- A date in Retry-After is measured from the response's Date, if it has one.
 - A pause and the count toward the limit both outlast a restart on the same state folder, going by
   the date and the provider's name. A tenth of the limit, or two calls if that's more, is reserved
   on disk at a time. After a kill or a power cut all of that counts as just used, and if the count

@@ -2,6 +2,7 @@
 // so that the caller can count them.
 import error
 import json { Json }
+import time
 import web
 import ./config
 import ./name { Target }
@@ -91,11 +92,11 @@ fn Provider.call(self, path: Url, method: Str, body: web.Body) -> web.Response f
   request = web.Request { method, body, truncate_body: true }
   sent = @api.send(path, request)
   var explanation = ""
-  if sent is :response(response) and not response.ok() {
-    retry_after = response.retry_after(Clock.now(), longest_pause)
+  if sent is :response(response) and (not response.ok() or failure_in_body(response) is not none) {
+    retry_after = asked_pause(response)
     if response.status == 429 { fail Setback.throttled(retry_after) }
     if retry_after is some(asked) {
-      was_turned_away = response.status < 500 or response.status == 503
+      was_turned_away = 300 <= response.status < 500 or response.status == 503
       fail if was_turned_away { Setback.throttled(asked) } else { Setback.overloaded(asked) }
     }
 
@@ -106,6 +107,15 @@ fn Provider.call(self, path: Url, method: Str, body: web.Body) -> web.Response f
     reason = e.operator_message() + explanation
     fail if e.had_no_effect() { Setback.refused(reason) } else { Setback.in_doubt(reason) }
   }
+}
+
+// A date in Retry-After is on the provider's clock, which the office's may not match.
+fn asked_pause(response: web.Response) -> Duration? {
+  now = Clock.now()
+  response.retry_after(
+    time.parse_http(response.header("date") else "", now) else now,
+    longest_pause,
+  )
 }
 
 // A response can report a failure in its body even though its status is 200.
