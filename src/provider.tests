@@ -147,3 +147,12 @@ test "every failed call gives the pause that was asked for, whatever the office'
     expect setback == Setback.throttled(asked) or setback == Setback.overloaded(asked)
   }
 }
+
+test "an error that repeats the token doesn't pass it on" {
+  body = `{"errors":[{"message":"Bearer placeholder-token has expired"}]}`
+  with Http = web.FakeHttp { replies: [web.reply(403, body)] } {
+    var reason = ""
+    acme().apply(vpn, :delete("7")) catch :refused(given) { reason = given }
+    expect reason.ends_with("Bearer [token] has expired")
+  }
+}
