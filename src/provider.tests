@@ -156,3 +156,20 @@ test "an error that repeats the token doesn't pass it on" {
     expect reason.ends_with("Bearer [token] has expired")
   }
 }
+
+test "whatever a provider says, the reason that's shown is short and has no part of the token" {
+  padding = "x".repeat(each(0, 480, 490, 495, 100_000))
+  body = each(
+    `?`,
+    `{"errors":[{"message":"?"}]}`,
+    `{"result":"?"}`,
+    `{"result":[{"?":1}]}`,
+    `{"result":[],"result_info":{"total_pages":"?"}}`,
+  ).replace("?", "{padding}placeholder-token placeholder-token")
+  with Http = web.FakeHttp { replies: [web.reply(each(200, 403, 500), body)] } {
+    api = acme()
+    var reason = ""
+    _ = api.list(vpn) catch :refused(given) | :in_doubt(given) { reason = given }
+    expect 0 < reason.size <= 1000 and not reason.contains("place")
+  }
+}
