@@ -44,6 +44,7 @@
 - A 429, or any failed call with Retry-After, pauses the whole provider for as long as it asks.
   Other failures delay only that name. Both waits are at least 5 s, doubling to 5 minutes.
 - A date in Retry-After is measured from the response's Date, if it has one.
+- A provider's error message is shown with its token hidden, and cut to 500 bytes.
 - A pause and the count toward the limit both outlast a restart on the same state folder, going by
   the date and the provider's name. A tenth of the limit, or two calls if that's more, is reserved
   on disk at a time. After a kill or a power cut all of that counts as just used, and if the count

@@ -2,6 +2,7 @@
 // so that the caller can count them.
 import error
 import json { Json }
+import settings
 import time
 import web
 import ./config
@@ -18,7 +19,10 @@ const automatic_ttl = 1
 // A Retry-After beyond this is taken for a mistake.
 pub const longest_pause = 24h
 
-pub type Provider { api: web.Client, mark: Text }
+// How much of a provider's error message is shown.
+const max_message_bytes = 500
+
+pub type Provider { api: web.Client, mark: Text, token: settings.Secret }
   // The client would wait for either, and its retries wouldn't be counted.
   claim @api.retry is none and @api.max_rate is none
 
@@ -39,7 +43,8 @@ pub fn Provider.new(entry: config.Provider, mark: Str) -> Provider {
 
   // Connections that are kept open go dead when the office's address changes.
   network = web.Network { reuse: :never }
-  Provider { api: web.Client { site: web.site(entry.url), auth, timeout: 20s, network }, mark }
+  api = web.Client { site: web.site(entry.url), auth, timeout: 20s, network }
+  Provider { api, mark, token: entry.token }
 }
 
 pub fn Provider.list(self, target: Target) -> Listing fails Setback {
@@ -49,7 +54,7 @@ pub fn Provider.list(self, target: Target) -> Listing fails Setback {
 
   path: Url = "/zones/{target.zone}/dns_records?name={target.host}&per_page={page_size}"
   response = @call(path, "GET", :empty)
-  if failure_in_body(response) is some(reason) { fail Setback.refused(reason) }
+  if @failure_in_body(response) is some(reason) { fail Setback.refused(reason) }
   page = response.parse_json<Page>() catch error.Error(e) {
     fail Setback.refused(e.operator_message())
   }
@@ -84,7 +89,7 @@ pub fn Provider.apply(self, target: Target, change: Edit) fails Setback {
     :delete(id) => @call("{records}/{id}", "DELETE", :empty)
   }
 
-  if failure_in_body(response) is some(reason) { fail Setback.in_doubt(reason) }
+  if @failure_in_body(response) is some(reason) { fail Setback.in_doubt(reason) }
 }
 
 fn Provider.call(self, path: Url, method: Str, body: web.Body) -> web.Response fails Setback {
@@ -92,7 +97,7 @@ fn Provider.call(self, path: Url, method: Str, body: web.Body) -> web.Response f
   request = web.Request { method, body, truncate_body: true }
   sent = @api.send(path, request)
   var explanation = ""
-  if sent is :response(response) and (not response.ok() or failure_in_body(response) is not none) {
+  if sent is :response(response) and (not response.ok() or @failure_in_body(response) is not none) {
     retry_after = asked_pause(response)
     if response.status == 429 { fail Setback.throttled(retry_after) }
     if retry_after is some(asked) {
@@ -100,7 +105,7 @@ fn Provider.call(self, path: Url, method: Str, body: web.Body) -> web.Response f
       fail if was_turned_away { Setback.throttled(asked) } else { Setback.overloaded(asked) }
     }
 
-    if first_error(response) is some(message) { explanation = ": {message}" }
+    if @first_error(response) is some(message) { explanation = ": {message}" }
   }
 
   sent.require_success(request) catch e {
@@ -119,18 +124,20 @@ fn asked_pause(response: web.Response) -> Duration? {
 }
 
 // A response can report a failure in its body even though its status is 200.
-fn failure_in_body(response: web.Response) -> Text? {
+fn Provider.failure_in_body(self, response: web.Response) -> Text? {
   document = response.json() catch _ { return none }
   success = document.at("success")
   if (success.has_value() and success.as_bool() != true)
       or document.at("errors").item(0).has_value() {
-    "the provider says that the call failed: {first_error(response) else "it gave no reason"}"
+    "the provider says that the call failed: {@first_error(response) else "it gave no reason"}"
   } else {
     none
   }
 }
 
-fn first_error(response: web.Response) -> Text? {
+// This goes to the log and the status, and a provider may quote the request in it.
+fn Provider.first_error(self, response: web.Response) -> Text? {
   document = response.json() catch _ { return none }
-  document.at("errors").item(0).at("message").as_text()
+  message = try document.at("errors").item(0).at("message").as_text()
+  message.replace(@token.expose(), "[token]").first_bytes(max_message_bytes)
 }
