@@ -1,0 +1,18 @@
+// What a witness is heard to say, if only the connection's closing marks the end of this body.
+fn heard_before_close(body: Str, field: Text? = none) -> Addr? {
+  response = web.Response {
+    status: 200,
+    body: copy body.bytes,
+    maybe_truncated: true,
+    may_have_dropped: true,
+  }
+
+  entry = config.Witness { label: "one.example", family: :ipv4, url: "http://one.example", field }
+  with Http = web.FakeHttp { replies: [:response(response)] } {
+    Witness.new(entry).testimony().seen
+  }
+}
+
+test "an answer that breaks off isn't taken for a shorter address" {
+  expect heard_before_close("93.184.216.3") is none
+}
