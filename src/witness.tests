@@ -16,3 +16,14 @@ fn heard_before_close(body: Str, field: Text? = none) -> Addr? {
 test "an answer that breaks off isn't taken for a shorter address" {
   expect heard_before_close("93.184.216.3") is none
 }
+
+test "wherever an answer breaks off, it gives the witness's address or none" (octets: [u8; 4]) {
+  seen = addr.from_bytes(octets) else panic("four bytes are an address")
+  field: Text? = each(none, "ip")
+  body = if field is none { "{seen}\n" } else { "\{\"ip\":\"{seen}\"}" }
+  expect heard_before_close(body, field) == seen
+  for size in 0..body.size {
+    heard = heard_before_close(body.first_bytes(size), field)
+    expect heard is none or heard == seen
+  }
+}
