@@ -43,6 +43,12 @@ fn Witness.testimony(self) -> Testimony {
 
 fn Witness.ask(self) -> Addr fails error.Error {
   response = @api.request("/", web.Request { max_body: max_answer_bytes })
+
+  // What's left of an address that was cut short can be another address.
+  if response.may_have_dropped and @entry.field is none and not response.body.ends_with("\n") {
+    fail error.other("its answer may have been cut short, since it has no length or final newline")
+  }
+
   seen =
     read_answer(response.text(), @entry.field) else fail error.other("its answer isn't an address")
   if family_of(seen) != @entry.family {
