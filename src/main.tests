@@ -587,6 +587,17 @@ test "a second worker is refused until the first has stopped" {
   })
 }
 
+test "a name isn't created twice because two provider entries lead to it" {
+  in_office(() => {
+    reconfigure(peer_address("bolt"), peer_address("acme"))
+    reconfigure("bolt-placeholder", "acme-placeholder")
+    reconfigure("mail.example.net", "vpn.example.com")
+    worker = start_worker()
+    expect contents("acme") == []
+    expect worker.exit_code() == 2 and worker.stderr().contains("is listed twice")
+  })
+}
+
 test "the status is saved once a full disk has room again" {
   in_office(() => {
     worker = start_worker()
