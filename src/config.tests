@@ -1,4 +1,4 @@
-import server/scenarios { run_command }
+import server/scenarios { run_command, start_command }
 import ./main
 
 const valid = `
@@ -50,4 +50,29 @@ test "a mistake in the config is refused by name" with scenarios {
       expect not run.stderr.contains("placeholder-token")
     },
   )
+}
+
+test "two provider entries are refused just if they share a record" with scenarios {
+  (location, is_same_api) = each(
+    ("https://acme.example", true),
+    ("https://ACME.example.:443/", true),
+    ("https://acme.example/other", false),
+    ("https://bolt.example", false),
+  )
+  (zone, is_same_zone) = each(("z", true), ("y", false))
+  (host, is_same_host) = each(("VPN.example.com.", true), ("www.example.com", false))
+  second = `
+    "providers": [{
+      "name": "other", "url": "<url>", "token": "other-token", "limit": {"requests": 5, "per": 60},
+      "zones": [{"id": "<zone>", "ipv4": ["<host>"]}]
+    },
+    `
+    .replace("<url>", location)
+    .replace("<zone>", zone)
+    .replace("<host>", host)
+  text = valid.replace(`"providers": [`, second)
+  scenarios.run(main.main, autostart: false, files: [("c.json", text)], () => {
+    exit_code = start_command("--config c.json --state state").wait_for_exit(1s)
+    expect exit_code == if is_same_api and is_same_zone and is_same_host { some(2) } else { none }
+  })
 }
