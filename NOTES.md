@@ -31,6 +31,7 @@
   over 10 s, redirects or gives the other family's address still counts toward the total.
 - Over plain HTTP, a bare address with no length or final newline may be cut short, so it's no vote.
 - Two witnesses of one family at the same host and port are refused, as one service voting twice.
+- Two provider entries with the same URL can't both have a name in the same zone.
 - "Private" means anything that isn't public, so multicast and documentation ranges too.
 - Zeros in front of an IPv4 number are padding and not octal, and `::ffff:a.b.c.d` is `a.b.c.d`.
 - Nothing is created beside someone else's record of the same type, or beside a CNAME. A record of

@@ -97,25 +97,41 @@ fn Config.check(self) {
       }
     }
   }
+
+  @refuse_shared_records()
+}
+
+// Two entries for one API would each send every edit to a name that they shared.
+fn Config.refuse_shared_records(self) {
+  var seen = Set<(Text, Text, Target)>()
+  for provider in @providers {
+    (service, path) = locate(provider.url, "provider {provider.name}")
+    for target in provider.targets {
+      if not seen.add((service, path.trim_suffix("/"), target)) {
+        fail invalid("name {target.host} is listed twice for the URL of provider {provider.name}")
+      }
+    }
+  }
 }
 
 fn WitnessEntry.checked(self) -> Witness {
   location = checked_url(@url, "a witness")
-  parts = url.parse(location) else fail invalid("a witness's URL is malformed")
-  spelled = parts.normalized_host() else fail invalid("a witness's URL has no host")
-  host: Text = match address.parse(spelled) {
+  (label, _) = locate(location, "a witness")
+  Witness { label, family: @family, url: location, field: @field }
+}
+
+// Returns the URL's host and any unusual port, in one spelling, and its path.
+fn locate(location: Url, whose: LogLine) -> (Text, Text) {
+  parts = url.parse(location) else fail invalid("{whose}'s URL is malformed")
+  spelled = parts.normalized_host() else fail invalid("{whose}'s URL has no host")
+  var service: Text = match address.parse(spelled) {
     some(literal) if literal is :v6(_, _) => "[{literal}]"
     some(literal) => "{literal}"
     none => spelled
   }
 
-  label = if parts.port is some(number) and number is not 80 | 443 {
-    "{host}:{number}"
-  } else {
-    host
-  }
-
-  Witness { label, family: @family, url: location, field: @field }
+  if parts.port is some(number) and number is not 80 | 443 { service.add(":{number}") }
+  (service, parts.path)
 }
 
 fn ProviderEntry.checked(self) -> Provider {
