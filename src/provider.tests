@@ -72,6 +72,19 @@ test "a listing in which two records share an id is refused" {
   }
 }
 
+fn listing_of(count: Size) -> web.SendResult {
+  records = List.filled_by(count, id => Record { id: "{id}", name: "a", kind: "A", content: "" })
+  web.reply(200, "\{\"result\":{json.encode(records)}}")
+}
+
+test "a listing with more records than were asked for is refused" {
+  with Http = web.FakeHttp { replies: [listing_of(5000), listing_of(each(5001, 150_000))] } {
+    api = acme()
+    expect api.list(vpn).records.size == 5000
+    expect api.list(vpn) fails Setback.refused(_)
+  }
+}
+
 test "a setback says whether the edit may have been made" {
   refusal = web.reply(400, `{"errors":[{"message":"zone is locked"}]}`)
   with Http = web.FakeHttp { replies: [web.reply(429), web.reply(500), :timed_out, refusal] } {
