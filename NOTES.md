@@ -39,7 +39,7 @@
 - Of several stale records of its own, the worker updates one and deletes the rest. Nothing is
   deleted because a name left the config or an address was lost.
 - A listing counts as failed if its body reports a failure, even with status 200, if it leaves
-  records out, or if two of its records share an id. Nothing is edited on its word.
+  records out, has over 5,000, or has two that share an id. Nothing is edited on its word.
 - An update changes only the address. A new record gets the provider's automatic TTL.
 - A name's records are listed just before each edit, and again after an edit is throttled.
 - An edit that hasn't shown is remembered only while the worker runs. A new run goes by the listing.

@@ -13,9 +13,14 @@ pub type Edit = create(PublicAddress) | update(id: Text, PublicAddress) | delete
 // What a provider holds for one target. Records with `mark` as their comment are the worker's.
 pub data Listing { target: Target, mark: Text, records: Records }
 
-// An edit names its record by id, so it could reach the wrong one of two that shared an id.
+// More records than DNS can serve for one name, so a listing never has to be pieced together from
+// pages that shift while they're read.
+pub const max_records = 5000
+
+// An edit names its record by id, so it could reach the wrong one of two that shared an id. The
+// size is tested first, since comparing the ids takes its square.
 pub type Records = List<Record>
-  where every i in 0..it.size {
+  where it.size <= max_records and every i in 0..it.size {
     every j in 0..i { it[i].id != it[j].id }
   }
 

@@ -9,10 +9,6 @@ import ./config
 import ./name { Target }
 import ./plan { Edit, Listing, Record, Records }
 
-// More records than DNS can serve for one name, so a listing never has to be pieced together from
-// pages that shift while they're read.
-const page_size = 5000
-
 // This TTL lets the provider choose.
 const automatic_ttl = 1
 
@@ -52,7 +48,7 @@ pub fn Provider.list(self, target: Target) -> Listing fails Setback {
   claim before Provider.call(_, _, method, _) { method == "GET" }
   claim web.Client.send.calls.size <= 1
 
-  path: Url = "/zones/{target.zone}/dns_records?name={target.host}&per_page={page_size}"
+  path: Url = "/zones/{target.zone}/dns_records?name={target.host}&per_page={plan.max_records}"
   response = @call(path, "GET", :empty)
   if @failure_in_body(response) is some(reason) { fail Setback.refused(reason) }
   page = response.parse_json<Page>() catch error.Error(e) {
@@ -64,8 +60,8 @@ pub fn Provider.list(self, target: Target) -> Listing fails Setback {
     fail Setback.refused("the provider listed only some of this name's records")
   }
 
-  records =
-    Records.of(page.result) else fail Setback.refused("the provider listed two records with one id")
+  records = Records.of(page.result)
+    else fail Setback.refused("the provider listed too many records, or two with one id")
   Listing { target, mark: @mark, records }
 }
 
