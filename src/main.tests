@@ -737,6 +737,22 @@ test "a restart with room to spare publishes at once" {
   })
 }
 
+test "a worker that's restarted twice a period doesn't run out of calls that it never made" {
+  set_time_limit(120s)
+  in_office(() => {
+    limit_acme(20, 120)
+    for _ in 0..8 {
+      worker = start_worker()
+      wait(30s)
+      end_run(worker, :stopped)
+    }
+
+    move_to("9.9.9.9")
+    _ = start_worker()
+    expect contents("acme") == ["2a00::1", "9.9.9.9"]
+  })
+}
+
 test "a worker that's stopped gives back the calls that it had reserved" {
   in_office(() => {
     limit_acme(2, 60)
