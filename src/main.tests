@@ -637,6 +637,28 @@ test "a pause outlasts a run that ends a moment after it began" {
   })
 }
 
+test "a restart doesn't create a record again while its listing lags" {
+  in_office(() => {
+    Peers.stale_listing = []
+    end_run(start_worker(), :stopped)
+    _ = start_worker()
+    expect contents("bolt") == ["8.8.8.8"]
+  })
+}
+
+test "a restart doesn't call a name current while an edit away from its address has yet to show" {
+  in_office(() => {
+    worker = start_worker()
+    Peers.stale_listing = Peers.zones.get("bolt")
+    move_to("9.9.9.9")
+    wait(35s)
+    end_run(worker, :stopped)
+    move_to("8.8.8.8")
+    _ = start_worker()
+    expect contents("bolt") == ["9.9.9.9"] and states() == "current current unconfirmed"
+  })
+}
+
 test "a damaged status is reported and replaced" {
   in_office(() => {
     write_file("state/status.json", "junk")
