@@ -659,6 +659,35 @@ test "a restart doesn't call a name current while an edit away from its address 
   })
 }
 
+test "a restart while an edit has yet to show changes neither the edits nor the outcome" {
+  set_time_limit(120s)
+  ending = each(Ending.all)
+  delay = each(0s, 1m)
+  held: List<Text> = each([], ["9.9.9.9"], ["8.8.8.8", "9.9.9.9"])
+  final = each("8.8.8.8", "9.9.9.9")
+  in_office(() => {
+    Peers.zones["bolt"] =
+      held.map(content => Record { ..vpn_record(content, "A", content), name: "mail.example.net" })
+    Peers.stale_listing = Peers.zones.get("bolt")
+    Peers.edit_delay = delay
+    worker = start_command(arguments)
+    wait(2s)
+    end_run(worker, ending)
+
+    Peers.edit_delay = 0s
+    move_to(final)
+    end_run(start_worker(), ending)
+    _ = start_worker()
+    expect saved_status().names[2].state == "unconfirmed"
+
+    Peers.stale_listing = none
+    wait(25s)
+    expect contents("bolt") == [final] and states() == all_current
+    expect new_edits().count(change => change.starts_with("bolt"))
+      == if final == "8.8.8.8" { 1 } else { 2 }
+  })
+}
+
 test "a damaged status is reported and replaced" {
   in_office(() => {
     write_file("state/status.json", "junk")
