@@ -42,7 +42,7 @@
   records out, has over 5,000, or has two that share an id. Nothing is edited on its word.
 - An update changes only the address. A new record gets the provider's automatic TTL.
 - A name's records are listed just before each edit, and again after an edit is throttled.
-- An edit that hasn't shown is remembered only while the worker runs. A new run goes by the listing.
+- An edit has `resend_after` to show, even across a restart. Until it does, its name gets no other.
 - A 429, or any failed call with Retry-After, pauses the whole provider for as long as it asks.
   Other failures delay only that name. Both waits are at least 5 s, doubling to 5 minutes.
 - A date in Retry-After is measured from the response's Date, if it has one.

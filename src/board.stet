@@ -4,6 +4,7 @@ import json { Json }
 import tasks
 import ./address { Family, PublicAddress }
 import ./name { Target }
+import ./plan { Edit }
 import ./vote { Verdict }
 
 // Woken whenever the board changes.
@@ -15,6 +16,8 @@ pub shared port Board = State {
   report,
   propagating,
   report_lookup,
+  note_edit,
+  forget_edit,
   note_pause,
   noted_pauses,
   revision,
@@ -26,6 +29,10 @@ pub Testimony is Json
 
 // A name at a provider. Several providers may serve the same name.
 pub data Slot { provider: Text, target: Target }
+
+// An edit that may have been carried out, and has until `give_up_at` to show in a listing.
+pub data RecentEdit { slot: Slot, change: Edit, wanted: PublicAddress, give_up_at: Moment }
+pub RecentEdit is Json
 
 // How far a name has come toward the address `wanted`.
 pub data Finding { wanted: Addr, progress: Progress }
@@ -65,6 +72,7 @@ pub type State {
   pub readonly findings: Map<Slot, Finding> = Map(),
   // When each provider that has throttled may be called again.
   pub readonly pauses: Map<Text, Moment> = Map(),
+  pub readonly edits: Map<Slot, RecentEdit> = Map(),
   changes: Int = 0,
 }
 
@@ -148,6 +156,16 @@ fn State.record(edit self, slot: Slot, finding: Finding) -> LogLine? {
     "name {slot.target.host} at {slot.provider} for {finding.wanted}: {label(finding.progress)}"
   if finding.progress.problem() is some(problem) { news.add(": {problem}") }
   news
+}
+
+fn State.note_edit(edit self, recent: RecentEdit) {
+  @edits[recent.slot] = recent
+  @announce()
+}
+
+fn State.forget_edit(edit self, slot: Slot) {
+  _ = @edits.swap_remove(slot)
+  @announce()
 }
 
 fn State.note_pause(edit self, provider: Str, until: Moment) {

@@ -58,10 +58,11 @@ fn run(setup: Config, folder: Path) {
 
   status_file = StatusFile { path: "{folder}/status.json", slots }
   with Board = board.State.new() {
-    pauses = status_file.earlier_pauses()
+    earlier = status_file.recall()
     for edit each in publishers {
       each.resume_count()
-      each.resume_pause(pauses)
+      each.resume_pause(earlier.throttled_until)
+      each.resume_edits(earlier.recent_edits)
     }
 
     status_file.save()

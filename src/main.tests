@@ -688,6 +688,28 @@ test "a restart while an edit has yet to show changes neither the edits nor the 
   })
 }
 
+test "a new run doesn't wait for an edit that was refused" {
+  in_office(() => {
+    Peers.edit_refusal = 403
+    end_run(start_worker(), :stopped)
+    Peers.edit_refusal = none
+    _ = start_worker()
+    expect states() == all_current
+  })
+}
+
+test "an earlier run's edit that never shows is sent again, even if the date is set back" {
+  in_office(() => {
+    end_run(start_worker(), :stopped)
+    Peers.zones["bolt"] = []
+    scenarios.move_clock(each(0s, -24h))
+    _ = start_worker()
+    expect contents("bolt") == []
+    wait(2m)
+    expect contents("bolt") == ["8.8.8.8"]
+  })
+}
+
 test "a damaged status is reported and replaced" {
   in_office(() => {
     write_file("state/status.json", "junk")

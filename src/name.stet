@@ -1,4 +1,5 @@
 // The names that the worker keeps pointed at the office.
+import json { Json }
 import ./address { Family }
 
 // A host name in its one spelling: lower case, with no final dot.
@@ -6,6 +7,7 @@ pub type HostName = distinct Text where is_host_name(it)
 
 // A host's IPv4 and IPv6 records change separately, so each is a target of its own.
 pub data Target { zone: Text, host: HostName, family: Family }
+pub Target is Json
 
 pub Target is Shown {
   fn text(self) -> Text { "{@host} {@family.record_type}" }

@@ -3,7 +3,7 @@
 import tasks
 import web
 import ./address { Family, PublicAddress }
-import ./board { Board, Finding, Progress, Slot }
+import ./board { Board, Finding, Progress, RecentEdit, Slot }
 import ./config { Timing }
 import ./job { Job }
 import ./ledger { Ledger }
@@ -51,6 +51,17 @@ pub fn Publisher.resume_count(edit self) {
 pub fn Publisher.resume_pause(edit self, pauses: Map<Text, Moment>) {
   left = (pauses.get(@name) else return) - Clock.now()
   if left > 0s { @pause(min(left, provider.longest_pause)) }
+}
+
+// Goes on waiting for the edits of an earlier run to show, though never for longer than a new one.
+pub fn Publisher.resume_edits(edit self, edits: [RecentEdit]) {
+  for recent in edits {
+    if recent.slot.provider != @name { continue }
+    index = @jobs.find_where(each => each.target == recent.slot.target) else continue
+    left = min(recent.give_up_at - Clock.now(), @timing.resend_after)
+    @jobs[index].note_edit(recent.change, recent.wanted, Clock.monotonic() + left)
+    Board.note_edit(RecentEdit { ..recent, give_up_at: Clock.now() + left })
+  }
 }
 
 // Runs until it's canceled.
@@ -202,7 +213,13 @@ fn Publisher.reconcile(edit self, index: Int) fails Setback {
   claim Ledger.count_request.calls.size == Provider.list.calls.size + Provider.apply.calls.size
 
   // It has no other way to wait. The board's methods can wake tasks, but can't wait.
-  claim never uses tasks except [web.Client.send, Publisher.wait_before_edit, Board.report]
+  claim never uses tasks except [
+    web.Client.send,
+    Publisher.wait_before_edit,
+    Board.report,
+    Board.note_edit,
+    Board.forget_edit,
+  ]
   claim never uses Timer
   claim never uses files
   claim never uses Log except [web.Client.send]
@@ -266,6 +283,15 @@ fn Publisher.send(edit self, index: Int, change: Edit, wanted: PublicAddress) fa
   // From here on, the name isn't known to have its old address, should that one come back.
   @report(index, wanted, :unconfirmed)
 
+  // The run may end before the provider answers.
+  slot = @slot(index)
+  Board.note_edit(RecentEdit {
+    slot,
+    change,
+    wanted,
+    give_up_at: Clock.now() + @timing.resend_after,
+  })
+
   var setback: Setback? = none
   @api.apply(@jobs[index].target, change) catch e { setback = e }
 
@@ -274,6 +300,8 @@ fn Publisher.send(edit self, index: Int, change: Edit, wanted: PublicAddress) fa
   @pacer.note_edit(was_throttled: setback is some(:throttled(_)))
   if setback is none | some(:overloaded(_) | :in_doubt(_)) {
     @jobs[index].note_edit(change, wanted, now + @timing.resend_after)
+  } else {
+    Board.forget_edit(slot)
   }
 
   if setback is some(e) { fail e }
@@ -285,6 +313,9 @@ fn Publisher.count_request(edit self, now: MonotonicTime) {
 }
 
 fn Publisher.report(edit self, index: Int, wanted: PublicAddress, progress: Progress) {
-  slot = Slot { provider: @name, target: @jobs[index].target }
-  if Board.report(slot, Finding { wanted, progress }) is some(line) { @news.push(line) }
+  if Board.report(@slot(index), Finding { wanted, progress }) is some(line) { @news.push(line) }
+}
+
+fn Publisher.slot(self, index: Int) -> Slot {
+  Slot { provider: @name, target: @jobs[index].target }
 }

@@ -4,7 +4,7 @@ import io
 import json { Json }
 import tasks
 import ./address { Family }
-import ./board { Board, Slot, State, Testimony }
+import ./board { Board, RecentEdit, Slot, State, Testimony }
 
 // Changes that come closer together than this share one save.
 const save_gap = 1s
@@ -15,6 +15,7 @@ pub data Status {
   lagging: List<Text>,
   names: List<NameStatus>,
   throttled_until: Map<Text, Moment>,
+  recent_edits: List<RecentEdit>,
   addresses: List<AddressStatus>,
   witnesses: List<Testimony>,
 }
@@ -68,6 +69,7 @@ pub fn describe(state: State, slots: [Slot], now: Moment) -> Status {
     lagging: lagging.keys(),
     names,
     throttled_until,
+    recent_edits: state.edits.values().filter(recent => recent.give_up_at > now),
     addresses,
     witnesses: state.round,
   }
@@ -88,15 +90,16 @@ pub fn StatusFile.save(self) {
 }
 
 // The part of the file that the next run reads.
-data Remembered { throttled_until: Map<Text, Moment> }
-Remembered is Json { is_saved = true }
+pub data Remembered { throttled_until: Map<Text, Moment>, recent_edits: List<RecentEdit> = [] }
+pub Remembered is Json { is_saved = true }
 
-// The pauses that the last run was in. A damaged file isn't worth leaving the names stale for.
-pub fn StatusFile.earlier_pauses(self) -> Map<Text, Moment> {
-  saved = io.read(@path) catch io.Error { reason: :missing, .. } { return Map() }
-  json.decode<Remembered>(saved).throttled_until catch e {
-    Log.line("the last status is damaged, so any pauses in it are forgotten: {e}")
-    Map()
+// What the last run was waiting for. A damaged file isn't worth leaving the names stale for.
+pub fn StatusFile.recall(self) -> Remembered {
+  nothing = Remembered { throttled_until: Map() }
+  saved = io.read(@path) catch io.Error { reason: :missing, .. } { return nothing }
+  json.decode<Remembered>(saved) catch e {
+    Log.line("the last status is damaged, so any pauses and edits in it are forgotten: {e}")
+    nothing
   }
 }
 
