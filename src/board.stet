@@ -80,7 +80,7 @@ pub fn State.new() -> State { State {} }
 
 // Replaces the witnesses' last answers, and returns a line for each verdict that has changed.
 fn State.hear(edit self, take round: List<Testimony>) -> List<LogLine> {
-  claim @round == old round
+  claim @round == old round and @findings == old @findings
 
   earlier = replace(edit @round, round)
   @announce()
@@ -138,9 +138,9 @@ fn State.report_lookup(edit self, slot: Slot, finding: Finding) -> LogLine? {
   @record(slot, finding)
 }
 
-// No finding has changed, except that this slot may now have this one.
+// The round and the findings haven't changed, except that this slot may now have this finding.
 spec fn State.has_only_taken(self, earlier: State, slot: Slot, finding: Finding) -> Bool {
-  every each: Slot {
+  @round == earlier.round and every each: Slot {
     @findings.get(each) == earlier.findings.get(each)
       or (each == slot and @findings.get(each) == finding)
   }
@@ -159,16 +159,22 @@ fn State.record(edit self, slot: Slot, finding: Finding) -> LogLine? {
 }
 
 fn State.note_edit(edit self, recent: RecentEdit) {
+  claim @round == old @round and @findings == old @findings
+
   @edits[recent.slot] = recent
   @announce()
 }
 
 fn State.forget_edit(edit self, slot: Slot) {
+  claim @round == old @round and @findings == old @findings
+
   _ = @edits.swap_remove(slot)
   @announce()
 }
 
 fn State.note_pause(edit self, provider: Str, until: Moment) {
+  claim @round == old @round and @findings == old @findings
+
   @pauses[provider] = until
   @announce()
 }
