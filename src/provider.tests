@@ -40,6 +40,32 @@ test "a listing may have fields that the worker doesn't know" {
   }
 }
 
+test "a listing with every part of Cloudflare's format is read" {
+  body = `
+    {
+      "result": [
+        {
+          "id": "023e105f4ecef8ad9ca31a8372d0c353", "name": "vpn.example.com", "type": "A",
+          "content": "9.9.9.9", "proxiable": true, "proxied": false, "ttl": 3600, "settings": {},
+          "meta": {}, "comment": "mine", "tags": ["site:office"],
+          "created_on": "2014-01-01T05:20:00.12345Z", "modified_on": "2014-01-01T05:20:00.12345Z"
+        },
+        {
+          "id": "372e67954025e0ba6aaa6d586b9e0b59", "name": "vpn.example.com", "type": "CAA",
+          "content": "0 issue \"ca.example\"", "comment": null, "ttl": 1,
+          "data": {"flags": 0, "tag": "issue", "value": "ca.example"}
+        }
+      ],
+      "success": true, "errors": [], "messages": [],
+      "result_info": {"page": 1, "per_page": 5000, "count": 2, "total_count": 2, "total_pages": 1}
+    }
+    `
+  with Http = web.FakeHttp { replies: [web.reply(200, body)] } {
+    expect acme().list(vpn).edits(:v4(0x0808_0808))
+      == [:update("023e105f4ecef8ad9ca31a8372d0c353", :v4(0x0808_0808))]
+  }
+}
+
 test "a listing that says it succeeded may be empty" {
   body = `{"success":true,"errors":[],"result":[],"result_info":{"total_pages":0,"total_count":0}}`
   with Http = web.FakeHttp { replies: [web.reply(200, body)] } {

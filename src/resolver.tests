@@ -21,3 +21,19 @@ test "an answer that comes with an error code shows nothing" {
     expect progress is :propagating(some(_))
   }
 }
+
+test "an answer with every part of the format is read" {
+  target = Target { zone: "z", host: HostName("vpn.example.com"), family: :ipv4 }
+  body = `
+    {
+      "Status": 0, "TC": false, "RD": true, "RA": true, "AD": false, "CD": false,
+      "Question": [{"name": "vpn.example.com.", "type": 1}],
+      "Answer": [{"name": "vpn.example.com.", "type": 1, "TTL": 300, "data": "8.8.8.8"}],
+      "Comment": "Response from 192.0.2.53."
+    }
+    `
+  with Http = web.FakeHttp { replies: [web.reply(200, body)] } {
+    progress = Resolver.new("acme", "https://dns.example").progress(target, :v4(0x0808_0808))
+    expect progress == :current
+  }
+}
