@@ -15,6 +15,17 @@
   operator accepts that risk for the provider with `edits_may_wait`.
 - **Can a provider ask for a pause of over a day?** That's taken for a mistake, so it's tried again
   after a day, with one call. Keeping to it would let one bad header stop the updates for years.
+- **Are two entries for one account one provider?** They're taken as two, each with its own limit and
+  pauses, so one goes on calling while the other is throttled. Refusing them would keep rule 6, but
+  would leave no way to use a resolver for just some of an account's names.
+- **Does the limit or the address come first on a full disk?** The limit. The worker can't start on
+  one, and publishes nothing if it fills before the run's first call. It could publish without
+  saving its count, but a restart could then break the limit.
+- **What if someone else's record already has the new address?** The worker deletes its own stale
+  one, since providers refuse two alike. At the next change the name is then `blocked`. Keeping the
+  record would let it follow later changes, but would send some traffic to a dead address till then.
+- **Should the worker delete a copy of its own record?** A create that's repeated can leave one, if
+  the provider allows it. It's harmless, so it stays until the address changes.
 
 ## Rules that must always hold
 1. An address is published only when more than half of the configured witnesses agree on it.
@@ -50,7 +61,8 @@
 - A pause and the count toward the limit both outlast a restart on the same state folder, going by
   the date and the provider's name. A tenth of the limit, or two calls if that's more, is reserved
   on disk at a time. After a kill or a power cut all of that counts as just used, and if the count
-  is damaged, the whole limit does. Either can hold calls up for one period.
+  is damaged, the whole limit does. Either can hold calls up for one period. Any other call of an
+  earlier run counts for its own period, and at most 1/64 more.
 - Only one worker may use a state folder. If the status can't be saved once it's running, the
   worker logs that and goes on publishing. If calls can't be reserved, it makes no more in each
   period than it last reserved.

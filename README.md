@@ -41,7 +41,7 @@ folder has the status, and each provider's count of calls, so that a restart kee
 - A **witness** answers with a bare address, or with a JSON object that has it in `field`. Choose
   hosts that have only the one family, since a witness sees whichever the connection used.
 - A **provider** has Cloudflare's v4 API for DNS records. It gets at most `requests` calls in any
-  `per` seconds.
+  `per` seconds. Each entry has its own limit and pauses, so give an account just one if you can.
 - An edit follows its listing at once, so `requests` has to be 2 or more. The API has no conditional
   edit, so a record that's taken over while those two calls are on their way can still be changed.
   If a provider can't take two calls together, give it `"edits_may_wait": true`, or its names stay
@@ -59,8 +59,9 @@ folder has the status, and each provider's count of calls, so that a restart kee
 ## The status file
 
 In state/status.json, `lagging` lists the names that aren't current, and `names` gives each one's
-state. The file also has each witness's answer, the verdicts and the providers' pauses. It's saved
-after every round, so an old `updated_at` means that the worker has stopped or can't save.
+state. The file also has each witness's answer and the verdicts, and the providers' pauses and recent
+edits, which the next run carries on with. It's saved after every round, so an old `updated_at`
+means that the worker has stopped or can't save.
 
 | State | Meaning |
 |-|-|
@@ -78,7 +79,7 @@ after every round, so an old `updated_at` means that the worker has stopped or c
 The numbers are those of the rules in NOTES.md. The proofs say what the worker never does. That it
 does publish, retry and catch up is tested, with lost replies, full disks, kills and power cuts, and
 against a model of the spec. The tests use fake services, and the worker hasn't been run against a
-real provider.
+real provider. That the config's limits, mark and resolvers reach the proved code is only tested.
 
 **The address (1, 2, 3)**
 - Proved: an address is agreed only if more than half of a round's witnesses for its family gave it,
@@ -97,9 +98,10 @@ real provider.
 - Proved: each edit has a listing of its own. Unless `edits_may_wait` is set, the worker doesn't
   sleep, log or use the disk between the two.
 - Only tested: reading a listing, refusing one that's failed or partial, turning an edit into its
-  request, and not repeating an edit that has yet to show.
+  request, and not repeating an edit that has yet to show, even after a restart.
 - Not covered: these are all about the listing. A change that's made after it isn't seen. If it
-  lags, an edit can be repeated after `resend_after` or a restart.
+  lags, an edit can be repeated once it's forgotten. That happens after `resend_after`, or if the
+  run ends before the status is saved, as it can in a kill within a second of the edit.
 
 **Limits and pauses (6)**
 - Proved: the address is read after an edit's last wait. From there to the HTTP client, the worker
@@ -110,14 +112,16 @@ real provider.
   until that pause is over, or beyond the limit for the calls that it has counted.
 - Checked on every call: that it was within the limit and the reservation. The worker stops if not.
 - Only tested: reading Retry-After, giving the pacer the right time, and carrying the count and the
-  pauses across restarts. Of that, just the sum that a new run starts from is proved.
-- Not covered: a date that jumps forward between runs makes earlier calls and pauses look older. A
-  pause is forgotten if the run ends before the status can be saved, or the status is damaged.
+  pauses across restarts. Of that, just the sum and the ages that a new run starts from are proved.
+- Not covered: a date that jumps forward makes earlier calls, pauses and edits look older to the
+  next run. A pause is forgotten if the run ends before the status can be saved, or it's damaged.
 
 **The status (7)**
 - Proved: a name is given as `current` only on a finding about the address that's agreed now, and
   every other name is in `lagging`. Such a finding needs a listing with that address, no other and
   no CNAME. With a resolver, it also needs an answer from DNS with that address and no other.
+- Proved: a name's finding is replaced by one that lags before its edit waits or is sent.
 - Only tested: reading the resolver's answer, and writing the status as JSON.
 - Not covered: the file is true as of `updated_at`. It can be a second behind, or more if the disk
-  fails, and a change that someone else makes to a settled name shows at its next recheck.
+  fails, and a change that someone else makes to a settled name shows at its next recheck. So does
+  an edit of the worker's own that shows only after it has been forgotten.
