@@ -161,6 +161,13 @@ test "a failure with status 200 can ask for a pause" {
   }
 }
 
+test "a listing that can't be read can ask for a pause" {
+  reply = web.reply(each(200, 204), "<html>Back soon</html>", [("retry-after", "300")])
+  with Http = web.FakeHttp { replies: [reply] } {
+    expect acme().list(vpn) fails Setback.overloaded(5m)
+  }
+}
+
 type FailingStatus = u16 where 200 <= it <= 599
 type PauseSeconds = Int where 1 <= it <= 86_400
 
