@@ -50,6 +50,14 @@ pub fn Provider.list(self, target: Target) -> Listing fails Setback {
 
   path: Url = "/zones/{target.zone}/dns_records?name={target.host}&per_page={plan.max_records}"
   response = @call(path, "GET", :empty)
+  records = @read_records(response) catch setback {
+    fail if asked_pause(response) is some(asked) { Setback.overloaded(asked) } else { setback }
+  }
+
+  Listing { target, mark: @mark, records }
+}
+
+fn Provider.read_records(self, response: web.Response) -> Records fails Setback {
   if @failure_in_body(response) is some(reason) { fail Setback.refused(reason) }
   page = response.parse_json<Page>() catch error.Error(e) {
     fail Setback.refused(e.operator_message())
@@ -60,9 +68,8 @@ pub fn Provider.list(self, target: Target) -> Listing fails Setback {
     fail Setback.refused("the provider listed only some of this name's records")
   }
 
-  records = Records.of(page.result)
+  Records.of(page.result)
     else fail Setback.refused("the provider listed too many records, or two with one id")
-  Listing { target, mark: @mark, records }
 }
 
 pub fn Provider.apply(self, target: Target, change: Edit) fails Setback {

@@ -178,6 +178,7 @@ test "every failed call gives the pause that was asked for, whatever the office'
 ) {
   now = Moment.from_seconds(providers_date)
   asked = 1s * seconds
+  is_listing = each(true, false)
   retry_after: Text = each("{seconds}", time.format_http(now + asked))
   date = time.format_http(now)
   reply = web.reply(status, `{"success":false}`, [("date", date), ("retry-after", retry_after)])
@@ -185,12 +186,16 @@ test "every failed call gives the pause that was asked for, whatever the office'
     api = acme()
     var setback: Setback? = none
     {
-      if each(true, false) { _ = api.list(vpn) } else { api.apply(vpn, :delete("7")) }
+      if is_listing { _ = api.list(vpn) } else { api.apply(vpn, :delete("7")) }
     } catch e {
       setback = e
     }
 
-    expect setback == Setback.throttled(asked) or setback == Setback.overloaded(asked)
+    if status == 204 and not is_listing {
+      expect setback is none  // It has no body to report a failure in.
+    } else {
+      expect setback == Setback.throttled(asked) or setback == Setback.overloaded(asked)
+    }
   }
 }
 
