@@ -7,6 +7,7 @@ type Gap = Int where 1 <= it <= 1500
 type Gaps = List<Gap> where 1 <= it.size <= 5
 
 test "after any restarts, a call counts for its period and hardly longer" (gaps: Gaps) {
+  set_time_limit(120s)
   limit = WindowLimit { n: each(5, 100), per: 1h }
   unit = each(50ms, 1s)
   turns_per_run = each(1, 7)

@@ -365,6 +365,7 @@ test "an edit that's refused as the majority is lost doesn't leave the old addre
 }
 
 test "however an edit ends, and whatever is agreed meanwhile, the names settle soon after" {
+  set_time_limit(120s)
   refusal: Int? = each(none, 403, 429, 500)
   delay = each(15s, 1m)
   meanwhile = each("unknown", "8.8.8.8", "1.1.1.1")

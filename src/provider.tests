@@ -172,12 +172,13 @@ type FailingStatus = u16 where 200 <= it <= 599
 type PauseSeconds = Int where 1 <= it <= 86_400
 
 test "every failed call gives the pause that was asked for, whatever the office's date" (
-  status: FailingStatus,
+  drawn_status: FailingStatus,
   seconds: PauseSeconds,
   providers_date: u32,
 ) {
   now = Moment.from_seconds(providers_date)
   asked = 1s * seconds
+  status = each(drawn_status, 204)
   is_listing = each(true, false)
   retry_after: Text = each("{seconds}", time.format_http(now + asked))
   date = time.format_http(now)
