@@ -1,43 +1,34 @@
 # Notes
 
 ## Open questions about the spec
-- **Which API does a name provider have?** The spec names none. Every provider is taken to have
-  Cloudflare's v4 API for DNS records.
-- **Which records does the worker own?** Those A and AAAA records of the configured names whose
-  comment is its mark. Listing a name isn't enough, so a slip in the config can't take over a record.
-- **Where does an edit have to be visible?** In the provider's own listing, and also in DNS if the
-  config names a resolver.
-- **Does an agreement last?** Only until the witnesses are next asked. If they then disagree, edits
-  that were still owed wait too.
-- **What about a provider that can't take two calls together?** Its limit forces a wait between a
-  listing and the edit, and the API has no conditional edit, so rules 4 and 6 can't both be kept
-  while it's published to. The worker keeps the rules and leaves the names lagging, unless the
-  operator accepts that risk for the provider with `edits_may_wait`.
-- **Can a provider ask for a pause of over a day?** That's taken for a mistake, so it's tried again
-  after a day, with one call. Keeping to it would let one bad header stop the updates for years.
 - **Are two entries for one account one provider?** They're taken as two, each with its own limit and
   pauses, so one goes on calling while the other is throttled. Refusing them would keep rule 6, but
   would leave no way to use a resolver for just some of an account's names.
-- **Does the limit or the address come first on a full disk?** The limit. The worker can't start on
-  one, and publishes nothing if it fills before the run's first call. It could publish without
-  saving its count, but a restart could then break the limit.
-- **What if someone else's record already has the new address?** The worker deletes its own stale
-  one, since providers refuse two alike. At the next change the name is then `blocked`. Keeping the
-  record would let it follow later changes, but would send some traffic to a dead address till then.
-- **Should the worker delete a copy of its own record?** A create that's repeated can leave one, if
-  the provider allows it. It's harmless, so it stays until the address changes.
 
 ## Rules that must always hold
 1. An address is published only when more than half of the configured witnesses agree on it.
 2. A private address is never published.
 3. Another spelling of the same address never causes an update.
-4. Records that the worker doesn't own are left exactly as they were.
+4. Records that the worker doesn't own are left exactly as they were. The one exception is a record
+   that's taken over between a listing and its edit, which only `edits_may_wait` may separate.
 5. A provider gets no edit that isn't needed.
-6. A provider is never called faster than its limit, or sooner than it asked, and an edit that had
-   to wait carries the newest address.
+6. A provider is never called faster than its limit, or sooner than it asked, except that a pause of
+   over a day is cut to a day. An edit that had to wait carries the newest address.
 7. The status file never calls a name current until the newest address has been seen there.
 
 ## Other rules
+- Every provider has Cloudflare's v4 API for DNS records.
+- The worker owns just those A and AAAA records of the configured names whose comment is its mark.
+- An edit has to be visible in the provider's own listing, and also in DNS if there's a resolver.
+- An agreement lasts until the witnesses are next asked. If they then disagree, owed edits wait too.
+- A provider that can't take two calls together has its names left lagging, unless it has
+  `edits_may_wait`.
+- The limit comes before the address on a full disk. The worker can't start on one, and publishes
+  nothing if it fills before the run's first call.
+- If someone else's record already has the new address, the worker deletes its own stale one. At the
+  next change the name is then `blocked`.
+- A copy of the worker's own record, which a repeated create can leave, stays until the address
+  changes.
 - IPv4 and IPv6 each have their own witnesses and their own majority. A witness that fails, takes
   over 10 s, redirects or gives the other family's address still counts toward the total.
 - Over plain HTTP, a bare address with no length or final newline may be cut short, so it's no vote.
