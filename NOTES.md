@@ -14,12 +14,13 @@
 5. A provider gets no edit that isn't needed.
 6. A provider is never called faster than its limit, or sooner than it asked, except that a pause of
    over a day is cut to a day. An edit that had to wait carries the newest address.
-7. The status file never calls a name current until the newest address has been seen there.
+7. The status file never calls a name current until the newest address has been seen there. For a
+   name that uses a resolver, DNS has to have shown it.
 
 ## Other rules
 - Every provider has Cloudflare's v4 API for DNS records.
 - The worker owns just those A and AAAA records of the configured names whose comment is its mark.
-- An edit has to be visible in the provider's own listing, and also in DNS if there's a resolver.
+- An edit has to be visible in the provider's own listing, and in DNS if its name uses a resolver.
 - An agreement lasts until the witnesses are next asked. If they then disagree, owed edits wait too.
 - A provider that can't take two calls together has its names left lagging, unless it has
   `edits_may_wait`.

@@ -30,7 +30,8 @@ folder has the status, and each provider's count of calls, so that a restart kee
       "limit": {"requests": 1200, "per": 300},
       "resolver": "https://dns.example/dns-query",
       "zones": [
-        {"id": "ZONE-ID", "ipv4": ["vpn.example.com", "mail.example.com"], "ipv6": ["vpn.example.com"]}
+        {"id": "ZONE-ID", "ipv4": ["vpn.example.com", "mail.example.com"], "ipv6": ["vpn.example.com"]},
+        {"id": "ZONE-ID", "ipv4": ["www.example.com"], "use_resolver": false}
       ]
     }
   ],
@@ -51,7 +52,9 @@ folder has the status, and each provider's count of calls, so that a restart kee
   `address-publisher:main-office`, after `owner`. It marks those that it creates. To hand it an
   existing record, give that record the comment.
 - A **resolver** is optional, and speaks DNS over HTTPS in JSON. With one, a name lags until DNS
-  shows the address too. Leave it out for proxied records, whose address DNS never shows.
+  shows the address too. DNS never shows a proxied record's, so put those names in a zone entry with
+  `"use_resolver": false`. They're never looked up, and are `current` on the provider's listing
+  alone. One zone id may be in several zone entries, but a name only once for each family.
 - **timing** is optional and in seconds, and these are its defaults: how often the witnesses are
   asked, how often an edit is looked for, how long until one that hasn't shown is sent again, and
   how often a settled name is checked.
@@ -119,9 +122,10 @@ real provider. That the config's limits, mark and resolvers reach the proved cod
 **The status (7)**
 - Proved: a name is given as `current` only on a finding about the address that's agreed now, and
   every other name is in `lagging`. Such a finding needs a listing with that address, no other and
-  no CNAME. With a resolver, it also needs an answer from DNS with that address and no other.
+  no CNAME. If the name uses a resolver, it also needs an answer from DNS with that address alone.
 - Proved: a name's finding is replaced by one that lags before its edit waits or is sent.
-- Only tested: reading the resolver's answer, and writing the status as JSON.
+- Only tested: working out from the config which names use a resolver, that no other is looked up,
+  reading the resolver's answer, and writing the status as JSON.
 - Not covered: the file is true as of `updated_at`. It can be a second behind, or more if the disk
   fails, and a change that someone else makes to a settled name shows at its next recheck. So does
   an edit of the worker's own that shows only after it has been forgotten.

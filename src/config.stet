@@ -28,6 +28,8 @@ pub data Provider {
   edits_may_wait: Bool,
   resolver: Url?,
   targets: List<Target>,
+  // The targets that aren't current until the resolver gives their address.
+  needs_lookup: Set<Target>,
 }
 
 // These bounds are those of the rate limiter.
@@ -58,7 +60,7 @@ data ProviderEntry {
 }
 
 data LimitEntry { requests: Requests, per: Interval }
-data ZoneEntry { id: Word, ipv4: List<Text> = [], ipv6: List<Text> = [] }
+data ZoneEntry { id: Word, ipv4: List<Text> = [], ipv6: List<Text> = [], use_resolver: Bool = true }
 
 File is Json
 
@@ -135,6 +137,7 @@ fn locate(location: Url, whose: LogLine) -> (Text, Text) {
 }
 
 fn ProviderEntry.checked(self) -> Provider {
+  resolved_zones = @zones.filter(zone => zone.use_resolver and @resolver is not none)
   Provider {
     name: @name,
     url: checked_url(@url, "provider {@name}"),
@@ -142,13 +145,14 @@ fn ProviderEntry.checked(self) -> Provider {
     limit: WindowLimit { n: @limit.requests, per: @limit.per },
     edits_may_wait: @edits_may_wait,
     resolver: @resolver.map(setting => checked_url(setting, "the resolver of {@name}")),
-    targets: @zones.flat_map(
-      zone => zone.targets(:ipv4, zone.ipv4) + zone.targets(:ipv6, zone.ipv6)
-    ),
+    targets: @zones.flat_map(zone => zone.targets()),
+    needs_lookup: Set.of(resolved_zones.flat_map(zone => zone.targets())),
   }
 }
 
-fn ZoneEntry.targets(self, family: Family, hosts: [Text]) -> List<Target> {
+fn ZoneEntry.targets(self) -> List<Target> { @targets_in(:ipv4, @ipv4) + @targets_in(:ipv6, @ipv6) }
+
+fn ZoneEntry.targets_in(self, family: Family, hosts: [Text]) -> List<Target> {
   hosts.map(text => {
     host = HostName.parse(text) else fail invalid("{text} isn't a host name")
     Target { zone: @id, host, family }

@@ -28,6 +28,11 @@ test "a mistake in the config is refused by name" with scenarios {
       "twice",
     ),
     ("mail.example.com", "VPN.example.com.", "is listed twice"),
+    (
+      `, "mail.example.com"]`,
+      `]}, {"id": "z", "ipv4": ["VPN.example.com."], "use_resolver": false`,
+      "is listed twice",
+    ),
     ("mail.example.com", "mail..com", "isn't a host name"),
     ("https://two.example", "two.example", "a witness needs an http or https URL"),
     (`"ipv4"`, `"ipv6"`, "needs a witness for ipv6"),

@@ -27,7 +27,10 @@ shared type Internet {
   // How long a provider takes to answer an edit, and the status with which it turns edits away.
   edit_delay: Duration = 0s,
   edit_refusal: Int? = none,
+  // What DNS gives for every name, and the lookups that it expects and has had.
   dns_answer: Text = "",
+  expected_lookups: List<Text> = ["mail.example.net A"],
+  lookups: Set<Text> = Set(),
   // When acme was called, and how it throttles.
   calls: List<Moment> = [],
   throttles_next: Text? = none,  // a method
@@ -56,9 +59,11 @@ Internet is Peers {
 
 const mark = "address-publisher:office"
 
-fn Internet.resolve(self, request: PeerRequest) -> FakeResponse {
+fn Internet.resolve(edit self, request: PeerRequest) -> FakeResponse {
   expect request.route == ["GET", "resolve"] and request.header("authorization") is none
-  expect request.query.get("name") == "mail.example.net" and request.query.get("type") == "A"
+  lookup = "{request.query.get("name") else ""} {request.query.get("type") else ""}"
+  expect @expected_lookups.has(lookup)
+  @lookups.add(lookup)
   if @dns_answer == "" { return FakeResponse { body: `{"Status":3}` } }
   FakeResponse { body: `{"Status":0,"Answer":[{"type":1,"data":"?"}]}`.replace("?", @dns_answer) }
 }
@@ -195,6 +200,12 @@ fn limit_acme(requests: Int, seconds: Int) {
 }
 
 fn let_acmes_edits_wait() { reconfigure(`"acme",`, `"acme", "edits_may_wait": true,`) }
+
+fn add_resolver(peer: Str) {
+  reconfigure("\"{peer}\",", "\"{peer}\", \"resolver\": \"{peer_address("dns")}/resolve\",")
+}
+
+const acmes_zone = `{"id": "z", "ipv4": ["vpn.example.com"], "ipv6": ["vpn.example.com"]}`
 
 // Starts the worker, and gives it time to publish.
 fn start_worker() -> HostProcess {
@@ -390,7 +401,7 @@ test "however an edit ends, and whatever is agreed meanwhile, the names settle s
 
 test "with a resolver, a name lags until DNS has the newest address" {
   in_office(() => {
-    reconfigure(`"bolt",`, "\"bolt\", \"resolver\": \"{peer_address("dns")}/resolve\",")
+    add_resolver("bolt")
     _ = start_worker()
     expect states() == "current current propagating"
 
@@ -414,6 +425,54 @@ test "with a resolver, a name lags until DNS has the newest address" {
     Peers.dns_answer = "9.9.9.9"
     wait(12s)
     expect states() == all_current and Peers.edits.size == 5
+  })
+}
+
+test "a name whose zone entry doesn't use the resolver is current on the listing alone" {
+  in_office(() => {
+    add_resolver("acme")
+    reconfigure(acmes_zone, `
+      {"id": "z", "ipv4": ["vpn.example.com"]},
+      {"id": "z", "ipv4": ["www.example.com"], "use_resolver": false}
+      `)
+    www = Record { ..vpn_record("2", "A", "5.5.5.5"), name: "www.example.com" }
+    Peers.zones["acme"] = [vpn_record("1", "A", "5.5.5.5"), www]
+    Peers.dns_answer = "5.5.5.5"
+    Peers.expected_lookups = ["vpn.example.com A"]
+    _ = start_worker()
+    wait(16m)
+    expect new_edits() == ["acme sets 8.8.8.8", "acme sets 8.8.8.8", "bolt creates 8.8.8.8"]
+    expect states() == "propagating current current"
+    expect saved_status().lagging == ["vpn.example.com"]
+
+    Peers.dns_answer = "8.8.8.8"
+    wait(12s)
+    expect states() == all_current and saved_status().lagging == [] and new_edits() == []
+  })
+}
+
+table Choice | field: Str                | uses_resolver: Bool {
+  unsaid     | ""                        | true
+  yes        | `, "use_resolver": true`  | true
+  no         | `, "use_resolver": false` | false
+}
+
+test "a name is looked up, and waits for DNS, just if its provider and its zone entry say so" {
+  has_resolver = each(true, false)
+  for_ipv4 = each(Choice.all)
+  for_ipv6 = each(Choice.all)
+  in_office(() => {
+    if has_resolver { add_resolver("acme") }
+    zones =
+      `{"id": "z", "ipv4": ["vpn.example.com"]<4>}, {"id": "z", "ipv6": ["vpn.example.com"]<6>}`
+    reconfigure(acmes_zone, zones.replace("<4>", for_ipv4.field).replace("<6>", for_ipv6.field))
+    Peers.expected_lookups = ["vpn.example.com A", "vpn.example.com AAAA"]
+    _ = start_worker()
+    for at, choice in [for_ipv4, for_ipv6] {
+      waits = has_resolver and choice.uses_resolver
+      expect saved_status().names[at].state == if waits { "propagating" } else { "current" }
+      expect Peers.lookups.has(Peers.expected_lookups[at]) == waits
+    }
   })
 }
 

@@ -14,6 +14,7 @@ fn acme() -> Provider {
     edits_may_wait: false,
     resolver: none,
     targets: [vpn],
+    needs_lookup: Set(),
   }
 
   Provider.new(entry, "mine")

@@ -7,6 +7,7 @@ import ./board { Board, Finding, Progress, RecentEdit, Slot }
 import ./config { Timing }
 import ./job { Job }
 import ./ledger { Ledger }
+import ./name { Target }
 import ./pacer { Pacer }
 import ./plan { Edit, Listing }
 import ./provider { Provider, Setback }
@@ -19,7 +20,7 @@ pub type Publisher {
   pacer: Pacer,
   ledger: Ledger,
   timing: Timing,
-  has_resolver: Bool,
+  needs_lookup: Set<Target>,
   edits_may_wait: Bool,
   jobs: List<Job>,
   // Lines for the log. Writing one can block, so they're held until the visit is over.
@@ -34,7 +35,7 @@ pub fn Publisher.new(entry: config.Provider, mark: Str, timing: Timing, folder: 
     pacer: Pacer.new(entry.limit),
     ledger: Ledger.new(folder, entry.name, entry.limit),
     timing,
-    has_resolver: entry.resolver is not none,
+    needs_lookup: entry.needs_lookup,
     edits_may_wait: entry.edits_may_wait,
     jobs,
   }
@@ -119,13 +120,13 @@ fn Publisher.earliest_job(self) -> (Int, MonotonicTime)? {
 }
 
 fn Publisher.visit(edit self, index: Int) {
-  // Good news about a name rests on its latest listing. With a resolver, DNS has the last word.
+  // Good news about a name rests on its latest listing. If it uses a resolver, DNS decides.
   claim before Board.report(slot, finding) {
     if finding.progress is :current | :propagating(_) {
       last Provider.list(_, listed) returned held
         and slot == Slot { provider: old @name, target: listed }
         and held.shows_only(finding.wanted)
-        and (finding.progress is :propagating(_)) == old @has_resolver
+        and (finding.progress is :propagating(_)) == (old @needs_lookup).has(listed)
     }
   }
 
@@ -243,7 +244,8 @@ fn Publisher.reconcile(edit self, index: Int) fails Setback {
       (Progress.unconfirmed, @timing.poll_every)
     }
     :keep_polling => (Progress.unconfirmed, @timing.poll_every)
-    :current if @has_resolver => (Progress.propagating(none), @timing.recheck_every)
+    :current if @needs_lookup.has(listing.target) =>
+      (Progress.propagating(none), @timing.recheck_every)
     :current => (Progress.current, @timing.recheck_every)
     :blocked => (Progress.blocked, @timing.recheck_every)
   }

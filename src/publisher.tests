@@ -2,7 +2,7 @@ import io
 import rate_limit { WindowLimit }
 import settings
 import system { FakeDisk }
-import ./name { HostName, Target }
+import ./name { HostName }
 
 // A real clock moves on between any two readings, which the simulated one doesn't.
 shared type TickingClock { lead: Duration = 0s }
@@ -28,6 +28,7 @@ test "an edit waits for the limit even if it falls due just as its listing is re
     edits_may_wait: true,
     resolver: none,
     targets: [Target { zone: "z", host: HostName("vpn.example.com"), family: :ipv4 }],
+    needs_lookup: Set(),
   }
 
   io.make_folders("state")
