@@ -658,6 +658,22 @@ test "a name isn't created twice because two provider entries lead to it" {
   })
 }
 
+test "two entries for one account are refused before they can break its limit" {
+  in_office(() => {
+    reconfigure(peer_address("bolt"), peer_address("acme"))
+    reconfigure("bolt-placeholder", "acme-placeholder")
+    limit_acme(4, 60)
+    reconfigure(`"requests": 200`, `"requests": 4`)
+    worker = start_worker()
+    expect_calls_within(4, 1m)
+    expect Peers.calls == [] and worker.exit_code() == 2
+    expect ["acme", "bolt", "one account", "use_resolver"].all(
+      word => worker.stderr().contains(word)
+    )
+    expect not worker.stderr().contains("placeholder")
+  })
+}
+
 test "the status is saved once a full disk has room again" {
   in_office(() => {
     worker = start_worker()
