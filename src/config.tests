@@ -81,3 +81,62 @@ test "two provider entries are refused just if they share a record" with scenari
     expect exit_code == if is_same_api and is_same_zone and is_same_host { some(2) } else { none }
   })
 }
+
+// Each row has the spellings of one URL.
+const urls: List<List<Text>> = [
+  [
+    "https://acme.example/v4",
+    "HTTPS://Acme.EXAMPLE/v4",
+    "https://acme.example:443/v4",
+    "https://acme.example./v4/",
+    "https://acme.example/%764?",
+  ],
+  ["https://acme.example", "https://acme.example/"],
+  ["https://acme.example:80/v4"],
+  ["https://acme.example:8443/v4"],
+  ["https://acme.example/V4"],
+  ["https://acme.example/v4?tenant=2", "https://acme.example/v4/?tenant=2"],
+  ["https://bolt.example/v4"],
+  ["https://[2a00::1]/v4", "https://[2A00:0::01]:443/v4"],
+  ["http://localhost/v4", "http://LOCALHOST:80/v4"],
+  ["https://localhost/v4"],
+]
+
+fn entry_text(title: Str, location: Str, token: Str, zone: Str) -> Text {
+  `
+    {
+      "name": <name>, "url": "<url>", "token": "<token>", "limit": {"requests": 5, "per": 60},
+      "zones": [{"id": "<zone>", "ipv4": ["www.example.com"]}]
+    },
+    `
+    .replace("<url>", location)
+    .replace("<token>", token)
+    .replace("<zone>", zone)
+    .replace("<name>", json.quote(title))
+}
+
+test "two provider entries are refused as one account just if they share a URL and a token"
+    with scenarios {
+  set_time_limit(120s)
+  row = each(0..urls.size)
+  other_row = each(0..=row)
+  token = each("secret-1", "SECRET-1")
+  entries = entry_text("first", urls[row][each(0..urls[row].size)], "secret-1", "x")
+    + entry_text("between", "https://between.example", "secret-1", "x")
+    + entry_text("last", urls[other_row][each(0..urls[other_row].size)], token, "y")
+  text = valid.replace(`"providers": [`, `"providers": [` + entries)
+  scenarios.run(main.main, autostart: false, files: [("c.json", text)], () => {
+    worker = start_command("--config c.json --state state")
+    exit_code = worker.wait_for_exit(1s)
+    if row == other_row and token == "secret-1" {
+      expect exit_code == 2
+      expect ["first", "last", "one account", "use_resolver"].all(
+        word => worker.stderr().contains(word)
+      )
+    } else {
+      expect exit_code is none
+    }
+
+    expect not worker.stderr().lower_ascii().contains("secret-1")
+  })
+}
