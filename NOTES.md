@@ -1,9 +1,10 @@
 # Notes
 
 ## Open questions about the spec
-- **Are two entries for one account one provider?** They're taken as two, each with its own limit and
-  pauses, so one goes on calling while the other is throttled. Refusing them would keep rule 6, but
-  would leave no way to use a resolver for just some of an account's names.
+- **Should the count and the pause follow an account whose entry is renamed?** They're saved under
+  the entry's name, so a run with a new name starts afresh, and can break rule 6 for one period or
+  one pause. Following the URL and token would mean saving a hash of the token in the state folder.
+  Until that's decided, README.md tells the operator to wait before using a new name.
 
 ## Rules that must always hold
 1. An address is published only when more than half of the configured witnesses agree on it.
@@ -13,7 +14,8 @@
    that's taken over between a listing and its edit, which only `edits_may_wait` may separate.
 5. A provider gets no edit that isn't needed.
 6. A provider is never called faster than its limit, or sooner than it asked, except that a pause of
-   over a day is cut to a day. An edit that had to wait carries the newest address.
+   over a day is cut to a day. An edit that had to wait carries the newest address. However
+   the config is written, calls with one token at one URL keep to one limit and to every pause.
 7. The status file never calls a name current until the newest address has been seen there. For a
    name that uses a resolver, DNS has to have shown it.
 
@@ -34,6 +36,9 @@
   over 10 s, redirects or gives the other family's address still counts toward the total.
 - Over plain HTTP, a bare address with no length or final newline may be cut short, so it's no vote.
 - Two witnesses of one family at the same host and port are refused, as one service voting twice.
+- For telling accounts apart, a URL is also the same whatever its scheme's case, a final dot on its
+  host, the spelling of an IP address, escapes in its path or an empty query. Another query is
+  another URL.
 - Two provider entries with the same URL can't both have a name in the same zone.
 - "Private" means anything that isn't public, so multicast and documentation ranges too.
 - Zeros in front of an IPv4 number are padding and not octal, and `::ffff:a.b.c.d` is `a.b.c.d`.

@@ -42,7 +42,13 @@ folder has the status, and each provider's count of calls, so that a restart kee
 - A **witness** answers with a bare address, or with a JSON object that has it in `field`. Choose
   hosts that have only the one family, since a witness sees whichever the connection used.
 - A **provider** has Cloudflare's v4 API for DNS records. It gets at most `requests` calls in any
-  `per` seconds. Each entry has its own limit and pauses, so give an account just one if you can.
+  `per` seconds.
+- Give each **account** one entry. Two with the same URL and token are refused, whatever the host's
+  case, a default port or a final slash. Entries with different tokens stay separate, and the worker
+  can't tell if they share an account. If they do, **you have to split the account's limit between
+  them, and a pause holds for just the entry that was asked for it.**
+- The count and the pause are saved under the entry's `name`. If you rename or merge entries, leave
+  the worker stopped for one period, and until any pause is over.
 - An edit follows its listing at once, so `requests` has to be 2 or more. The API has no conditional
   edit, so a record that's taken over while those two calls are on their way can still be changed.
   If a provider can't take two calls together, give it `"edits_may_wait": true`, or its names stay
@@ -114,6 +120,7 @@ real provider. That the config's limits, mark and resolvers reach the proved cod
   counted, and every pause that a call reports is passed to the pacer. The pacer allows nothing
   until that pause is over, or beyond the limit for the calls that it has counted.
 - Checked on every call: that it was within the limit and the reservation. The worker stops if not.
+- Only tested: refusing two entries for one account. The proofs are about one entry's calls.
 - Only tested: reading Retry-After, giving the pacer the right time, and carrying the count and the
   pauses across restarts. Of that, just the sum and the ages that a new run starts from are proved.
 - Not covered: a date that jumps forward makes earlier calls, pauses and edits look older to the

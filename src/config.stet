@@ -100,16 +100,41 @@ fn Config.check(self) {
     }
   }
 
+  @refuse_shared_accounts()
   @refuse_shared_records()
+}
+
+// Each entry keeps its own count and pauses, so two for one account would break its limit.
+fn Config.refuse_shared_accounts(self) {
+  var names = Map<(Text, Text), Text>()
+  for provider in @providers {
+    account = (provider.normalized_url(), "{provider.token.expose()}")
+    if names.get(account) is some(earlier) {
+      fail invalid(
+        "providers {earlier} and {provider.name} have the same URL and token, so they are one account that is listed twice. Merge them, and set use_resolver to false in the zone entries whose names DNS never shows"
+      )
+    }
+
+    names[account] = provider.name
+  }
+}
+
+// The same text for every spelling of one URL. It's only for comparing.
+fn Provider.normalized_url(self) -> Text {
+  (service, parts) = locate(@url, "provider {@name}")
+  scheme = parts.normalized_scheme() else panic("a checked URL has a scheme")
+  port = parts.port else if scheme == "https" { 443 } else { 80 }
+  path = parts.path.trim_suffix("/")
+  "{scheme} {service} {port} {path.percent_decode() else path} {parts.query else ""}"
 }
 
 // Two entries for one API would each send every edit to a name that they shared.
 fn Config.refuse_shared_records(self) {
   var seen = Set<(Text, Text, Target)>()
   for provider in @providers {
-    (service, path) = locate(provider.url, "provider {provider.name}")
+    (service, parts) = locate(provider.url, "provider {provider.name}")
     for target in provider.targets {
-      if not seen.add((service, path.trim_suffix("/"), target)) {
+      if not seen.add((service, parts.path.trim_suffix("/"), target)) {
         fail invalid("name {target.host} is listed twice for the URL of provider {provider.name}")
       }
     }
@@ -122,8 +147,8 @@ fn WitnessEntry.checked(self) -> Witness {
   Witness { label, family: @family, url: location, field: @field }
 }
 
-// Returns the URL's host and any unusual port, in one spelling, and its path.
-fn locate(location: Url, whose: LogLine) -> (Text, Text) {
+// Returns the URL's host and any unusual port, in one spelling, and its parts as they're written.
+fn locate(location: Url, whose: LogLine) -> (Text, url.Parts) {
   parts = url.parse(location) else fail invalid("{whose}'s URL is malformed")
   spelled = parts.normalized_host() else fail invalid("{whose}'s URL has no host")
   var service: Text = match address.parse(spelled) {
@@ -133,7 +158,7 @@ fn locate(location: Url, whose: LogLine) -> (Text, Text) {
   }
 
   if parts.port is some(number) and number is not 80 | 443 { service.add(":{number}") }
-  (service, parts.path)
+  (service, parts)
 }
 
 fn ProviderEntry.checked(self) -> Provider {
