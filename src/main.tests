@@ -22,6 +22,8 @@ shared type Internet {
   edits_checked: Size = 0,
   // While this is set, bolt lists these in place of its records.
   stale_listing: List<Record>? = none,
+  // Records that acme also lists, as the name that they're at and their JSON.
+  raw_records: List<(Text, Text)> = [],
   // While this is set, a listing has status 200 and a body that says it failed.
   fails_listings: Bool = false,
   // How long a provider takes to answer an edit, and the status with which it turns edits away.
@@ -96,8 +98,10 @@ fn Internet.provide(edit self, request: PeerRequest) -> FakeResponse {
       }
 
       shown = if request.peer == "bolt" { @stale_listing else records } else { records }
-      found = shown.filter(record => request.query.get("name") == record.name)
-      return FakeResponse { body: "\{\"result\":{json.encode(found)}}" }
+      host = request.query.get("name")
+      found = shown.filter(record => host == record.name).map(record => json.encode(record))
+        + @raw_records.filter(raw => request.peer == "acme" and host == raw.0).map(raw => raw.1)
+      return FakeResponse { body: "\{\"result\":[{found.join(",")}]}" }
     }
     ["POST", "v4", "zones", "z", "dns_records"] => {
       content = request.text_at("content")
@@ -137,6 +141,13 @@ fn Internet.let_ann_act(edit self, request: PeerRequest) {
 
 fn vpn_record(id: Str, kind: Str, content: Str, comment: Text? = mark) -> Record {
   Record { id, name: "vpn.example.com", kind, content, comment }
+}
+
+// `fields` is the JSON that follows the record's id and name.
+fn add_raw_record(host: Str, fields: Str) {
+  Peers.raw_records.push(
+    (host, "\{\"id\":\"raw{Peers.raw_records.size}\",\"name\":\"{host}\",{fields}}")
+  )
 }
 
 fn contents(peer: Str) -> List<Text> {
@@ -285,6 +296,30 @@ test "only the worker's own stale records are edited" {
     expect new_edits() == ["acme deletes 5", "acme sets 8.8.8.8", "bolt creates 8.8.8.8"]
     expect Peers.zones.get("acme") == kept + [vpn_record("4", "A", "8.8.8.8")]
     expect states() == "blocked current current" and saved_status().lagging == ["vpn.example.com"]
+  })
+}
+
+test "records of other types that have no content don't hold a name up" {
+  in_office(() => {
+    reconfigure(acmes_zone, `{"id": "z", "ipv4": ["a.example.com"]}`)
+    Peers.zones["acme"] = [Record { ..vpn_record("1", "A", "5.5.5.5"), name: "a.example.com" }]
+    add_raw_record("a.example.com", `"type":"SRV"`)
+    add_raw_record("a.example.com", `"type":"CAA","content":null`)
+    add_raw_record("a.example.com", `"type":"AAAA"`)
+    _ = start_worker()
+    expect new_edits() == ["acme sets 8.8.8.8", "bolt creates 8.8.8.8"]
+    expect states() == "current current"
+  })
+}
+
+test "with no content, a CNAME still blocks its name, and an address record fails it" {
+  in_office(() => {
+    reconfigure(acmes_zone, `{"id": "z", "ipv4": ["b.example.com", "c.example.com"]}`)
+    Peers.zones["acme"] = [Record { ..vpn_record("1", "A", "5.5.5.5"), name: "c.example.com" }]
+    add_raw_record("b.example.com", `"type":"CNAME","content":null`)
+    add_raw_record("c.example.com", `"type":"A"`)
+    _ = start_worker()
+    expect new_edits() == ["bolt creates 8.8.8.8"] and states() == "blocked failed current"
   })
 }
 
