@@ -1,6 +1,7 @@
 import rate_limit
 import settings
 import time
+import ./address
 import ./name { HostName }
 
 const vpn = Target { zone: "z", host: HostName("vpn.example.com"), family: :ipv4 }
@@ -96,6 +97,58 @@ test "a listing in which two records share an id is refused" {
   records: List<Record> = [record, Record { ..record, comment: "mine" }]
   with Http = web.FakeHttp { replies: [web.reply(200, "\{\"result\":{json.encode(records)}}")] } {
     expect acme().list(vpn) fails Setback.refused(_)
+  }
+}
+
+type Kind = a | aaaa | cname | srv | caa | txt
+type Content = missing | null | right | stale
+data Listed { kind: Kind, content: Content, is_ours: Bool, is_elsewhere: Bool }
+type AllListed = List<Listed> where it.size <= 5
+
+// With a `filler`, that's the content of the records that would have none.
+fn listing_reply(records: [Listed], right: Str, filler: Str?) -> web.SendResult {
+  var items = List<Text>()
+  for id, listed in records {
+    content = match listed.content {
+      :right => json.quote(right)
+      :stale => `"5.5.5.5"`
+      :missing | :null if filler is some(text) => json.quote(text)
+      :null => "null"
+      :missing => ""
+    }
+
+    items.push(
+      `{"id":"<id>","name":"<host>.example.com","type":"<type>","comment":"<comment>"<content>}`
+        .replace("<id>", "{id}")
+        .replace("<host>", if listed.is_elsewhere { "www" } else { "vpn" })
+        .replace("<type>", listed.kind.name.upper_ascii())
+        .replace("<comment>", if listed.is_ours { "mine" } else { "theirs" })
+        .replace("<content>", if content == "" { "" } else { ",\"content\":{content}" })
+    )
+  }
+
+  web.reply(200, "\{\"result\":[{items.join(",")}]}")
+}
+
+test "only the type being published needs content, and the others count as they would with any" (
+  records: AllListed,
+) {
+  (kind, right) = each((Kind.a, "8.8.8.8"), (Kind.aaaa, "2a00::1"))
+  wanted: address.PublicAddress = address.parse(right) else panic("it's an address")
+  target = Target { ..vpn, family: address.family_of(wanted) }
+  replies = [none, some(each(right, "5.5.5.5", "example.net"))].map(
+    filler => listing_reply(records, right, filler)
+  )
+  with Http = web.FakeHttp { replies } {
+    api = acme()
+    if records.any(listed => listed.kind == kind and listed.content is :missing | :null) {
+      expect api.list(target) fails Setback.refused(_)
+    } else {
+      bare = api.list(target)
+      filled = api.list(target)
+      expect bare.edits(wanted) == filled.edits(wanted)
+      expect bare.is_current(wanted) == filled.is_current(wanted)
+    }
   }
 }
 
