@@ -47,7 +47,9 @@
 - Of several stale records of its own, the worker updates one and deletes the rest. Nothing is
   deleted because a name left the config or an address was lost.
 - A listing counts as failed if its body reports a failure, even with status 200, if it leaves
-  records out, has over 5,000, or has two that share an id. Nothing is edited on its word.
+  records out, has over 5,000, has two that share an id, or has one of the type being published whose
+  `content` is missing or null. Nothing is edited on its word.
+- A record of any other type needs no `content`, and counts as it would with any.
 - An update changes only the address. A new record gets the provider's automatic TTL.
 - A name's records are listed just before each edit, and again after an edit is throttled.
 - An edit has `resend_after` to show, even across a restart. Until it does, its name gets no other.

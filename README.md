@@ -106,8 +106,10 @@ real provider. That the config's limits, mark and resolvers reach the proved cod
   and has no other edits. Every edit that's sent leaves the listed name with the agreed address.
 - Proved: each edit has a listing of its own. Unless `edits_may_wait` is set, the worker doesn't
   sleep, log or use the disk between the two.
-- Only tested: reading a listing, refusing one that's failed or partial, turning an edit into its
-  request, and not repeating an edit that has yet to show, even after a restart.
+- Proved: no listing is taken that has a record of the type being published with no content.
+- Only tested: reading a listing, taking records of other types with no content, refusing a listing
+  that's failed or partial, turning an edit into its request, and not repeating an edit that has yet
+  to show, even after a restart.
 - Not covered: these are all about the listing. A change that's made after it isn't seen. If it
   lags, an edit can be repeated once it's forgotten. That happens after `resend_after`, or if the
   run ends before the status is saved, as it can in a kill within a second of the edit.

@@ -121,8 +121,9 @@ fn Internet.provide(edit self, request: PeerRequest) -> FakeResponse {
       if method == "DELETE" {
         @edits.push("{request.peer} deletes {records.remove(at).id}")
       } else {
-        records[at].content = request.text_at("content")
-        @edits.push("{request.peer} sets {records[at].content}")
+        content = request.text_at("content")
+        records[at].content = content
+        @edits.push("{request.peer} sets {content}")
       }
     }
     else => panic("the provider has no such route")
@@ -151,7 +152,9 @@ fn add_raw_record(host: Str, fields: Str) {
 }
 
 fn contents(peer: Str) -> List<Text> {
-  (Peers.zones.get(peer) else panic("it's a provider")).map(record => record.content).sorted()
+  (Peers.zones.get(peer) else panic("it's a provider"))
+    .map(record => record.content else panic("it has content"))
+    .sorted()
 }
 
 // The edits since the last call.

@@ -5,7 +5,7 @@ import ./address { PublicAddress }
 import ./name { HostName, Target }
 
 // A record as its provider spells it.
-pub data Record { id: Text, name: Text, kind: Text, content: Text, comment: Text? = none }
+pub data Record { id: Text, name: Text, kind: Text, content: Text?, comment: Text? = none }
 pub Record is Json { kind as "type" }
 
 pub type Edit = create(PublicAddress) | update(id: Text, PublicAddress) | delete(id: Text)
@@ -35,7 +35,10 @@ fn Listing.owns(self, record: Record) -> Bool {
 }
 
 fn Listing.points_at(self, record: Record, wanted: Addr) -> Bool {
-  @answers(record) and record.kind != "CNAME" and address.parse(record.content) == wanted
+  @answers(record)
+    and record.kind != "CNAME"
+    and record.content is some(text)
+    and address.parse(text) == wanted
 }
 
 // The fewest edits after which none of the worker's records has another address, and the target
@@ -74,7 +77,7 @@ pub fn Listing.edits(self, wanted: PublicAddress) -> List<Edit> {
       0 <= keeper < @records.size
         and @is_address_record(@records[keeper])
         and not edits.has(:delete(@records[keeper].id))
-        and (address.parse(@records[keeper].content) == wanted
+        and (@records[keeper].has_address(wanted)
           or (keeper < at and edits.size > 0 and edits[0] == :update(@records[keeper].id, wanted)))
     }
 
@@ -111,12 +114,16 @@ pub spec fn Listing.has_address_after(self, edits: [Edit], wanted: PublicAddress
   edits.has(:create(wanted)) or any record in @records {
     @is_address_record(record)
       and not edits.has(:delete(record.id))
-      and (address.parse(record.content) == wanted or edits.has(:update(record.id, wanted)))
+      and (record.has_address(wanted) or edits.has(:update(record.id, wanted)))
   }
 }
 
 spec fn Listing.is_ours_and_stale(self, record: Record, wanted: Addr) -> Bool {
-  record.comment == @mark and @is_address_record(record) and address.parse(record.content) != wanted
+  record.comment == @mark and @is_address_record(record) and not record.has_address(wanted)
+}
+
+spec fn Record.has_address(self, wanted: Addr) -> Bool {
+  @content is some(text) and address.parse(text) == wanted
 }
 
 spec fn Listing.is_address_record(self, record: Record) -> Bool {
@@ -130,8 +137,7 @@ spec fn Listing.is_alias(self, record: Record) -> Bool {
 // The name has a record with this address, none with another, and no CNAME.
 pub spec fn Listing.shows_only(self, wanted: Addr) -> Bool {
   (any record in @records { @is_address_record(record) }) and every record in @records {
-    not @is_alias(record)
-      and (if @is_address_record(record) { address.parse(record.content) == wanted })
+    not @is_alias(record) and (if @is_address_record(record) { record.has_address(wanted) })
   }
 }
 

@@ -48,16 +48,23 @@ pub fn Provider.list(self, target: Target) -> Listing fails Setback {
   claim before Provider.call(_, _, method, _) { method == "GET" }
   claim web.Client.send.calls.size <= 1
 
+  // So no record is taken to be stale, and edited, when nobody can say where it points.
+  claim if succeeds {
+    every record in result.records {
+      if record.kind == target.family.record_type { record.content is not none }
+    }
+  }
+
   path: Url = "/zones/{target.zone}/dns_records?name={target.host}&per_page={plan.max_records}"
   response = @call(path, "GET", :empty)
-  records = @read_records(response) catch setback {
+  records = @read_records(response, target.family.record_type) catch setback {
     fail if asked_pause(response) is some(asked) { Setback.overloaded(asked) } else { setback }
   }
 
   Listing { target, mark: @mark, records }
 }
 
-fn Provider.read_records(self, response: web.Response) -> Records fails Setback {
+fn Provider.read_records(self, response: web.Response, kind: Str) -> Records fails Setback {
   if @failure_in_body(response) is some(reason) { fail Setback.refused(reason) }
   page = response.parse_json<Page>() catch error.Error(e) {
     fail Setback.refused(e.operator_message())
@@ -66,6 +73,10 @@ fn Provider.read_records(self, response: web.Response) -> Records fails Setback 
   if page.result_info is some(info)
       and (info.total_pages > 1 or info.total_count > page.result.size) {
     fail Setback.refused("the provider listed only some of this name's records")
+  }
+
+  if page.result.any(record => record.kind == kind and record.content is none) {
+    fail Setback.refused("the provider listed an {kind} record with no content")
   }
 
   Records.of(page.result)
