@@ -997,6 +997,15 @@ test "any name will do for a provider" {
   })
 }
 
+test "a provider name that's too long is refused in words that give the limit" {
+  title = each("東".repeat(30), "東".repeat(21) + "ab")
+  in_office(() => {
+    reconfigure(`"acme",`, "\"{title}\",")
+    worker = start_worker()
+    expect worker.exit_code() == 2 and worker.stderr().contains("64 bytes") and Peers.calls == []
+  })
+}
+
 // ## A model of the spec
 
 table Sight   | text: Str         | means: Str    | is_public: Bool {
