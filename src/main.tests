@@ -33,6 +33,8 @@ shared type Internet {
   dns_answer: Text = "",
   expected_lookups: List<Text> = ["mail.example.net A"],
   lookups: Set<Text> = Set(),
+  // A token that acme takes besides its own.
+  second_token: Text? = none,
   // When acme was called, and how it throttles.
   calls: List<Moment> = [],
   throttles_next: Text? = none,  // a method
@@ -84,7 +86,9 @@ fn Internet.throttle(edit self, request: PeerRequest) -> FakeResponse? {
 }
 
 fn Internet.provide(edit self, request: PeerRequest) -> FakeResponse {
-  expect request.header("authorization") == "Bearer {request.peer}-placeholder"
+  token = request.header("authorization")?.strip_prefix("Bearer ") else panic("it has no token")
+  expect token == "{request.peer}-placeholder"
+    or (request.peer == "acme" and @second_token == token)
   if request.peer == "acme" { @let_ann_act(request) }
   if request.route[0] != "GET" and @edit_refusal is some(code) {
     return FakeResponse { status: code, delay_ms: @edit_delay.ms() }
@@ -1003,6 +1007,44 @@ test "a provider name that's too long is refused in words that give the limit" {
     reconfigure(`"acme",`, "\"{title}\",")
     worker = start_worker()
     expect worker.exit_code() == 2 and worker.stderr().contains("64 bytes") and Peers.calls == []
+  })
+}
+
+test "entries with one URL and two tokens both work, even under a name of 64 bytes" {
+  in_office(() => {
+    reconfigure(peer_address("bolt"), peer_address("acme"))
+    Peers.second_token = "bolt-placeholder"
+    reconfigure(`"bolt",`, "\"{"東".repeat(21)}a\",")
+    for sight in ["8.8.8.8", "9.9.9.9"] {
+      move_to(sight)
+      worker = start_worker()
+      expect states() == all_current and contents("acme") == ["2a00::1", sight, sight]
+      end_run(worker, :stopped)
+    }
+  })
+}
+
+test "a provider name of up to 64 bytes keeps its count across runs, and a longer one is refused" (
+  drawn: Text,
+) {
+  set_time_limit(120s)
+  size = each(64, 65)
+
+  // Slashes take the most room in a file name, and keep the name from being blank.
+  title = "{drawn.first_bytes(63)}{"/".repeat(size)}".first_bytes(size)
+  in_office(() => {
+    limit_acme(2, 60)
+    reconfigure(`"acme",`, "{json.quote(title)},")
+    worker = start_command(arguments)
+    if size > 64 {
+      expect worker.wait_for_exit(2s) == 2 and worker.stderr().contains("64 bytes")
+      return
+    }
+
+    wait(2s)
+    end_run(worker, :killed)
+    expect Peers.calls.size == 2 and saved_status().names[0].provider == title
+    expect start_command(arguments).wait_for_exit(2s) is none and Peers.calls.size == 2
   })
 }
 

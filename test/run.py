@@ -88,7 +88,7 @@ def wait_until_published(address):
 
 
 provider = {
-    "name": "acme",
+    "name": "東" * 21 + "/",  # As long as a name may be, and every byte is escaped in its file's name.
     "url": serve(),
     "token": "placeholder-token",
     "limit": {"requests": 5000, "per": 1},
