@@ -42,7 +42,7 @@ folder has the status, and each provider's count of calls, so that a restart kee
 - A **witness** answers with a bare address, or with a JSON object that has it in `field`. Choose
   hosts that have only the one family, since a witness sees whichever the connection used.
 - A **provider** has Cloudflare's v4 API for DNS records. It gets at most `requests` calls in any
-  `per` seconds.
+  `per` seconds. Its `name` can be any text that isn't blank, of up to 64 bytes of UTF-8.
 - Give each **account** one entry. Two with the same URL and token are refused, whatever the host's
   case, a default port or a final slash. Entries with different tokens stay separate, and the worker
   can't tell if they share an account. If they do, **you have to split the account's limit between

@@ -40,6 +40,9 @@ type Requests = Int where 1 <= it <= 0x7fff_ffff
 
 type Word = Text where not it.is_blank(), "can't be blank"
 
+// It's part of a file's name, which has room for 255 bytes, and where each byte may take three.
+type ProviderName = Word where it.size <= 64, "a provider's name can be at most 64 bytes of UTF-8"
+
 data File {
   owner: Word,
   timing: Timing = Timing {},
@@ -50,7 +53,7 @@ data File {
 data WitnessEntry { url: Setting, family: Family = :ipv4, field: Text? = none }
 
 data ProviderEntry {
-  name: Word,
+  name: ProviderName,
   url: Setting,
   token: Setting,
   limit: LimitEntry,
