@@ -40,6 +40,7 @@
   host, the spelling of an IP address, escapes in its path or an empty query. Another query is
   another URL.
 - Two provider entries with the same URL can't both have a name in the same zone.
+- One provider entry can't list a name twice for one family, even under two zone ids.
 - "Private" means anything that isn't public, so multicast and documentation ranges too.
 - Zeros in front of an IPv4 number are padding and not octal, and `::ffff:a.b.c.d` is `a.b.c.d`.
 - Nothing is created beside someone else's record of the same type, or beside a CNAME. A record of
@@ -47,14 +48,14 @@
 - Of several stale records of its own, the worker updates one and deletes the rest. Nothing is
   deleted because a name left the config or an address was lost.
 - A listing counts as failed if its body reports a failure, even with status 200, if it leaves
-  records out, has over 5,000, has two that share an id, or has one of the type being published whose
-  `content` is missing or null. Nothing is edited on its word.
+  records out, has over 5,000, has two that share an id, or has one of the type being published
+  whose `content` is missing or null. Nothing is edited on its word.
 - A record of any other type needs no `content`, and counts as it would with any.
 - An update changes only the address. A new record gets the provider's automatic TTL.
 - A name's records are listed just before each edit, and again after an edit is throttled.
 - An edit has `resend_after` to show, even across a restart. Until it does, its name gets no other.
-- A 429, or any failed call with Retry-After, pauses the whole provider for as long as it asks.
-  Other failures delay only that name. Both waits are at least 5 s, doubling to 5 minutes.
+- A 429, or any failed call with Retry-After, pauses the whole provider for as long as it asks, up to
+  a day. Other failures delay only that name. Both waits are at least 5 s, doubling to 5 minutes.
 - A date in Retry-After is measured from the response's Date, if it has one.
 - A provider's error message is shown with its token hidden, and cut to 500 bytes.
 - A pause and the count toward the limit both outlast a restart on the same state folder, going by

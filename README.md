@@ -127,6 +127,7 @@ real provider. That the config's limits, mark and resolvers reach the proved cod
   pauses across restarts. Of that, just the sum and the ages that a new run starts from are proved.
 - Not covered: a date that jumps forward makes earlier calls, pauses and edits look older to the
   next run. A pause is forgotten if the run ends before the status can be saved, or it's damaged.
+  An entry that's renamed between runs starts with no count and no pause.
 
 **The status (7)**
 - Proved: a name is given as `current` only on a finding about the address that's agreed now, and
