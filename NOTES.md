@@ -1,10 +1,11 @@
 # Notes
 
 ## Open questions about the spec
-- **Should the count and the pause follow an account whose entry is renamed?** They're saved under
-  the entry's name, so a run with a new name starts afresh, and can break rule 6 for one period or
-  one pause. Following the URL and token would mean saving a hash of the token in the state folder.
-  Until that's decided, README.md tells the operator to wait before using a new name.
+- **Should an entry that's resumed after damage wait out `repeat_after`?** Its past updates are lost,
+  so one that was accepted within the last hour can be repeated once. `--resume` is taken as the
+  operator's word to go on, and the halt's `problem` warns of this.
+- **Does a dyndns2 reply that's accepted, and has Retry-After, pause the entry?** At Cloudflare only a
+  failed call does. Here any reply does, since these services lock out clients that ignore them.
 
 ## Rules that must always hold
 1. An address is published only when more than half of the configured witnesses agree on it.
@@ -15,12 +16,24 @@
 5. A provider gets no edit that isn't needed.
 6. A provider is never called faster than its limit, or sooner than it asked, except that a pause of
    over a day is cut to a day. An edit that had to wait carries the newest address. However
-   the config is written, calls with one token at one URL keep to one limit and to every pause.
+   the config is written, the calls of one account keep to one limit and to every pause. An account
+   is a URL and a token, or for dyndns2 a URL and a username.
 7. The status file never calls a name current until the newest address has been seen there. For a
    name that uses a resolver, DNS has to have shown it.
+8. A halted name gets no update until the operator resumes it, even across restarts.
+9. A name's last dyndns2 update, if it was accepted, isn't repeated within `repeat_after`, even
+   across restarts. An update that can't first be saved isn't sent.
+10. A password is never shown, and nothing that's derived from a token is saved.
+
+Renaming is an exception to 6, 8 and 9. The count, the pause, the updates and the halts go by the
+entry's name, so an entry with a new name starts with none.
+
+A dyndns2 service has no listing and no mark. So for 4, a name there is someone else's if DNS shows a
+CNAME or several addresses, and for 5, an update is needed as the rules for dyndns2 below say.
 
 ## Other rules
-- Every provider has Cloudflare's v4 API for DNS records.
+- A provider has Cloudflare's v4 API for DNS records, or is a dyndns2 service. The rules here about
+  records, listings and edits are for Cloudflare's.
 - The worker owns just those A and AAAA records of the configured names whose comment is its mark.
 - An edit has to be visible in the provider's own listing, and in DNS if its name uses a resolver.
 - An agreement lasts until the witnesses are next asked. If they then disagree, owed edits wait too.
@@ -66,3 +79,25 @@
 - Only one worker may use a state folder. If the status can't be saved once it's running, the
   worker logs that and goes on publishing. If calls can't be reserved, it makes no more in each
   period than it last reserved.
+
+## Other rules for dyndns2
+- A name is looked up just before each update, after any wait, and at each recheck. Lookups use none
+  of the limit, and go on during a pause. Names that wait for the limit or a pause take turns.
+- If that lookup fails, or gives an address that can't be read, the name is `failed`. That, or an
+  update that can't be saved, delays the name for 5 s, doubling to 5 minutes.
+- One address that DNS gives twice isn't several.
+- A name needs an update if DNS gives no address or another one, or if its last update had another
+  address or an unknown outcome. One that was turned down never counts as the last.
+- A poll only ever makes a name `current`. If it fails, or shows a CNAME or several addresses, the
+  name stays `propagating` until its recheck.
+- A name whose last update was accepted is `propagating` again if a recheck finds another address.
+- A reply's first word has to match exactly, in lower case. A call that couldn't connect has an
+  unknown outcome, like any other with no reply. No other part of a reply's body is shown or saved.
+- After an unknown outcome, an update with any address waits `resend_after`, even if `repeat_after`
+  is shorter. Only repeats of the same address wait longer. Waits count from the end of the call.
+- A reply that can't be saved still counts for the rest of the run, and saving it is tried again
+  every 10 s. If the run ends first, the next one takes the outcome as unknown.
+- A halt of the whole entry covers names that are added later. A name that leaves the config keeps
+  its halt and its last update.
+- Usernames are compared exactly. Two entries with one URL can't share a name, whatever their
+  usernames.
