@@ -60,8 +60,7 @@ fn run(setup: Config, folder: Path) {
   with Board = board.State.new() {
     earlier = status_file.recall()
     for edit each in publishers {
-      each.resume_count()
-      each.resume_pause(earlier.throttled_until)
+      each.resume_quota(earlier.throttled_until)
       each.resume_edits(earlier.recent_edits)
     }
 

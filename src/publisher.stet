@@ -11,14 +11,14 @@ import ./name { Target }
 import ./pacer { Pacer }
 import ./plan { Edit, Listing }
 import ./provider { Provider, Setback }
+import ./quota { Quota }
 
 const disk_retry_gap = 10s
 
 pub type Publisher {
   name: Text,
   api: Provider,
-  pacer: Pacer,
-  ledger: Ledger,
+  quota: Quota,
   timing: Timing,
   needs_lookup: Set<Target>,
   edits_may_wait: Bool,
@@ -32,8 +32,7 @@ pub fn Publisher.new(entry: config.Provider, mark: Str, timing: Timing, folder: 
   Publisher {
     name: entry.name,
     api: Provider.new(entry, mark),
-    pacer: Pacer.new(entry.limit),
-    ledger: Ledger.new(folder, entry.name, entry.limit),
+    quota: Quota.new(folder, entry.name, entry.limit),
     timing,
     needs_lookup: entry.needs_lookup,
     edits_may_wait: entry.edits_may_wait,
@@ -41,17 +40,10 @@ pub fn Publisher.new(entry: config.Provider, mark: Str, timing: Timing, folder: 
   }
 }
 
-// Carries on with the count of earlier runs. Saving it at once dates what they had reserved, which
-// every later start would otherwise count anew.
-pub fn Publisher.resume_count(edit self) {
-  @pacer.resume(@ledger.earlier_calls(@pacer.calls.limit))
-  @ledger.settle(@pacer.calls)
-}
-
-// Carries on with a pause that an earlier run began. The date may have been set back since then.
-pub fn Publisher.resume_pause(edit self, pauses: Map<Text, Moment>) {
-  left = (pauses.get(@name) else return) - Clock.now()
-  if left > 0s { @pause(min(left, provider.longest_pause)) }
+// Carries on with the count and the pause of earlier runs.
+pub fn Publisher.resume_quota(edit self, pauses: Map<Text, Moment>) {
+  @quota.resume_count()
+  if pauses.get(@name) is some(until) { @quota.resume_pause(until - Clock.now()) }
 }
 
 // Goes on waiting for the edits of an earlier run to show, though never for longer than a new one.
@@ -92,14 +84,12 @@ pub fn Publisher.keep_publishing(edit self) {
     }
   }
 
-  as_cleanup(() => @ledger.settle(@pacer.calls)) catch e {
-    Log.line("can't save the count of calls to {@name}: {e}")
-  }
+  @quota.close()
 }
 
 // Returns false if it was canceled.
 fn Publisher.wait_for_room(self, requests: Int) -> Bool {
-  while @pacer.delay(requests, Clock.monotonic()) is some(delay) {
+  while @quota.pacer.delay(requests, Clock.monotonic()) is some(delay) {
     if tasks.sleep(delay) is not :woke { return false }
   }
 
@@ -136,7 +126,7 @@ fn Publisher.visit(edit self, index: Int) {
     Pacer.note_throttle(_, some(asked)) called
   }
 
-  @ledger.reserve(2, @pacer.calls) catch e {
+  @quota.reserve(2) catch e {
     if not tasks.is_canceled() {
       Log.line("can't reserve calls to {@name}, so they wait: {e}")
     }
@@ -148,7 +138,7 @@ fn Publisher.visit(edit self, index: Int) {
   var setback: Setback? = none
   @reconcile(index) catch e { setback = e }
   match setback {
-    none => @pacer.note_unthrottled_visit()
+    none => @quota.pacer.note_unthrottled_visit()
     some(e) => @retry_later(index, e)
   }
 
@@ -157,8 +147,8 @@ fn Publisher.visit(edit self, index: Int) {
 
 fn Publisher.retry_later(edit self, index: Int, setback: Setback) {
   now = Clock.monotonic()
-  if setback is :throttled(asked) { @pause(asked) }
-  if setback is :overloaded(asked) { @pause(asked) }
+  if setback is :throttled(asked) { @quota.pause(asked) }
+  if setback is :overloaded(asked) { @quota.pause(asked) }
   if tasks.is_canceled() { return }
 
   wanted = Board.agreed_address(@jobs[index].target.family) else return
@@ -170,12 +160,6 @@ fn Publisher.retry_later(edit self, index: Int, setback: Setback) {
       @report(index, wanted, :failed(reason))
     }
   }
-}
-
-fn Publisher.pause(edit self, asked: Duration?) {
-  length = @pacer.note_throttle(asked, Clock.monotonic())
-  Board.note_pause(@name, Clock.now() + length)
-  Log.line("provider {@name} is throttling, so it's left alone for {length}")
 }
 
 // Lists one target's records and sends at most one edit, so each edit rests on a fresh listing.
@@ -268,16 +252,16 @@ fn Publisher.wait_before_edit(self) -> Bool {
     last Pacer.delay(_, requests, _) returned none and requests == 1
   }
 
-  tasks.sleep(@pacer.gap_before_edit) is :woke and @wait_for_room(1)
+  tasks.sleep(@quota.pacer.gap_before_edit) is :woke and @wait_for_room(1)
 }
 
 fn Publisher.list(edit self, index: Int) -> Listing fails Setback {
   listing = @api.list(@jobs[index].target) catch setback {
-    @count_request(Clock.monotonic())
+    @quota.count_request(Clock.monotonic())
     fail setback
   }
 
-  @count_request(Clock.monotonic())
+  @quota.count_request(Clock.monotonic())
   listing
 }
 
@@ -298,8 +282,8 @@ fn Publisher.send(edit self, index: Int, change: Edit, wanted: PublicAddress) fa
   @api.apply(@jobs[index].target, change) catch e { setback = e }
 
   now = Clock.monotonic()
-  @count_request(now)
-  @pacer.note_edit(was_throttled: setback is some(:throttled(_)))
+  @quota.count_request(now)
+  @quota.pacer.note_edit(was_throttled: setback is some(:throttled(_)))
   if setback is none | some(:overloaded(_) | :in_doubt(_)) {
     @jobs[index].note_edit(change, wanted, now + @timing.resend_after)
   } else {
@@ -307,11 +291,6 @@ fn Publisher.send(edit self, index: Int, change: Edit, wanted: PublicAddress) fa
   }
 
   if setback is some(e) { fail e }
-}
-
-fn Publisher.count_request(edit self, now: MonotonicTime) {
-  @pacer.count_request(now)
-  @ledger.count_request(now)
 }
 
 fn Publisher.report(edit self, index: Int, wanted: PublicAddress, progress: Progress) {
