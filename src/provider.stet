@@ -129,7 +129,7 @@ fn Provider.call(self, path: Url, method: Str, body: web.Body) -> web.Response f
 }
 
 // A date in Retry-After is on the provider's clock, which the office's may not match.
-fn asked_pause(response: web.Response) -> Duration? {
+pub fn asked_pause(response: web.Response) -> Duration? {
   now = Clock.now()
   response.retry_after(
     time.parse_http(response.header("date") else "", now) else now,
