@@ -37,3 +37,42 @@ test "an answer with every part of the format is read" {
     expect progress == :current
   }
 }
+
+// ## In place of a listing
+
+const vpn = Target { zone: "", host: HostName("vpn.example.com"), family: :ipv4 }
+
+fn dns_reply(status: Int, answers: [(Int, Str)]) -> web.SendResult {
+  reply = Reply { status, answers: answers.map(((kind, content)) => Answer { kind, content }) }
+  web.reply(200, json.encode(reply))
+}
+
+fn sighting_of(status: Int, answers: [(Int, Str)]) -> Sighting {
+  with Http = web.FakeHttp { replies: [dns_reply(status, answers)] } {
+    Resolver.new("dyn", "https://dns.example").sighting(vpn)
+  }
+}
+
+test "a name has no address, one address, or is someone else's" {
+  expect sighting_of(3, []) == :nothing
+  expect sighting_of(0, [(16, "8.8.8.8")]) == :nothing
+  expect sighting_of(0, [(46, "a signature"), (1, "8.8.8.8")]) == :one(:v4(0x0808_0808))
+  expect sighting_of(0, [(1, "8.8.8.8"), (1, "008.8.8.8")]) == :one(:v4(0x0808_0808))
+  expect sighting_of(0, [(1, "8.8.8.8"), (1, "5.5.5.5")]) == :foreign
+  expect sighting_of(0, [(5, "other.example."), (1, "8.8.8.8")]) == :foreign
+  expect sighting_of(3, [(5, "gone.example.")]) == :foreign
+}
+
+test "an error or an unreadable address isn't taken for no address" {
+  expect sighting_of(2, []) fails _
+  expect sighting_of(0, [(1, "junk")]) fails _
+}
+
+test "a poll takes an address behind a CNAME only if a listing has vouched for the name" {
+  replaces_listing = each(true, false)
+  with Http = web.FakeHttp { replies: [dns_reply(0, [(5, "other.example."), (1, "8.8.8.8")])] } {
+    dns = Resolver.new("dyn", "https://dns.example", replaces_listing)
+    expect dns.progress(vpn, :v4(0x0808_0808))
+      == if replaces_listing { :propagating(none) } else { :current }
+  }
+}
