@@ -15,6 +15,7 @@ pub data Timing {
   poll_every: Interval = 10s,
   resend_after: Interval = 2m,
   recheck_every: Interval = 15m,
+  repeat_after: Interval = 1h,
 }
 
 // With a `field`, the witness answers with a JSON object that has the address there.
