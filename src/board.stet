@@ -14,6 +14,8 @@ pub shared port Board = State {
   hear,
   agreed_address,
   report,
+  report_sighting,
+  note_halt,
   propagating,
   report_lookup,
   note_edit,
@@ -45,6 +47,7 @@ pub type Progress =
   | blocked
   | unconfirmed
   | propagating(problem: Text?)
+  | halted(Text)
   | current
 
 pub table label(progress: Progress) -> Str {
@@ -55,12 +58,13 @@ pub table label(progress: Progress) -> Str {
   :blocked        => "blocked"
   :unconfirmed    => "unconfirmed"
   :propagating(_) => "propagating"
+  :halted(_)      => "halted"
   :current        => "current"
 }
 
 pub fn Progress.problem(self) -> Text? {
   match self {
-    :failed(reason) => reason
+    :failed(reason) | :halted(reason) => reason
     :blocked => "a record that this worker doesn't own points elsewhere"
     :propagating(problem) => problem
     else => none
@@ -73,6 +77,8 @@ pub type State {
   // When each provider that has throttled may be called again.
   pub readonly pauses: Map<Text, Moment> = Map(),
   pub readonly edits: Map<Slot, RecentEdit> = Map(),
+  // Why each halted name gets no update. This holds whatever the witnesses say.
+  pub readonly halts: Map<Slot, Text> = Map(),
   changes: Int = 0,
 }
 
@@ -114,11 +120,25 @@ fn State.report(edit self, slot: Slot, finding: Finding) -> LogLine? {
   @record(slot, finding)
 }
 
+// Takes an updater's finding. That rests on a lookup of its own, so it may undo what DNS showed.
+fn State.report_sighting(edit self, slot: Slot, finding: Finding) -> LogLine? {
+  claim @has_only_taken(old self, slot, finding) and @findings.get(slot) == finding
+
+  @record(slot, finding)
+}
+
+fn State.note_halt(edit self, slot: Slot, problem: Str) {
+  claim @round == old @round and @findings == old @findings and @halts.has(slot)
+
+  @halts[slot] = problem
+  @announce()
+}
+
 // The names that this provider holds but DNS hasn't shown yet.
 fn State.propagating(self, provider: Str) -> List<(Slot, Addr)> {
   var waiting = List<(Slot, Addr)>()
   for slot, finding in @findings {
-    if slot.provider == provider and finding.progress is :propagating(_) {
+    if slot.provider == provider and finding.progress is :propagating(_) and not @halts.has(slot) {
       waiting.push((slot, finding.wanted))
     }
   }
@@ -188,6 +208,9 @@ pub fn State.progress(self, slot: Slot) -> Progress {
       and finding.wanted == newest
   }
 
+  claim if @halts.has(slot) { result is :halted(_) }
+
+  if @halts.get(slot) is some(problem) { return :halted(problem) }
   wanted = @agreed_address(slot.target.family) else return :no_address
   @progress_toward(slot, wanted)
 }

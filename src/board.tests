@@ -34,3 +34,21 @@ test "a name stops being current as soon as another address is agreed" {
   state.agree_on(away)
   expect state.progress(vpn) == :queued
 }
+
+test "an updater's lookup can undo what DNS showed" {
+  var state = State.new()
+  state.agree_on(home)
+  _ = state.report_sighting(vpn, Finding { wanted: home, progress: :current })
+  _ = state.report_sighting(vpn, Finding { wanted: home, progress: :propagating(none) })
+  expect state.propagating("acme") == [(vpn, home)]
+}
+
+test "a halted name is halted whatever the witnesses say, and isn't polled" {
+  var state = State.new()
+  progress: Progress = each(:current, :propagating(none))
+  _ = state.report_sighting(vpn, Finding { wanted: home, progress })
+  state.note_halt(vpn, "abuse")
+  expect state.progress(vpn) == :halted("abuse") and state.propagating("acme") == []
+  state.agree_on(each(home, away))
+  expect state.progress(vpn) == :halted("abuse")
+}
