@@ -31,7 +31,11 @@ pub data Provider {
   targets: List<Target>,
   // The targets that aren't current until the resolver gives their address.
   needs_lookup: Set<Target>,
+  api: Api = :cloudflare,
 }
+
+// A dyndns2 provider always has a resolver, and its token is the password.
+pub type Api = cloudflare | dyndns2(username: Text)
 
 // These bounds are those of the rate limiter.
 pub type Interval = time.Seconds
@@ -55,13 +59,22 @@ data WitnessEntry { url: Setting, family: Family = :ipv4, field: Text? = none }
 
 data ProviderEntry {
   name: ProviderName,
+  api: ApiName = :cloudflare,
   url: Setting,
   token: Setting,
   limit: LimitEntry,
-  edits_may_wait: Bool = false,
-  resolver: Setting? = none,
-  zones: List<ZoneEntry>,
+  resolver: Setting?? = none,  // the only key that may be null
+  // Just for Cloudflare's API.
+  edits_may_wait: Bool? = none,
+  zones: List<ZoneEntry>? = none,
+  // Just for dyndns2.
+  username: Word? = none,
+  names: List<Text>? = none,
 }
+
+ProviderEntry is Json { null_is_none = false }
+
+type ApiName = cloudflare | dyndns2
 
 data LimitEntry { requests: Requests, per: Interval }
 data ZoneEntry { id: Word, ipv4: List<Text> = [], ipv6: List<Text> = [], use_resolver: Bool = true }
@@ -90,7 +103,7 @@ fn Config.check(self) {
 
   for provider in @providers {
     if provider.targets.is_empty() { fail invalid("provider {provider.name} has no names") }
-    if provider.limit.n == 1 and not provider.edits_may_wait {
+    if provider.api is :cloudflare and provider.limit.n == 1 and not provider.edits_may_wait {
       fail invalid(
         "provider {provider.name} needs a limit of 2 requests or more, so that an edit can follow its listing at once. Or set edits_may_wait, and a record that's taken over during the wait may be overwritten"
       )
@@ -112,11 +125,19 @@ fn Config.check(self) {
 fn Config.refuse_shared_accounts(self) {
   var names = Map<(Text, Text), Text>()
   for provider in @providers {
-    account = (provider.normalized_url(), "{provider.token.expose()}")
+    account = (
+      provider.normalized_url(),
+      match provider.api {
+        :cloudflare => "token {provider.token.expose()}"
+        :dyndns2(username) => "username {username}"
+      },
+    )
+
     if names.get(account) is some(earlier) {
-      fail invalid(
-        "providers {earlier} and {provider.name} have the same URL and token, so they are one account that is listed twice. Merge them, and set use_resolver to false in the zone entries whose names DNS never shows"
-      )
+      fail invalid(match provider.api {
+        :cloudflare => "providers {earlier} and {provider.name} have the same URL and token, so they are one account that is listed twice. Merge them, and set use_resolver to false in the zone entries whose names DNS never shows"
+        :dyndns2(_) => "providers {earlier} and {provider.name} have the same URL and username, so they are one account that is listed twice. Merge their names"
+      })
     }
 
     names[account] = provider.name
@@ -166,17 +187,48 @@ fn locate(location: Url, whose: LogLine) -> (Text, url.Parts) {
 }
 
 fn ProviderEntry.checked(self) -> Provider {
-  resolved_zones = @zones.filter(zone => zone.use_resolver and @resolver is not none)
+  (api, zones) = match @api {
+    :cloudflare => @cloudflare_keys()
+    :dyndns2 => @dyndns2_keys()
+  }
+
+  resolver = @resolver else none
+  resolved_zones = zones.filter(zone => zone.use_resolver and resolver is not none)
   Provider {
     name: @name,
     url: checked_url(@url, "provider {@name}"),
     token: settings.Secret.of(@token),
     limit: WindowLimit { n: @limit.requests, per: @limit.per },
-    edits_may_wait: @edits_may_wait,
-    resolver: @resolver.map(setting => checked_url(setting, "the resolver of {@name}")),
-    targets: @zones.flat_map(zone => zone.targets()),
+    edits_may_wait: @edits_may_wait else false,
+    resolver: resolver.map(setting => checked_url(setting, "the resolver of {@name}")),
+    targets: zones.flat_map(zone => zone.targets()),
     needs_lookup: Set.of(resolved_zones.flat_map(zone => zone.targets())),
+    api,
   }
+}
+
+fn ProviderEntry.cloudflare_keys(self) -> (Api, List<ZoneEntry>) {
+  if @username is not none { fail @stray_key("username") }
+  if @names is not none { fail @stray_key("names") }
+  (:cloudflare, @zones else fail @missing_key("zones"))
+}
+
+// A dyndns2 service has no zones, so all its names go in one.
+fn ProviderEntry.dyndns2_keys(self) -> (Api, List<ZoneEntry>) {
+  if @zones is not none { fail @stray_key("zones") }
+  if @edits_may_wait is not none { fail @stray_key("edits_may_wait") }
+  if @resolver is not some(some(_)) { fail @missing_key("resolver") }
+  username = @username else fail @missing_key("username")
+  names = @names else fail @missing_key("names")
+  (:dyndns2(username), [ZoneEntry { id: "dyndns2", ipv4: names }])
+}
+
+fn ProviderEntry.missing_key(self, key: LogLine) -> settings.Invalid {
+  invalid("provider {@name} needs the key {key}, since its api is {@api.name}")
+}
+
+fn ProviderEntry.stray_key(self, key: LogLine) -> settings.Invalid {
+  invalid("provider {@name} can't have the key {key}, since its api is {@api.name}")
 }
 
 fn ZoneEntry.targets(self) -> List<Target> { @targets_in(:ipv4, @ipv4) + @targets_in(:ipv6, @ipv6) }

@@ -140,3 +140,82 @@ test "two provider entries are refused as one account just if they share a URL a
     expect not worker.stderr().lower_ascii().contains("secret-1")
   })
 }
+
+// ## dyndns2
+
+const dyn_entry = `
+  {
+    "name": "dyn", "api": "dyndns2", "url": "https://members.dyn.example/nic/update",
+    "username": "ann", "token": "placeholder", "limit": {"requests": 1, "per": 60},
+    "resolver": "https://dns.example/dns-query", "names": ["vpn.example.com"]
+  },
+  `
+
+// The worker's message if it refuses the config with these entries in front.
+fn refusal_of(entries: Str, config: Str = valid) -> Text? {
+  text = config.replace(`"providers": [`, `"providers": [` + entries)
+  var message: Text? = none
+  scenarios.run(main.main, autostart: false, files: [("c.json", text)], () => {
+    worker = start_command("--config c.json --state state")
+    if worker.wait_for_exit(1s) is some(code) {
+      expect code == 2 and not worker.stderr().contains("placeholder")
+      message = worker.stderr()
+    }
+  })
+
+  message
+}
+
+test "a dyndns2 entry needs its own keys, and may have no others" with scenarios {
+  (right, wrong, message) = each(
+    (`"resolver": "https://dns.example/dns-query",`, "", "needs the key resolver"),
+    (`"https://dns.example/dns-query"`, "null", "needs the key resolver"),
+    (`"username": "ann",`, "", "needs the key username"),
+    (`, "names": ["vpn.example.com"]`, "", "needs the key names"),
+    (`"token": "placeholder",`, "", "token"),
+    (`"ann",`, `"ann", "zones": [],`, "can't have the key zones"),
+    (`"ann",`, `"ann", "zones": null,`, "zones"),
+    (`"ann",`, `"ann", "edits_may_wait": false,`, "can't have the key edits_may_wait"),
+    (`"ann",`, `"ann", "ipv6": [],`, "isn't allowed here"),
+    ("dyndns2", "dyndns3", "api"),
+    ("ann", "ann:b", "no colon"),
+    ("https://members", "http://members", "provider dyn needs an https URL"),
+    (`"vpn.example.com"`, "", "has no names"),
+    (`"vpn.example.com"`, `"vpn.example.com", "VPN.example.com."`, "is listed twice"),
+    ("vpn.example.com", "a.example.com,b.example.com", "isn't a host name"),
+  )
+  expect refusal_of(dyn_entry.replace(right, wrong))?.contains(message) == true
+}
+
+test "a Cloudflare entry takes the keys that it did, and may name its api" with scenarios {
+  (keys, is_taken) = each(
+    (`"api": "cloudflare"`, true),
+    (`"resolver": null`, true),
+    (`"edits_may_wait": null`, false),
+    (`"username": "ann"`, false),
+    (`"names": []`, false),
+  )
+  expect (refusal_of(dyn_entry, valid.replace(`"acme",`, "\"acme\", {keys},")) is none) == is_taken
+}
+
+test "two dyndns2 entries are one account just if they share a URL and a username" with scenarios {
+  (site, is_same_url) = each(("Members.dyn.example:443", true), ("other.example", false))
+  username = each("ann", "bob")
+  second = dyn_entry
+    .replace(`"dyn"`, `"second"`)
+    .replace("members.dyn.example", site)
+    .replace("ann", username)
+    .replace("placeholder", each("placeholder", "other-placeholder"))
+    .replace("vpn.", "mail.")
+  message = refusal_of(dyn_entry + second)
+  if is_same_url and username == "ann" {
+    expect message?.contains("one account") == true
+  } else {
+    expect message is none
+  }
+}
+
+test "two accounts at one service can't share a name" with scenarios {
+  second = dyn_entry.replace(`"dyn"`, `"second"`).replace("ann", "bob")
+  expect refusal_of(dyn_entry + second)?.contains("is listed twice") == true
+}

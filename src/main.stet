@@ -5,10 +5,12 @@ import sockets
 import tasks
 import ./board { Board, Slot }
 import ./config { Config }
+import ./dyndns
 import ./provider
 import ./publisher { Publisher }
 import ./resolver { Resolver }
-import ./status { StatusFile }
+import ./status { Remembered, StatusFile }
+import ./updater { Updater }
 import ./witness { Witness }
 
 // So the claims on `reconcile` and its callers cover every call to a provider.
@@ -18,7 +20,11 @@ claim never uses provider.Provider.apply except [Publisher.reconcile]
 claim never uses Publisher.reconcile except [Publisher.visit]
 claim never uses Publisher.visit except [Publisher.keep_publishing]
 
+// And those on `Updater.visit` cover every update.
+claim never uses dyndns.Service.update except [Updater.visit]
+
 claim never uses network except [
+  dyndns.Service.update,
   provider.Provider.list,
   provider.Provider.apply,
   Witness.ask,
@@ -28,6 +34,7 @@ claim never uses network except [
 // And so the claims on `keep_asking`, `visit` and `poll` cover every round and finding.
 claim never uses Board.hear except [witness.keep_asking]
 claim never uses Board.report except [Publisher.visit]
+claim never uses Board.report_sighting except [Updater.visit]
 claim never uses Board.report_lookup except [Resolver.poll]
 
 // Keeps host names pointed at this office's changing internet addresses.
@@ -38,13 +45,40 @@ data Options {
 
 Options is cli.Cli { config as "--config FILE", state as "--state FOLDER" }
 
+// What keeps one provider entry's names up to date.
+type Keeper = cloudflare(Publisher) | dyndns2(Updater)
+
+fn Keeper.new(entry: config.Provider, setup: Config, folder: Path) -> Keeper {
+  match entry.api {
+    :cloudflare => :cloudflare(Publisher.new(entry, setup.mark, setup.timing, folder))
+    :dyndns2(username) => :dyndns2(Updater.new(entry, username, setup.timing, folder))
+  }
+}
+
+fn Keeper.carry_on(edit self, earlier: Remembered) {
+  match edit self {
+    :cloudflare(each) => {
+      each.resume_quota(earlier.throttled_until)
+      each.resume_edits(earlier.recent_edits)
+    }
+    :dyndns2(each) => each.carry_on(earlier.throttled_until)
+  }
+}
+
+fn Keeper.keep_names(edit self) {
+  match edit self {
+    :cloudflare(each) => each.keep_publishing()
+    :dyndns2(each) => each.keep_updating()
+  }
+}
+
 // Works until it's canceled. It fails only if it can't start.
 fn run(setup: Config, folder: Path) {
   witnesses = setup.witnesses.map(entry => Witness.new(entry))
-  var publishers =
-    setup.providers.map(entry => Publisher.new(entry, setup.mark, setup.timing, folder))
-  resolvers =
-    setup.providers.filter_map(entry => entry.resolver.map(url => Resolver.new(entry.name, url)))
+  var keepers = setup.providers.map(entry => Keeper.new(entry, setup, folder))
+  resolvers = setup.providers.filter_map(
+    entry => entry.resolver.map(url => Resolver.new(entry.name, url, entry.api is :dyndns2(_)))
+  )
 
   io.make_folders(folder)
   _lock = io.lock("{folder}/lock", 0s) catch io.Error { reason: :busy, .. } {
@@ -59,15 +93,11 @@ fn run(setup: Config, folder: Path) {
   status_file = StatusFile { path: "{folder}/status.json", slots }
   with Board = board.State.new() {
     earlier = status_file.recall()
-    for edit each in publishers {
-      each.resume_quota(earlier.throttled_until)
-      each.resume_edits(earlier.recent_edits)
-    }
-
+    for edit each in keepers { each.carry_on(earlier) }
     status_file.save()
 
     _ = tasks.all(
-      () => tasks.each(edit publishers, (_, each) => each.keep_publishing()),
+      () => tasks.each(edit keepers, (_, each) => each.keep_names()),
       () => tasks.map(resolvers, each => each.keep_polling(setup.timing.poll_every)),
       () => witness.keep_asking(witnesses, setup.timing.ask_every),
       () => status_file.keep_saving(),

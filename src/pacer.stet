@@ -5,7 +5,7 @@ import ./tally { Tally }
 
 pub type Pacer {
   pub readonly calls: Tally,
-  paused_until: MonotonicTime,
+  pub readonly paused_until: MonotonicTime,
   throttles: Int = 0,  // in a row
   pub readonly gap_before_edit: Duration = 0s,
 }

@@ -1,0 +1,226 @@
+// Keeps one dyndns2 entry's names pointed at the agreed IPv4 address, in a task of its own.
+import io
+import tasks
+import ./address { PublicAddress }
+import ./board { Board, Finding, Progress, Slot }
+import ./config { Timing }
+import ./dyndns { Service }
+import ./history { History, Step }
+import ./history_file { HistoryFile }
+import ./job { Job }
+import ./name { HostName }
+import ./quota { Quota }
+import ./resolver { Resolver }
+
+const disk_retry_gap = 10s
+
+pub type Updater {
+  name: Text,
+  service: Service,
+  dns: Resolver,
+  quota: Quota,
+  timing: Timing,
+  jobs: List<Job>,
+  // The jobs whose updates wait only for the limit or a pause, in the order of their turns.
+  line: List<Int> = [],
+  history: History = History {},
+  file: HistoryFile,
+  // Set while the file may differ from the history.
+  save_due_at: MonotonicTime? = none,
+  // Lines for the log. Writing one can block, so they're held until the visit is over.
+  news: List<LogLine> = [],
+}
+
+pub fn Updater.new(entry: config.Provider, username: Str, timing: Timing, folder: Path) -> Updater {
+  dns_url = entry.resolver else panic("a dyndns2 entry has a resolver")
+  Updater {
+    name: entry.name,
+    service: Service.new(entry.name, entry.url, username, entry.token),
+    dns: Resolver.new(entry.name, dns_url, replaces_listing: true),
+    quota: Quota.new(folder, entry.name, entry.limit),
+    timing,
+    jobs: entry.targets.map(target => Job.new(target)),
+    file: HistoryFile.new(folder, entry.name),
+  }
+}
+
+// Takes up what earlier runs left. Saving the history at once mends any dates in the future, whose
+// waits every later start would otherwise begin anew.
+pub fn Updater.carry_on(edit self, pauses: Map<Text, Moment>) {
+  @quota.resume_count()
+  @history = @file.recall()
+  @file.save(@history)
+
+  // A pause is in both files, and either may have been damaged or not saved in time.
+  in_status = pauses.get(@name).map(until => until - Clock.now()) else 0s
+  in_history = @history.paused_until.map(until => until - Clock.monotonic()) else 0s
+  @quota.resume_pause(max(in_status, in_history))
+
+  for index in 0..@jobs.size { @show_any_halt(index) }
+  @log_news()
+}
+
+// Runs until it's canceled.
+pub fn Updater.keep_updating(edit self) {
+  while not tasks.is_canceled() {
+    if @save_due_at is some(due_at) and due_at <= Clock.monotonic() { @try_save() }
+    @log_news()
+
+    now = Clock.monotonic()
+    longest_wait = @save_due_at.map(due_at => max(due_at - now, 0s)) else forever
+    match @earliest_job(now) {
+      some((index, due_at)) if due_at <= now => @visit(index)
+      some((_, due_at)) => { _ = board.changed.wait(min(due_at - now, longest_wait)) }
+      none => { _ = board.changed.wait(longest_wait) }
+    }
+  }
+
+  as_cleanup(() => @try_save())
+  @quota.close()
+  @log_news()
+}
+
+// Only the first job in line is due when there's room, so the others aren't looked up each time.
+fn Updater.earliest_job(self, now: MonotonicTime) -> (Int, MonotonicTime)? {
+  wanted = try Board.agreed_address(:ipv4)
+  var earliest: (Int, MonotonicTime)? = none
+  if @line.first() is some(index) {
+    earliest = (index, now + (@quota.pacer.delay(1, now) else return (index, now)))
+  }
+
+  for index, each in @jobs {
+    due_at = each.due_at(wanted)
+    if earliest is some((_, best)) and best <= due_at { continue }
+    if @history.halt(each.target.host) is none { earliest = (index, due_at) }
+  }
+
+  earliest
+}
+
+// Looks one name up and sends at most one update, so each update rests on a fresh lookup.
+fn Updater.visit(edit self, index: Int) {
+  @jobs[index].begin_visit()
+  target = @jobs[index].target
+  shown = @dns.sighting(target) catch e {
+    return @retry_later(index, "its lookup failed: {e.operator_message()}")
+  }
+
+  wanted = Board.agreed_address(:ipv4) else return
+  var step = @history.next_step(target.host, shown, wanted, @timing, Clock.monotonic())
+  if step is :send and @has_turn(index) {
+    @save_ahead(target.host, wanted) catch e {
+      return @retry_later(index, "its update can't be saved, so it isn't sent: {e}")
+    }
+
+    // The disk may have been slow. The job is still due, so it'll start again.
+    if tasks.is_canceled() or Board.agreed_address(:ipv4) != wanted { return }
+    @send(index, target.host, wanted)
+
+    // What DNS showed dates from before the update.
+    step = @history.next_step(target.host, :nothing, wanted, @timing, Clock.monotonic())
+  }
+
+  @note_step(index, wanted, step)
+}
+
+fn Updater.has_turn(self, index: Int) -> Bool {
+  (@line.first() else index) == index and @quota.pacer.delay(1, Clock.monotonic()) is none
+}
+
+// Saves what the next run has to know if this one ends before the update's reply is saved.
+fn Updater.save_ahead(edit self, host: HostName, wanted: PublicAddress) fails io.Error {
+  @quota.reserve(1)
+
+  var at_worst = copy @history
+  ends_by = Clock.monotonic() + dyndns.call_timeout
+  at_worst.note(host, wanted, :unknown("the run ended before the reply was saved"), ends_by)
+  @save_due_at = Clock.monotonic()
+  @file.save(at_worst)
+}
+
+fn Updater.send(edit self, index: Int, host: HostName, wanted: PublicAddress) {
+  // From here on, the name isn't known to have its old address, should that one come back.
+  @report(index, wanted, :unconfirmed)
+  @leave_line(index)
+  reply = @service.update(host, wanted)
+
+  now = Clock.monotonic()
+  @quota.count_request(now)
+  @history.note(host, wanted, reply.outcome, now)
+  if reply.pause is some(asked) {
+    @quota.pause(asked)
+    @history.paused_until = @quota.pacer.paused_until
+  } else {
+    @quota.pacer.note_unthrottled_visit()
+  }
+
+  // The reply is saved before the status can show it.
+  @try_save()
+  if reply.outcome is :halts_entry(_) {
+    @line.clear()
+    for other in 0..@jobs.size { @show_any_halt(other) }
+  } else {
+    @show_any_halt(index)
+  }
+}
+
+// Reports where a name stands, and sets the time of its next visit.
+fn Updater.note_step(edit self, index: Int, wanted: PublicAddress, step: Step) {
+  latest = @history.last_updates.get(@jobs[index].target.host)
+  progress: Progress = match step {
+    :halted => return
+    :blocked => :blocked
+    :current => :current
+    _ if latest is some(update) and update.is_accepted(wanted) => :propagating(none)
+    :wait(_) if latest?.doubt is some(doubt) =>
+      :failed("the outcome of its last update is unknown: {doubt.reason}")
+    :wait(_) | :send => :queued
+  }
+
+  now = Clock.monotonic()
+  var again_in: Duration = @timing.recheck_every
+  if step is :wait(until) { again_in = min(again_in, until - now) }
+  if step is :send { _ = @line.push_unique(index) } else { @leave_line(index) }
+  @jobs[index].note_visit(wanted, now, again_in)
+  @report(index, wanted, progress)
+}
+
+fn Updater.retry_later(edit self, index: Int, reason: Str) {
+  @leave_line(index)
+  if tasks.is_canceled() { return }
+
+  wanted = Board.agreed_address(:ipv4) else return
+  @jobs[index].note_failure(wanted, Clock.monotonic())
+  @report(index, wanted, :failed(reason))
+}
+
+fn Updater.leave_line(edit self, index: Int) { @line.retain(each => each != index) }
+
+fn Updater.try_save(edit self) {
+  @file.save(@history) catch e {
+    if not tasks.is_canceled() { @news.push("can't save the updates of {@name}: {e}") }
+    @save_due_at = Clock.monotonic() + disk_retry_gap
+    return
+  }
+
+  @save_due_at = none
+}
+
+fn Updater.show_any_halt(edit self, index: Int) {
+  slot = @slot(index)
+  cause = @history.halt(slot.target.host) else return
+  problem = "{cause}. To lift the halt, stop the worker and run it once with --resume {@name}"
+  Board.note_halt(slot, problem)
+  @news.push("name {slot.target.host} at {@name}: halted: {problem}")
+}
+
+fn Updater.report(edit self, index: Int, wanted: PublicAddress, progress: Progress) {
+  finding = Finding { wanted, progress }
+  if Board.report_sighting(@slot(index), finding) is some(line) { @news.push(line) }
+}
+
+fn Updater.log_news(edit self) {
+  for line in replace(edit @news, []) { Log.line(line) }
+}
+
+fn Updater.slot(self, index: Int) -> Slot { Slot { provider: @name, target: @jobs[index].target } }
