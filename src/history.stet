@@ -24,6 +24,12 @@ pub type Step = halted | blocked | current | wait(until: MonotonicTime) | send
 
 pub fn History.halt(self, host: HostName) -> Text? { @name_halts.get(host) else @entry_halt }
 
+pub fn History.without_halts(self) -> History {
+  claim result.last_updates == @last_updates and result.paused_until == @paused_until
+
+  History { ..self, name_halts: Map(), entry_halt: none }
+}
+
 pub fn History.next_step(
   self,
   host: HostName,

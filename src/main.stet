@@ -6,6 +6,7 @@ import tasks
 import ./board { Board, Slot }
 import ./config { Config }
 import ./dyndns
+import ./history_file { HistoryFile }
 import ./provider
 import ./publisher { Publisher }
 import ./resolver { Resolver }
@@ -41,9 +42,12 @@ claim never uses Board.report_lookup except [Resolver.poll]
 data Options {
   config: cli.File,  // the JSON file that lists the witnesses, providers and names
   state: cli.File,   // the folder to keep status.json in
+  resume: Text?,     // lift the halts of the dyndns2 entry with this name, and exit
 }
 
-Options is cli.Cli { config as "--config FILE", state as "--state FOLDER" }
+Options is cli.Cli {
+  config as "--config FILE", state as "--state FOLDER", resume as "--resume NAME"
+}
 
 // What keeps one provider entry's names up to date.
 type Keeper = cloudflare(Publisher) | dyndns2(Updater)
@@ -80,11 +84,7 @@ fn run(setup: Config, folder: Path) {
     entry => entry.resolver.map(url => Resolver.new(entry.name, url, entry.api is :dyndns2(_)))
   )
 
-  io.make_folders(folder)
-  _lock = io.lock("{folder}/lock", 0s) catch io.Error { reason: :busy, .. } {
-    fail settings.invalid("--state", "another worker is using that folder")
-  }
-
+  _lock = lock_folder(folder)
   slots = setup.providers.flat_map(entry => entry.targets.map(target => Slot {
     provider: entry.name,
     target,
@@ -106,11 +106,35 @@ fn run(setup: Config, folder: Path) {
   }
 }
 
+fn lift_halts(setup: Config, folder: Path, name: Str) {
+  claim never uses network
+
+  entry = setup.providers.first_where(each => each.name == name and each.api is :dyndns2(_))
+    else fail settings.invalid("--resume", "there's no dyndns2 entry named {name}")
+
+  _lock = lock_folder(folder)
+  file = HistoryFile.new(folder, entry.name)
+  file.save(file.recall().without_halts())
+}
+
+fn lock_folder(folder: Path) -> io.Lock {
+  io.make_folders(folder)
+  io.lock("{folder}/lock", 0s) catch io.Error { reason: :busy, .. } {
+    fail settings.invalid("--state", "another worker is using that folder")
+  }
+}
+
 fn main() -> u8 {
   options = cli.read<Options>("address-publisher") catch e { return cli.report(e) }
+  folder = options.state.path()
   (_, received) = {
     setup = settings.load(() => config.read_file(cli.given<Options>().config.path()))
-    sockets.until_signal([:int, :term, :hup], 5s, () => run(setup, options.state.path()))
+    if options.resume is some(name) {
+      lift_halts(setup, folder, name)
+      return 0
+    }
+
+    sockets.until_signal([:int, :term, :hup], 5s, () => run(setup, folder))
   } catch e {
     return io.report(2, "address-publisher: {e}")
   }

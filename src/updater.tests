@@ -2,8 +2,8 @@
 // clock.
 import json
 import server/scenarios {
-  FakeResponse, HostProcess, PeerRequest, Peers, peer_address, read_file, start_command, wait,
-  write_file,
+  FakeResponse, HostProcess, PeerRequest, Peers, peer_address, power_loss, read_file, run_command,
+  start_command, wait, write_file,
 }
 import ./main
 import ./status { NameStatus, Status }
@@ -117,11 +117,38 @@ fn start_worker() -> HostProcess {
   worker
 }
 
+type Ending = stopped | killed | power_cut
+
+fn end_run(worker: HostProcess, ending: Ending) {
+  match ending {
+    :stopped => worker.signal(:term)
+    :killed => worker.signal(:kill)
+    :power_cut => power_loss()
+  }
+
+  expect worker.wait_for_exit(1s) is not none
+}
+
+fn restart(worker: HostProcess, ending: Ending) -> HostProcess {
+  end_run(worker, ending)
+  start_worker()
+}
+
+// Returns the exit code.
+fn resume(entry: Str = "dyn") -> Int {
+  (calls, lookups) = (Peers.calls.size, Peers.lookups.size)
+  run = run_command("{arguments} --resume {entry}")
+  expect run.stdout == "" and Peers.calls.size == calls and Peers.lookups.size == lookups
+  run.exit_code
+}
+
 fn saved_status() -> Status {
   json.decode<Status>(read_file("state/status.json") else panic("there's no status file"))
 }
 
 fn states() -> Text { saved_status().names.map(each => each.state).join(" ") }
+
+fn problem(at: Int) -> Text { saved_status().names[at].problem else "" }
 
 // ## When to update
 
@@ -158,5 +185,106 @@ test "an address that comes back is sent again, though DNS has shown it all alon
     expect states() == "unconfirmed" and updates() == ["vpn 9.9.9.9", "vpn 8.8.8.8"]
     wait(20s)
     expect states() == "current" and Peers.calls.size == 2
+  })
+}
+
+// ## Halts
+
+test "a halted name gets no update until it's resumed" {
+  set_time_limit(120s)
+  ending = each(Ending.all)
+  in_office("vpn old", () => {
+    answer_next("good 8.8.8.8")
+    answer_next("nohost")
+    var worker = start_worker()
+    expect states() == "propagating halted"
+    expect problem(1).contains("nohost") and problem(1).contains("--resume dyn")
+
+    answer_next("badauth", 401)
+    Peers.sight = "9.9.9.9"
+    wait(1m)
+    expect states() == "halted halted" and problem(0).contains("badauth")
+
+    worker = restart(worker, ending)
+    Peers.sight = "1.1.1.1"
+    wait(2h)
+    expect updates() == ["vpn 8.8.8.8", "old 8.8.8.8", "vpn 9.9.9.9"]
+    expect resume() == 2 and states() == "halted halted"
+
+    end_run(worker, ending)
+    expect resume() == 0
+    _ = start_worker()
+    wait(5m)
+    expect updates()[3..] == ["vpn 1.1.1.1", "old 1.1.1.1"]
+  })
+}
+
+test "a name is halted, and lags, whatever the witnesses and DNS say" {
+  in_office("vpn", () => {
+    answer_next(each("notfqdn", "abuse"))
+    worker = start_worker()
+    Peers.records["vpn"] = ["8.8.8.8"]
+    Peers.sight = each("8.8.8.8", "unknown", "192.168.1.1")
+    wait(1m)
+    expect states() == "halted"
+    _ = restart(worker, :killed)
+    expect states() == "halted" and saved_status().lagging == ["vpn.example.com"]
+  })
+}
+
+test "a halt of the entry covers names that are waiting, and names that are added later" {
+  in_office("vpn mail", () => {
+    reconfigure(`"requests": 100`, `"requests": 1`)
+    answer_next("", 401)
+    worker = start_worker()
+    wait(2m)
+    reconfigure(`"names": [`, `"names": ["new.example.com", `)
+    _ = restart(worker, :stopped)
+    expect states() == "halted halted halted" and updates() == ["vpn 8.8.8.8"]
+  })
+}
+
+test "resuming keeps the count, the pause and the past updates" {
+  (per, retry_after, gap) = each((600, "0", 600), (60, "900", 900))
+  in_office("vpn old", () => {
+    reconfigure(`"requests": 100, "per": 60`, "\"requests\": 2, \"per\": {per}")
+    answer_next("good 8.8.8.8")
+    Peers.replies.push(FakeResponse { body: "abuse", headers: [("retry-after", retry_after)] })
+    end_run(start_worker(), :stopped)
+    expect resume() == 0
+    _ = start_worker()
+    wait(20m)
+    expect updates() == ["vpn 8.8.8.8", "old 8.8.8.8", "old 8.8.8.8"] and gaps() == [0, gap]
+  })
+}
+
+test "a damaged history halts the entry until it's resumed" {
+  in_office("vpn mail", () => {
+    write_file("state/updates-dyn.json", each("", "junk", "\{}"))
+    worker = restart(start_worker(), :stopped)
+    expect states() == "halted halted" and updates() == []
+    expect problem(0).contains("damaged") and problem(0).contains("--resume")
+
+    end_run(worker, :stopped)
+    expect resume() == 0
+    _ = start_worker()
+    expect states() == "propagating propagating"
+  })
+}
+
+test "only a dyndns2 entry can be resumed, and it needn't have run" {
+  in_office("vpn", () => {
+    reconfigure(
+      `"providers": [`,
+      `
+        "providers": [{
+          "name": "acme", "api": "cloudflare", "url": "https://api.acme.example/client/v4",
+          "token": "placeholder", "limit": {"requests": 4, "per": 60},
+          "zones": [{"id": "z", "ipv4": ["www.example.org"]}]
+        },
+        `,
+    )
+    set_timing(`"repeat_after": 7200`)
+    expect resume("acme") == 2 and resume("other") == 2 and resume("dyn") == 0
   })
 }
