@@ -3,7 +3,7 @@
 import json
 import server/scenarios {
   FakeResponse, HostProcess, PeerRequest, Peers, peer_address, power_loss, read_file, run_command,
-  start_command, wait, write_file,
+  set_disk_fault, set_peer, start_command, wait, write_file,
 }
 import ./main
 import ./status { NameStatus, Status }
@@ -21,6 +21,7 @@ shared type Internet {
   // The records that DNS gives for each name, if not 5.5.5.5. One with a final dot is a CNAME.
   records: Map<Text, List<Text>> = Map(),
   lookups: List<(Text, Moment)> = [],
+  lookup_delay: Duration = 0s,
   // The service's next replies. After those, it answers `good`.
   replies: List<FakeResponse> = [],
   calls: List<Call> = [],
@@ -57,7 +58,8 @@ fn Internet.resolve(edit self, request: PeerRequest) -> FakeResponse {
   if records.is_empty() { return FakeResponse { body: `{"Status":3}` } }
   answers =
     records.map(text => "\{\"type\":{if text.ends_with(".") { 5 } else { 1 }},\"data\":\"{text}\"}")
-  FakeResponse { body: "\{\"Status\":0,\"Answer\":[{answers.join(",")}]}" }
+  body = "\{\"Status\":0,\"Answer\":[{answers.join(",")}]}"
+  FakeResponse { body, delay_ms: @lookup_delay.ms() }
 }
 
 fn label_in(request: PeerRequest, key: Str) -> Text {
@@ -185,6 +187,240 @@ test "an address that comes back is sent again, though DNS has shown it all alon
     expect states() == "unconfirmed" and updates() == ["vpn 9.9.9.9", "vpn 8.8.8.8"]
     wait(20s)
     expect states() == "current" and Peers.calls.size == 2
+  })
+}
+
+test "a name whose lookup fails gets no update until one succeeds" {
+  in_office("vpn", () => {
+    set_peer("dns", each(:down, :stall, :status(500)))
+    _ = start_worker()
+    wait(10s)
+    expect states() == "failed" and updates() == []
+
+    set_peer("dns", :ok)
+    wait(30s)
+    expect states() == "propagating" and updates() == ["vpn 8.8.8.8"]
+  })
+}
+
+test "a name lags again when a recheck finds it wrong, but its update isn't repeated early" {
+  in_office("vpn", () => {
+    _ = start_worker()
+    Peers.records["vpn"] = ["8.8.8.8"]
+    wait(1m)
+    expect states() == "current"
+
+    Peers.records["vpn"] = ["5.5.5.5"]
+    wait(15m)
+    expect states() == "propagating" and updates() == ["vpn 8.8.8.8"]
+  })
+}
+
+test "a poll doesn't make a name current that has become someone else's" {
+  in_office("vpn", () => {
+    _ = start_worker()
+    Peers.records["vpn"] = [each("other.example.", "5.5.5.5"), "8.8.8.8"]
+    wait(1m)
+    expect states() == "propagating"
+    wait(15m)
+    expect states() == "blocked"
+  })
+}
+
+test "an address that loses its majority, or changes, during the lookup isn't sent" {
+  (sight, expected) = each(("9.9.9.9", "vpn 9.9.9.9"), ("unknown", ""), ("10.0.0.1", ""))
+  in_office("vpn", () => {
+    set_timing(`"ask_every": 1`)
+    Peers.lookup_delay = 8s
+    _ = start_worker()
+    Peers.sight = sight
+    wait(30s)
+    expect updates().join(", ") == expected
+  })
+}
+
+// ## Limits and pauses
+
+test "a name that waits for the limit is looked up again, and gets the newest address" {
+  in_office("vpn www ftp mail", () => {
+    reconfigure(`"requests": 100, "per": 60`, `"requests": 1, "per": 100`)
+    Peers.records["mail"] = ["8.8.8.8"]
+    _ = start_worker()
+    expect states() == "propagating queued queued current"
+
+    Peers.sight = "9.9.9.9"
+    wait(1m)
+    Peers.records["www"] = ["other.example."]
+    wait(5m)
+    expect updates() == ["vpn 8.8.8.8", "ftp 9.9.9.9", "vpn 9.9.9.9", "mail 9.9.9.9"]
+    expect gaps() == [100, 100, 100] and states() == "propagating blocked propagating propagating"
+  })
+}
+
+test "names take turns, however often the address changes" {
+  in_office("a b c", () => {
+    reconfigure(`"requests": 100`, `"requests": 1`)
+    set_timing(`"ask_every": 20`)
+    _ = start_worker()
+    for n in 0..16 {
+      Peers.sight = "9.9.9.{n}"
+      wait(20s)
+    }
+
+    expect Peers.calls.map(call => call.host) == ["a", "b", "c", "a", "b", "c"]
+  })
+}
+
+test "a pause holds up updates but not lookups, and a turned-down update isn't the last" {
+  in_office("vpn mail", () => {
+    answer_next("good")
+    Peers.replies.push(FakeResponse { status: 429, headers: [("retry-after", "600")] })
+    _ = start_worker()
+    expect states() == "propagating throttled"
+
+    Peers.records["vpn"] = ["8.8.8.8"]
+    wait(12s)
+    expect states() == "current throttled"
+
+    Peers.records["mail"] = ["8.8.8.8"]
+    wait(11m)
+    expect states() == "current current" and Peers.calls.size == 2
+  })
+}
+
+test "pauses with no Retry-After grow while the throttling lasts" {
+  in_office("vpn", () => {
+    for _ in 0..3 { answer_next("", 429) }
+    _ = start_worker()
+    wait(1m)
+    expect gaps() == [5, 10, 20] and states() == "propagating"
+  })
+}
+
+// ## Restarts
+
+test "an accepted update is repeated after an hour and no sooner, even across a restart" {
+  set_time_limit(120s)
+  ending = each(Ending.all)
+  in_office("vpn", () => {
+    worker = start_worker()
+    wait(10m)
+    _ = restart(worker, ending)
+    expect states() == "propagating"
+
+    answer_next("nochg 8.8.8.8")
+    wait(51m)
+    expect gaps() == [3600] and states() == "propagating"
+
+    Peers.records["vpn"] = ["8.8.8.8"]
+    wait(65m)
+    expect states() == "current" and updates() == ["vpn 8.8.8.8", "vpn 8.8.8.8"]
+  })
+}
+
+test "trouble at the service pauses it, and unknown outcomes are repeated ever more slowly" {
+  ending = each(Ending.all)
+  in_office("vpn", () => {
+    for body in ["911", "<html>", "<html>", "nochg 9.9.9.9"] { answer_next(body) }
+    worker = start_worker()
+    expect states() == "throttled"
+
+    _ = restart(worker, ending)
+    Peers.sight = "9.9.9.9"
+    wait(30m)
+    Peers.records["vpn"] = ["9.9.9.9"]
+    for _ in 0..3 {
+      expect states() == "failed"
+      wait(125s)
+    }
+
+    expect updates() == ["vpn 8.8.8.8", "vpn 9.9.9.9", "vpn 9.9.9.9", "vpn 9.9.9.9"]
+    expect gaps() == [1800, 120, 240] and states() == "current"
+  })
+}
+
+test "a pause outlasts the loss of either file that has it" {
+  lost = each("state/status.json", "state/updates-dyn.json")
+  in_office("vpn", () => {
+    answer_next("dnserr")
+    end_run(start_worker(), :killed)
+    write_file(lost, "junk")
+    expect resume() == 0
+    _ = start_worker()
+    wait(31m)
+    expect gaps() == [1800]
+  })
+}
+
+test "an update whose reply wasn't saved has an unknown outcome" {
+  ending = each(Ending.all)
+  in_office("vpn", () => {
+    Peers.replies.push(FakeResponse { body: "good", delay_ms: 15_000 })
+    worker = start_worker()
+    Peers.records["vpn"] = ["8.8.8.8"]
+    _ = restart(worker, ending)
+    expect states() == "failed"
+    wait(3m)
+
+    // The call was cut off just under 5 s after it arrived, and the wait counts from then.
+    expect gaps() == [124] and states() == "current"
+  })
+}
+
+test "an update that can't first be saved isn't sent" {
+  in_office("vpn", () => {
+    worker = start_worker()
+    set_disk_fault(:full)
+    Peers.sight = "9.9.9.9"
+    wait(3m)
+    expect updates() == ["vpn 8.8.8.8"] and worker.stderr().contains("can't be saved")
+
+    set_disk_fault(:ok)
+    wait(3m)
+    expect updates() == ["vpn 8.8.8.8", "vpn 9.9.9.9"]
+  })
+}
+
+test "a reply that can't be saved still counts, and is saved once the disk has room" {
+  (body, state) = each(("good", "propagating"), ("abuse", "halted"))
+  in_office("vpn", () => {
+    Peers.replies.push(FakeResponse { body, delay_ms: 15_000 })
+    worker = start_worker()
+    set_disk_fault(:full)
+    wait(5m)
+    set_disk_fault(:ok)
+    wait(11s)
+    _ = restart(worker, :power_cut)
+    wait(5m)
+    expect updates() == ["vpn 8.8.8.8"] and states() == state
+  })
+}
+
+test "a date that's set back delays a repeat only once" {
+  in_office("vpn", () => {
+    set_timing(`"repeat_after": 100`)
+    end_run(start_worker(), :stopped)
+    scenarios.move_clock(-24h)
+    worker = start_worker()
+    wait(90s)
+    expect Peers.calls.size == 1
+    _ = restart(worker, :killed)
+    wait(10s)
+    expect Peers.calls.size == 2
+  })
+}
+
+test "the password is never shown or saved, even if the service quotes it" {
+  in_office("vpn mail", () => {
+    answer_next("placeholder YW5uOnBsYWNlaG9sZGVy", 500)
+    answer_next("badauth ann:placeholder YW5uOnBsYWNlaG9sZGVy")
+    worker = start_worker()
+    files = ["status", "updates-dyn", "calls-dyn"].map(
+      file => read_file("state/{file}.json") else panic("it was saved")
+    )
+    for text in files + [worker.stderr()] {
+      expect not text.contains("placeholder") and not text.contains("YW5u")
+    }
   })
 }
 
