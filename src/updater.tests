@@ -3,7 +3,7 @@
 import json
 import server/scenarios {
   FakeResponse, HostProcess, PeerRequest, Peers, peer_address, power_loss, read_file, run_command,
-  set_disk_fault, set_peer, start_command, wait, write_file,
+  set_disk_fault, set_peer, set_peer_deadline, start_command, wait, write_file,
 }
 import ./main
 import ./status { NameStatus, Status }
@@ -22,8 +22,9 @@ shared type Internet {
   records: Map<Text, List<Text>> = Map(),
   lookups: List<(Text, Moment)> = [],
   lookup_delay: Duration = 0s,
-  // The service's next replies. After those, it answers `good`.
+  // The service's next replies. After those, it answers with the usual word.
   replies: List<FakeResponse> = [],
+  usual_word: Text = "good",
   calls: List<Call> = [],
 }
 
@@ -46,7 +47,8 @@ fn Internet.update(edit self, request: PeerRequest) -> FakeResponse {
 
   address = request.query.get("myip") else panic("it has an address")
   @calls.push(Call { host: label_in(request, "hostname"), address, at: request.at })
-  if @replies.is_empty() { FakeResponse { body: "good {address}" } } else { @replies.remove(0) }
+  if not @replies.is_empty() { return @replies.remove(0) }
+  FakeResponse { body: "{@usual_word} {address}" }
 }
 
 fn Internet.resolve(edit self, request: PeerRequest) -> FakeResponse {
@@ -522,5 +524,189 @@ test "only a dyndns2 entry can be resumed, and it needn't have run" {
     )
     set_timing(`"repeat_after": 7200`)
     expect resume("acme") == 2 and resume("other") == 2 and resume("dyn") == 0
+  })
+}
+
+// ## A model of the ticket
+
+type Host = vpn | mail
+
+table Sight | text: Str {
+  home      | "8.8.8.8"
+  away      | "9.9.9.9"
+  private   | "10.0.0.1"
+}
+
+table Records | text: Str {
+  missing     | ""
+  home        | "8.8.8.8"
+  away        | "9.9.9.9"
+  alias       | "other.example. 8.8.8.8"
+  pool        | "8.8.8.8 9.9.9.9"
+}
+
+type Word = good | nochg | nohost | abuse | dnserr | gibberish
+type Event = see(Sight) | show(Host, Records) | answer(Word) | restart(Ending) | resume
+type Events = List<Event> where it.size <= 8
+
+// `unknowns` is 0 if it was accepted.
+data LastUpdate { address: Text, at: Moment, unknowns: Int }
+data ModelName { records: Records = :missing, last: LastUpdate? = none, is_halted: Bool = false }
+
+fn ModelName.needs(self, address: Str) -> Bool {
+  @records is not :alias | :pool
+    and (@records.text != address
+      or (@last is some(update) and (update.address != address or update.unknowns > 0)))
+}
+
+// For a resend_after of 30 s and a repeat_after of 100 s.
+fn ModelName.free_at(self, address: Str) -> Moment {
+  update = @last else return Moment.epoch()
+  update.at + match (update.address == address, update.unknowns) {
+    (false, 0) => 0s
+    (false, _) | (true, 1) => 30s
+    (true, 2) => 60s
+    else => 100s
+  }
+}
+
+fn ModelName.note(edit self, call: Call, word: Word) {
+  earlier = if @last is some(update) and update.address == call.address {
+    update.unknowns
+  } else {
+    0
+  }
+
+  match word {
+    :good | :nochg => @last = LastUpdate { address: call.address, at: call.at, unknowns: 0 }
+    :gibberish => @last = LastUpdate { address: call.address, at: call.at, unknowns: earlier + 1 }
+    :nohost | :abuse => @is_halted = true
+    :dnserr => {}
+  }
+}
+
+test "the worker sends just the updates that the ticket calls for" (first: Word, events: Events) {
+  set_time_limit(120s)
+  in_office("vpn mail", () => {
+    set_timing(`"ask_every": 5, "recheck_every": 5, "resend_after": 30, "repeat_after": 100`)
+    var names = [ModelName {}, ModelName {}], sight = Sight.home, word = first
+    var paused_until = Moment.epoch(), checked = 0
+    for host in Host.all { Peers.records[host.name] = [] }
+    var worker = start_command(arguments)
+    for event in [Event.answer(first)] + events {
+      (earlier_sight, began) = (sight, Clock.now())
+      match event {
+        :see(seen) => {
+          sight = seen
+          Peers.sight = seen.text
+        }
+        :show(host, records) => {
+          names[Int(host)].records = records
+          Peers.records[host.name] = records.text.words().map(text => Text(text))
+        }
+        :answer(next) => {
+          word = next
+          Peers.usual_word = next.name
+        }
+        :restart(ending) => {
+          end_run(worker, ending)
+          worker = start_command(arguments)
+        }
+        :resume => {
+          end_run(worker, :stopped)
+          expect resume() == 0
+          for edit each in names { each.is_halted = false }
+          worker = start_command(arguments)
+        }
+      }
+
+      // This is out of step with the worker's timers, so that no event comes during a call.
+      wait(47_310ms)
+
+      // Each update was needed and allowed.
+      for call in Peers.calls[checked..] {
+        at = Int(Host.from_name(call.host) else panic("it's one of ours"))
+        is_before_round = call.at <= began + 5s and call.address == earlier_sight.text
+        expect (call.address == sight.text or is_before_round) and call.address != "10.0.0.1"
+        expect names[at].needs(call.address) and not names[at].is_halted
+        expect call.at >= max(names[at].free_at(call.address), paused_until)
+
+        names[at].note(call, word)
+        if word is :dnserr { paused_until = call.at + 30m }
+        if word is :abuse {
+          for edit each in names { each.is_halted = true }
+        }
+      }
+
+      // None is overdue, and each state is right once there's been time to poll and to save it.
+      checked = Peers.calls.size
+      for at, each in names {
+        state = saved_status().names[at].state
+        if each.needs(sight.text) and not each.is_halted and sight is not :private {
+          expect Clock.now() < max(each.free_at(sight.text), paused_until) + 1s
+          expect state is "queued" | "throttled" | "failed" | "unconfirmed" | "propagating"
+        } else if Peers.calls.all(call => call.at < Clock.now() - 12s) {
+          expect state == match each.records {
+            _ if each.is_halted => "halted"
+            _ if sight is :private => "no_address"
+            :alias | :pool => "blocked"
+            else => "current"
+          }
+        }
+      }
+    }
+  })
+}
+
+// ## Faults
+
+test "wherever the disk fails or the run ends, no update is repeated early or beyond the limit" {
+  set_time_limit(120s)
+  word = each("good", "nohost")
+  in_office("vpn mail", () => {
+    // A limit counts calls as they arrive, but the fake sees each when its work is done.
+    set_peer_deadline("dyn", 0s)
+    reconfigure(`"requests": 100, "per": 60`, `"requests": 1, "per": 10`)
+    Peers.usual_word = word
+    worker = simulate(only: [:error, :crash, :power_loss], () => {
+      first = start_command(arguments)
+      _ = first.wait_for_exit(12s)
+      first
+    })
+
+    if worker.exit_code() is not none { _ = start_worker() }
+    wait(8m)
+    expect states() == if word == "good" { "propagating propagating" } else { "halted halted" }
+    expect gaps().all(gap => gap >= 10)
+
+    // Only a reply that was lost lets an update go again, and then only after resend_after.
+    for host in Host.all {
+      times = Peers.calls.filter(call => call.host == host.name).map(call => call.at)
+      expect times.size == 1 or (times.size == 2 and times[1] - times[0] >= 2m)
+    }
+  })
+}
+
+test "with lost replies and late work, the service still ends up with the newest address" {
+  set_time_limit(120s)
+  in_office("vpn mail", () => {
+    set_timing(`"repeat_after": 240`)
+    for peer in ["dyn", "dns"] { set_peer(peer, :flaky(40), optional: true) }
+    simulate(only: [], () => {
+      _ = start_worker()
+      for text in ["9.9.9.9", "8.8.8.8"] {
+        Peers.sight = text
+        wait(1m)
+      }
+    })
+
+    for peer in ["dyn", "dns"] { set_peer(peer, :ok) }
+    for host in Host.all { Peers.records[host.name] = ["8.8.8.8"] }
+    wait(5m)
+    expect states() == "current current"
+    for host in Host.all {
+      expect Peers.calls.last_where(call => call.host == host.name)?.address is none
+        | some("8.8.8.8")
+    }
   })
 }
