@@ -8,7 +8,9 @@ import ./dyndns { Service }
 import ./history { History, Step }
 import ./history_file { HistoryFile }
 import ./job { Job }
+import ./ledger { Ledger }
 import ./name { HostName }
+import ./pacer { Pacer }
 import ./quota { Quota }
 import ./resolver { Resolver }
 
@@ -99,6 +101,71 @@ fn Updater.earliest_job(self, now: MonotonicTime) -> (Int, MonotonicTime)? {
 
 // Looks one name up and sends at most one update, so each update rests on a fresh lookup.
 fn Updater.visit(edit self, index: Int) {
+  // No update is for a halted name, or repeats the last one too soon.
+  claim before Service.update(_, host, to) {
+    last History.next_step(now: now) returned :send
+      and (old @history).allows(host, to, old @timing, now)
+  }
+
+  // DNS has just shown that the name is nobody else's.
+  claim before Service.update(_, host, _) {
+    last Resolver.sighting(_, target) returned shown
+      and target.host == host
+      and shown is not :foreign
+  }
+
+  // The next run would know of the update, even if this one were killed.
+  claim before Service.update(_, host, to) {
+    last HistoryFile.save(_, saved) returned _
+      and saved.last_updates.get(host) is some(update)
+      and update.address == to
+      and update.doubt is not none
+  }
+
+  // The address is read after every wait, so it's the newest.
+  claim before Service.update(_, _, to) {
+    last Board.agreed_address(family) returned some(newest)
+      and family == :ipv4
+      and newest == to
+      and (after Resolver.sighting returned _ { Board.agreed_address called })
+      and (after HistoryFile.save returned _ { Board.agreed_address called })
+  }
+
+  // There's one update at most, within the limit and after any pause, and it's counted.
+  claim before Service.update(_, _, _) {
+    last Pacer.delay(_, requests, _) returned none
+      and requests == 1
+      and last Ledger.reserve(_, reserved, _) returned _
+      and reserved == 1
+  }
+
+  claim Service.update.calls.size <= 1
+  claim Pacer.count_request.calls.size == Service.update.calls.size
+  claim Ledger.count_request.calls.size == Service.update.calls.size
+
+  // Every reply is noted, and every pause that it asks for is taken, even as the worker stops.
+  claim after Service.update(_, host, to) returned reply {
+    History.note(_, host, to, reply.outcome) called
+      and (reply.pause is none or Pacer.note_throttle(_, reply.pause) called)
+  }
+
+  // A name is current only if DNS has just shown this address, and no update puts that in doubt.
+  claim before Board.report_sighting(slot, finding) {
+    if finding.progress is :current {
+      resolver.dns_gave_only(slot.target, finding.wanted) and Service.update never called
+    }
+  }
+
+  // It's polled, and so can become current, only if its last update was accepted with this address.
+  claim before Board.report_sighting(slot, finding) {
+    if finding.progress is :current | :propagating(_) {
+      last History.next_step(known, host, _, wanted, _, _) returned _
+        and host == slot.target.host
+        and wanted == finding.wanted
+        and known.has_no_other_update(host, wanted)
+    }
+  }
+
   @jobs[index].begin_visit()
   target = @jobs[index].target
   shown = @dns.sighting(target) catch e {
