@@ -33,6 +33,9 @@ Internet is Peers {
     match request.peer {
       "dyn" => @update(request)
       "dns" => @resolve(request)
+      "acme" => FakeResponse {
+        body: `{"result":[{"id":"1","name":"www.example.com","type":"A","content":"8.8.8.8"}]}`,
+      }
       else => FakeResponse { body: @sight }
     }
   }
@@ -296,6 +299,27 @@ test "pauses with no Retry-After grow while the throttling lasts" {
     _ = start_worker()
     wait(1m)
     expect gaps() == [5, 10, 20] and states() == "propagating"
+  })
+}
+
+test "entries of both kinds work side by side, and each has its own pauses and halts" {
+  in_office("vpn", () => {
+    others = `
+      "providers": [{
+        "name": "acme", "url": "<acme>", "token": "placeholder", "limit": {"requests": 4, "per": 60},
+        "zones": [{"id": "z", "ipv4": ["www.example.com"]}]
+      }, {
+        "name": "spare", "api": "dyndns2", "url": "<spare>", "username": "ann",
+        "token": "placeholder", "limit": {"requests": 1, "per": 60}, "resolver": "<dns>",
+        "names": ["vpn.example.com"]
+      },
+      `
+    reconfigure(`"providers": [`, others)
+    for peer in ["acme", "spare", "dns"] { reconfigure("<{peer}>", peer_address(peer)) }
+    (fault, state) = each((401, "halted"), (429, "throttled"), (500, "failed"))
+    set_peer("spare", :status(fault))
+    _ = restart(start_worker(), :killed)
+    expect states() == "current {state} propagating" and updates() == ["vpn 8.8.8.8"]
   })
 }
 
