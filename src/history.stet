@@ -1,4 +1,5 @@
 // What a dyndns2 service has been sent and has refused, and what that allows next.
+import addr { Addr }
 import backoff
 import ./address { PublicAddress }
 import ./config { Timing }
@@ -83,7 +84,7 @@ pub spec fn History.allows(
   }
 }
 
-pub spec fn History.has_no_other_update(self, host: HostName, wanted: PublicAddress) -> Bool {
+pub spec fn History.has_no_other_update(self, host: HostName, wanted: Addr) -> Bool {
   if @last_updates.get(host) is some(latest) { latest.address == wanted and latest.doubt is none }
 }
 

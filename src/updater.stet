@@ -143,10 +143,25 @@ fn Updater.visit(edit self, index: Int) {
   claim Pacer.count_request.calls.size == Service.update.calls.size
   claim Ledger.count_request.calls.size == Service.update.calls.size
 
-  // Every reply is noted, and every pause that it asks for is taken, even as the worker stops.
-  claim after Service.update(_, host, to) returned reply {
-    History.note(_, host, to, reply.outcome) called
-      and (reply.pause is none or Pacer.note_throttle(_, reply.pause) called)
+  // Every pause that a reply asks for is taken, even as the worker stops.
+  claim after Service.update returned reply {
+    reply.pause is none or Pacer.note_throttle(_, reply.pause) called
+  }
+
+  // Every reply is kept in the history that later visits go by, and no halt is ever lifted.
+  claim every Service.update(_, host, to) returned reply {
+    match reply.outcome {
+      :accepted | :unknown(_) => @history.last_updates.get(host) is some(update)
+        and update.address == to
+        and (update.doubt is none) == (reply.outcome is :accepted)
+      :turned_down => @history.last_updates.get(host) == (old @history).last_updates.get(host)
+      :halts_name(_) => @history.name_halts.has(host)
+      :halts_entry(_) => @history.entry_halt is not none
+    }
+  }
+
+  claim every host: HostName {
+    if (old @history).halt(host) is not none { @history.halt(host) is not none }
   }
 
   // A name is current only if DNS has just shown this address, and no update puts that in doubt.
@@ -159,10 +174,12 @@ fn Updater.visit(edit self, index: Int) {
   // It's polled, and so can become current, only if its last update was accepted with this address.
   claim before Board.report_sighting(slot, finding) {
     if finding.progress is :current | :propagating(_) {
-      last History.next_step(known, host, _, wanted, _, _) returned _
-        and host == slot.target.host
-        and wanted == finding.wanted
-        and known.has_no_other_update(host, wanted)
+      (last Service.update(_, host, to) returned reply
+          and host == slot.target.host
+          and to == finding.wanted
+          and reply.outcome is :accepted)
+        or ((old @history).has_no_other_update(slot.target.host, finding.wanted)
+          and every Service.update returned other { other.outcome is not :unknown(_) })
     }
   }
 
