@@ -11,7 +11,8 @@ polls until the edits show. Witnesses, providers and resolvers are all worked on
 
 It logs to standard error, and runs until SIGINT, SIGTERM or SIGHUP. It exits with 2 if it can't
 start. The config holds your tokens, so keep it private, and outside the state folder. That
-folder has the status, and each provider's count of calls, so that a restart keeps to its limit.
+folder has the status, each provider's count of calls, and each dyndns2 entry's updates and halts,
+so that a restart keeps to them.
 
 ```json
 {
@@ -35,14 +36,17 @@ folder has the status, and each provider's count of calls, so that a restart kee
       ]
     }
   ],
-  "timing": {"ask_every": 60, "poll_every": 10, "resend_after": 120, "recheck_every": 900}
+  "timing": {
+    "ask_every": 60, "poll_every": 10, "resend_after": 120, "recheck_every": 900, "repeat_after": 3600
+  }
 }
 ```
 
 - A **witness** answers with a bare address, or with a JSON object that has it in `field`. Choose
   hosts that have only the one family, since a witness sees whichever the connection used.
-- A **provider** has Cloudflare's v4 API for DNS records. It gets at most `requests` calls in any
-  `per` seconds. Its `name` can be any text that isn't blank, of up to 64 bytes of UTF-8.
+- A **provider** has Cloudflare's v4 API for DNS records, unless its `api` is `dyndns2` (see below)
+  and not the default, `cloudflare`. It gets at most `requests` calls in any `per` seconds. Its
+  `name` can be any text that isn't blank, of up to 64 bytes of UTF-8.
 - Give each **account** one entry. Two with the same URL and token are refused, whatever the host's
   case, a default port or a final slash. Entries with different tokens stay separate, and the worker
   can't tell if they share an account. If they do, **you have to split the account's limit between
@@ -63,7 +67,52 @@ folder has the status, and each provider's count of calls, so that a restart kee
   alone. One zone id may be in several zone entries, but a name only once for each family.
 - **timing** is optional and in seconds, and these are its defaults: how often the witnesses are
   asked, how often an edit is looked for, how long until one that hasn't shown is sent again, and
-  how often a settled name is checked.
+  how often a settled name is checked. The last is how long until a dyndns2 service may be sent an
+  address again that it has accepted.
+
+## dyndns2 services
+
+This goes in `providers`. It needs all of these keys, and takes no others. What's said above of zones,
+listings and comments doesn't apply to it, and a limit of one request works.
+
+```json
+{
+  "name": "dyn",
+  "api": "dyndns2",
+  "url": "https://members.dyn.example/nic/update",
+  "username": "ann",
+  "token": "YOUR-PASSWORD",
+  "limit": {"requests": 1, "per": 60},
+  "resolver": "https://dns.example/dns-query",
+  "names": ["vpn.example.com", "mail.example.com"]
+}
+```
+
+Its names are published for IPv4 only. Two entries with one URL and username are one account, and
+are refused. These services can't list records, so the worker looks a name up in DNS just before each
+update, and at each recheck. A name with a CNAME or several addresses is someone else's, and is
+`blocked`. **Any other name that you list is taken to be the worker's.** It gets an update if DNS
+doesn't give the address, or if its last update had another address or an unknown outcome.
+
+| The reply's first word | What follows |
+|-|-|
+| `good`, `nochg` | The name is `propagating` until DNS shows the address, which isn't repeated for `repeat_after` |
+| `nohost`, `notfqdn`, `numhost` | The name is `halted` |
+| `badauth`, `badagent`, `abuse`, `!donator` | All the entry's names are `halted` |
+| `911`, `dnserr` | The entry pauses for 30 minutes |
+| Anything else, or none | The name is `failed`, and its next update waits `resend_after`. Further repeats of one address wait twice as long each time, up to `repeat_after` |
+
+With no known word, status 401 counts as `badauth`, and 429 turns the update down. A 429 or a
+Retry-After also pauses the entry.
+
+A halted name gets no update, even after a restart. An entry is also halted if its saved updates
+are damaged. Mend the cause, stop the worker, run this, and start the worker again:
+
+    tmp/main --config config.json --state state --resume dyn
+
+That lifts the entry's halts, and keeps its count, its pause and its past updates. It exits with 0,
+or with 2 if there's no such dyndns2 entry or a worker is using the folder. Updates and halts are
+saved under the entry's `name`, so **renaming an entry forgets them.**
 
 ## The status file
 
@@ -77,10 +126,11 @@ means that the worker has stopped or can't save.
 | `no_address` | No public address has a majority, so the records are left as they are |
 | `queued` | It's waiting for its turn at the provider |
 | `throttled` | The provider has asked for a pause |
-| `failed` | The last call failed and will be tried again. `problem` says why |
-| `blocked` | Someone else's record at this name points elsewhere |
-| `unconfirmed` | An edit was sent, and the provider doesn't list it yet |
-| `propagating` | The provider lists the address, and the resolver doesn't give it yet |
+| `failed` | The last call failed, or has an unknown outcome, and will be tried again. `problem` says why |
+| `blocked` | Someone else's record at this name points elsewhere. For dyndns2, DNS shows a CNAME or several addresses |
+| `halted` | A dyndns2 service refused it, so it waits for `--resume`. `problem` gives the reply |
+| `unconfirmed` | An edit was sent, and the provider doesn't list it yet, or a dyndns2 service has yet to reply |
+| `propagating` | The provider lists the address or has accepted it, and the resolver doesn't give it yet |
 | `current` | The name was seen with the newest address and no other |
 
 ## What's proved, and what's tested
@@ -89,6 +139,7 @@ The numbers are those of the rules in NOTES.md. The proofs say what the worker n
 does publish, retry and catch up is tested, with lost replies, full disks, kills and power cuts, and
 against a model of the spec. The tests use fake services, and the worker hasn't been run against a
 real provider. That the config's limits, mark and resolvers reach the proved code is only tested.
+What's said of listings and edits is about Cloudflare's API, and dyndns2 has its own part at the end.
 
 **The address (1, 2, 3)**
 - Proved: an address is agreed only if more than half of a round's witnesses for its family gave it,
@@ -131,11 +182,32 @@ real provider. That the config's limits, mark and resolvers reach the proved cod
 
 **The status (7)**
 - Proved: a name is given as `current` only on a finding about the address that's agreed now, and
-  every other name is in `lagging`. Such a finding needs a listing with that address, no other and
-  no CNAME. If the name uses a resolver, it also needs an answer from DNS with that address alone.
+  every other name is in `lagging`. At Cloudflare, such a finding needs a listing with that address,
+  no other and no CNAME. If the name uses a resolver, it also needs an answer from DNS with that
+  address alone.
 - Proved: a name's finding is replaced by one that lags before its edit waits or is sent.
 - Only tested: working out from the config which names use a resolver, that no other is looked up,
   reading the resolver's answer, and writing the status as JSON.
 - Not covered: the file is true as of `updated_at`. It can be a second behind, or more if the disk
   fails, and a change that someone else makes to a settled name shows at its next recheck. So does
   an edit of the worker's own that shows only after it has been forgotten.
+
+**dyndns2 (4 to 10)**
+- Proved: by the history that the worker holds, no update is for a halted name, repeats an accepted
+  last update within `repeat_after`, or follows an unknown outcome within `resend_after`. Every reply
+  is kept in that history. One that's read as a halt halts its name or the entry, no reply lifts a
+  halt, and an update that was turned down never becomes the last.
+- Proved: each update follows a lookup of its own, which gave no CNAME and at most one address. It
+  also follows a save of a history that has it with an unknown outcome. The address is read after both.
+- Proved: an update goes only once the pacer has allowed it, and the ledger has been asked to reserve
+  it and hasn't failed. It's counted, and any pause that its reply reports is passed to the pacer.
+- Proved: a lookup makes a name `current` only if DNS gave that address, no other and no CNAME. A name
+  is `current`, or is polled, only if it has no last update, or that was accepted with this address.
+- Only tested: turning an update into its request, finding a reply's first word, which words halt,
+  the doubling waits, giving the history the right time, and never showing the password.
+- Only tested: that the history is the same after a restart, a kill or a power cut, that damage to
+  it is noticed, and `--resume`.
+- Not covered: a name that's taken over after its lookup, or while the resolver has an older answer.
+  Updates and halts are forgotten if their file is deleted or the entry is renamed, and updates also
+  when a damaged entry is resumed. A date that jumps forward makes them look older to the next run.
+  A reply that's never saved, even a refusal, is an unknown outcome to the next run.
