@@ -1,14 +1,14 @@
 # Notes
 
 ## Open questions about the spec
-- **Should an entry that's resumed after damage wait out `repeat_after`?** Its past updates are lost,
-  so one that was accepted within the last hour can be repeated once. `--resume` is taken as the
-  operator's word to go on, and the halt's `problem` warns of this.
-- **Does a dyndns2 reply that's accepted, and has Retry-After, pause the entry?** At Cloudflare only a
-  failed call does. Here any reply does, since these services lock out clients that ignore them.
+- **Should the worker go on calling providers during a grace?** The ticket says only what the status
+  shows, and rule 1 needs a majority, so owed edits and updates wait, as they do with no grace. So do
+  listings and rechecks, so a name can stay `current` past its recheck, or `unconfirmed`, until a
+  round agrees or the grace ends.
 
 ## Rules that must always hold
-1. An address is published only when more than half of the configured witnesses agree on it.
+1. An address is published only when more than half of the configured witnesses agree on it. A
+   grace isn't an agreement, so nothing is published during one.
 2. A private address is never published.
 3. Another spelling of the same address never causes an update.
 4. Records that the worker doesn't own are left exactly as they were. The one exception is a record
@@ -19,14 +19,19 @@
    the config is written, the calls of one account keep to one limit and to every pause. An account
    is a URL and a token, or for dyndns2 a URL and a username.
 7. The status file never calls a name current until the newest address has been seen there. For a
-   name that uses a resolver, DNS has to have shown it.
+   name that uses a resolver, DNS has to have shown it. In a grace, the newest is the last agreed.
 8. A halted name gets no update until the operator resumes it, even across restarts.
 9. A name's last dyndns2 update, if it was accepted, isn't repeated within `repeat_after`, even
    across restarts. An update that can't first be saved isn't sent.
 10. A password is never shown, and nothing that's derived from a token is saved.
+11. A grace never lasts beyond `grace_rounds` bad rounds in a row.
+12. A bad round never takes a name out of `lagging` by itself.
 
 Renaming is an exception to 6, 8 and 9. The count, the pause, the updates and the halts go by the
 entry's name, so an entry with a new name starts with none.
+
+Resuming a damaged entry is an exception to 9. Its past updates are lost, so each of its names may
+have one update repeated within `repeat_after`. The halt's `problem` warns of this.
 
 A dyndns2 service has no listing and no mark. So for 4, a name there is someone else's if DNS shows a
 CNAME or several addresses, and for 5, an update is needed as the rules for dyndns2 below say.
@@ -37,6 +42,12 @@ CNAME or several addresses, and for 5, an update is needed as the rules for dynd
 - The worker owns just those A and AAAA records of the configured names whose comment is its mark.
 - An edit has to be visible in the provider's own listing, and in DNS if its name uses a resolver.
 - An agreement lasts until the witnesses are next asked. If they then disagree, owed edits wait too.
+- A bad round is one in which no address has a majority. After a round that agreed on a public
+  address, names show their states for that address through up to `grace_rounds` bad rounds in a row.
+- Any majority sets `bad_rounds` to 0. One for an address that isn't public ends a grace at once, and
+  there's none until a public one is agreed. Each family has its own count, and each run starts anew.
+- A call that's under way as a grace begins still counts, and so does a poll of DNS. So a name can
+  begin or stop lagging during a grace, by what those find.
 - A provider that can't take two calls together has its names left lagging, unless it has
   `edits_may_wait`.
 - The limit comes before the address on a full disk. The worker can't start on one, and publishes
@@ -93,6 +104,7 @@ CNAME or several addresses, and for 5, an update is needed as the rules for dynd
 - A name whose last update was accepted is `propagating` again if a recheck finds another address.
 - A reply's first word has to match exactly, in lower case. A call that couldn't connect has an
   unknown outcome, like any other with no reply. No other part of a reply's body is shown or saved.
+- Any reply with Retry-After pauses its entry, even one that accepts the update.
 - After an unknown outcome, an update with any address waits `resend_after`, even if `repeat_after`
   is shorter. Only repeats of the same address wait longer. Waits count from the end of the call.
 - A reply that can't be saved still counts for the rest of the run, and saving it is tried again
