@@ -293,6 +293,16 @@ test "a pause holds up updates but not lookups, and a turned-down update isn't t
   })
 }
 
+test "a reply that accepts an update pauses the entry too, if it has Retry-After" {
+  in_office("vpn mail", () => {
+    Peers.replies.push(FakeResponse { body: "good", headers: [("retry-after", "90")] })
+    _ = start_worker()
+    expect states() == "propagating throttled"
+    wait(2m)
+    expect gaps() == [90] and states() == "propagating propagating"
+  })
+}
+
 test "pauses with no Retry-After grow while the throttling lasts" {
   in_office("vpn", () => {
     for _ in 0..3 { answer_next("", 429) }
@@ -531,6 +541,18 @@ test "a damaged history halts the entry until it's resumed" {
     expect resume() == 0
     _ = start_worker()
     expect states() == "propagating propagating"
+  })
+}
+
+test "resuming a damaged entry repeats an accepted update once, as its halt warns" {
+  in_office("vpn", () => {
+    end_run(start_worker(), :stopped)
+    write_file("state/updates-dyn.json", "junk")
+    end_run(start_worker(), :stopped)
+    expect problem(0).contains("may be repeated") and resume() == 0
+    _ = restart(start_worker(), :killed)
+    wait(10m)
+    expect updates() == ["vpn 8.8.8.8", "vpn 8.8.8.8"]
   })
 }
 
