@@ -5,6 +5,7 @@ import tasks
 import ./address { Family, PublicAddress }
 import ./name { Target }
 import ./plan { Edit }
+import ./standing { Standing }
 import ./vote { Verdict }
 
 // Woken whenever the board changes.
@@ -73,6 +74,8 @@ pub fn Progress.problem(self) -> Text? {
 
 pub type State {
   pub readonly round: List<Testimony> = [],
+  // One for each family.
+  standings: [Standing; 2] = [Standing {}; 2],
   pub readonly findings: Map<Slot, Finding> = Map(),
   // When each provider that has throttled may be called again.
   pub readonly pauses: Map<Text, Moment> = Map(),
@@ -89,6 +92,10 @@ fn State.hear(edit self, take round: List<Testimony>) -> List<LogLine> {
   claim @round == old round and @findings == old @findings
 
   earlier = replace(edit @round, round)
+  for family in Family.all {
+    @standings[Int(family)] = @standing(family).after(verdict(@round, family))
+  }
+
   @announce()
 
   Family.all.filter_map(family => {
@@ -107,6 +114,8 @@ pub fn State.agreed_address(self, family: Family) -> PublicAddress? {
 
   verdict(@round, family).address()
 }
+
+pub fn State.standing(self, family: Family) -> Standing { @standings[Int(family)] }
 
 // Takes a publisher's finding. A recheck that finds the same address doesn't undo what DNS showed.
 fn State.report(edit self, slot: Slot, finding: Finding) -> LogLine? {

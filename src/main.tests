@@ -261,6 +261,36 @@ test "the status follows the majority" {
   })
 }
 
+// ## Bad rounds
+
+// Returns half way between this round and the next, as `start_worker` does after the first.
+fn next_round(first: Str, others: Str) {
+  move_to(others)
+  Peers.sights["w1"] = first
+  wait(1m)
+}
+
+fn agreeing_round(sight: Str) { next_round(sight, sight) }
+fn bad_round() { next_round("8.8.8.8", "unknown") }
+
+// For IPv4, and then for IPv6.
+fn bad_rounds() -> List<Int> { saved_status().addresses.map(each => each.bad_rounds) }
+
+test "with no grace, one bad round leaves no address, and bad rounds are counted" {
+  in_office(() => {
+    _ = start_worker()
+    expect bad_rounds() == [0, 0]
+    for count in 1..=2 {
+      bad_round()
+      expect states() == "no_address current no_address" and bad_rounds() == [count, 0]
+      expect saved_status().addresses[0].address is none
+    }
+
+    agreeing_round(each("8.8.8.8", "100.64.0.9"))
+    expect bad_rounds() == [0, 0]
+  })
+}
+
 // ## Publishing
 
 test "names are created, left alone, and then follow the address" {

@@ -21,7 +21,7 @@ pub data Status {
 }
 
 pub data NameStatus { name: Text, family: Family, provider: Text, state: Text, problem: Text? }
-pub data AddressStatus { family: Family, address: Addr?, verdict: Text }
+pub data AddressStatus { family: Family, address: Addr?, verdict: Text, bad_rounds: Int }
 pub Status is Json
 
 pub fn describe(state: State, slots: [Slot], now: Moment) -> Status {
@@ -61,7 +61,8 @@ pub fn describe(state: State, slots: [Slot], now: Moment) -> Status {
   families = Family.all.filter(family => state.round.any(each => each.family == family))
   addresses = families.map(family => {
     verdict = board.verdict(state.round, family)
-    AddressStatus { family, address: verdict.address(), verdict: "{verdict}" }
+    bad_rounds = state.standing(family).bad_rounds
+    AddressStatus { family, address: verdict.address(), verdict: "{verdict}", bad_rounds }
   })
 
   Status {
