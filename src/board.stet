@@ -5,7 +5,7 @@ import tasks
 import ./address { Family, PublicAddress }
 import ./name { Target }
 import ./plan { Edit }
-import ./standing { Standing }
+import ./standing { GraceRounds, Standing }
 import ./vote { Verdict }
 
 // Woken whenever the board changes.
@@ -74,6 +74,7 @@ pub fn Progress.problem(self) -> Text? {
 
 pub type State {
   pub readonly round: List<Testimony> = [],
+  pub readonly grace_rounds: GraceRounds,
   // One for each family.
   standings: [Standing; 2] = [Standing {}; 2],
   pub readonly findings: Map<Slot, Finding> = Map(),
@@ -85,7 +86,7 @@ pub type State {
   changes: Int = 0,
 }
 
-pub fn State.new() -> State { State {} }
+pub fn State.new(grace_rounds: GraceRounds = 0) -> State { State { grace_rounds } }
 
 // Replaces the witnesses' last answers, and returns a line for each verdict that has changed.
 fn State.hear(edit self, take round: List<Testimony>) -> List<LogLine> {
@@ -93,7 +94,7 @@ fn State.hear(edit self, take round: List<Testimony>) -> List<LogLine> {
 
   earlier = replace(edit @round, round)
   for family in Family.all {
-    @standings[Int(family)] = @standing(family).after(verdict(@round, family))
+    @standings[Int(family)] = @standing(family).after(verdict(@round, family), @grace_rounds)
   }
 
   @announce()
@@ -104,6 +105,7 @@ fn State.hear(edit self, take round: List<Testimony>) -> List<LogLine> {
   })
 }
 
+// The only address that may be published. There's none after a bad round, even in a grace.
 pub fn State.agreed_address(self, family: Family) -> PublicAddress? {
   claim if result is some(winner) {
     2 * @round.count(each => each.family == family and each.seen == some(winner))
@@ -208,19 +210,19 @@ fn State.note_pause(edit self, provider: Str, until: Moment) {
   @announce()
 }
 
-// A finding counts only while the witnesses agree on the address that it's about.
+// A finding counts only while the address that it's about is agreed, or is being ridden on.
 pub fn State.progress(self, slot: Slot) -> Progress {
   claim if result is :current {
     @findings.get(slot) is some(finding)
       and finding.progress is :current
-      and @agreed_address(slot.target.family) is some(newest)
+      and @standing(slot.target.family).address is some(newest)
       and finding.wanted == newest
   }
 
   claim if @halts.has(slot) { result is :halted(_) }
 
   if @halts.get(slot) is some(problem) { return :halted(problem) }
-  wanted = @agreed_address(slot.target.family) else return :no_address
+  wanted = @standing(slot.target.family).address else return :no_address
   @progress_toward(slot, wanted)
 }
 

@@ -7,8 +7,15 @@ import time
 import url
 import ./address { Family }
 import ./name { HostName, Target }
+import ./standing { GraceRounds }
 
-pub data Config { mark: Text, timing: Timing, witnesses: List<Witness>, providers: List<Provider> }
+pub data Config {
+  mark: Text,
+  grace_rounds: GraceRounds,
+  timing: Timing,
+  witnesses: List<Witness>,
+  providers: List<Provider>,
+}
 
 pub data Timing {
   ask_every: Interval = 1m,
@@ -50,6 +57,7 @@ type ProviderName = Word where it.size <= 64, "a provider's name can be at most 
 
 data File {
   owner: Word,
+  grace_rounds: GraceRounds = 0,
   timing: Timing = Timing {},
   witnesses: List<WitnessEntry>,
   providers: List<ProviderEntry>,
@@ -86,6 +94,7 @@ pub fn read_file(path: Path) -> Config {
   file = settings.read_json<File>(path)
   config = Config {
     mark: "address-publisher:{file.owner}",
+    grace_rounds: file.grace_rounds,
     timing: file.timing,
     witnesses: file.witnesses.map(entry => entry.checked()),
     providers: file.providers.map(entry => entry.checked()),

@@ -219,3 +219,27 @@ test "two accounts at one service can't share a name" with scenarios {
   second = dyn_entry.replace(`"dyn"`, `"second"`).replace("ann", "bob")
   expect refusal_of(dyn_entry + second)?.contains("is listed twice") == true
 }
+
+// ## The grace
+
+fn config_with_grace(rounds: Str) -> Text {
+  valid
+    .replace(`"office",`, "\"office\", \"grace_rounds\": {rounds},")
+    .replace(`"providers": [`, `"providers": [` + dyn_entry)
+}
+
+test "grace_rounds has to be a whole number from 0 to 100" with scenarios {
+  rounds = each("-1", "101", "1.5", "1e30", `"2"`, "true", "null", "[2]")
+  scenarios.run(main.main, autostart: false, files: [("c.json", config_with_grace(rounds))], () => {
+    run = run_command("--config c.json --state state")
+    expect run.exit_code == 2 and run.stdout == "" and run.stderr.contains("grace_rounds")
+  })
+}
+
+test "grace_rounds may be at either end of its range" with scenarios {
+  text = config_with_grace(each("0", "100"))
+  scenarios.run(main.main, autostart: false, files: [("c.json", text)], () => {
+    run = run_command("--config c.json --state state --resume dyn")
+    expect run.exit_code == 0 and run.stdout == ""
+  })
+}

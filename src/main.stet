@@ -91,7 +91,7 @@ fn run(setup: Config, folder: Path) {
   }))
 
   status_file = StatusFile { path: "{folder}/status.json", slots }
-  with Board = board.State.new() {
+  with Board = board.State.new(setup.grace_rounds) {
     earlier = status_file.recall()
     for edit each in keepers { each.carry_on(earlier) }
     status_file.save()

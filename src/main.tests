@@ -5,6 +5,7 @@ import server/scenarios {
   set_disk_fault, set_peer, set_peer_deadline, start_command, wait, write_file,
 }
 import ./plan { Record }
+import ./address
 
 with scenarios
 
@@ -263,6 +264,10 @@ test "the status follows the majority" {
 
 // ## Bad rounds
 
+fn set_grace(rounds: Int) {
+  reconfigure(`"office",`, "\"office\", \"grace_rounds\": {rounds},")
+}
+
 // Returns half way between this round and the next, as `start_worker` does after the first.
 fn next_round(first: Str, others: Str) {
   move_to(others)
@@ -288,6 +293,103 @@ test "with no grace, one bad round leaves no address, and bad rounds are counted
 
     agreeing_round(each("8.8.8.8", "100.64.0.9"))
     expect bad_rounds() == [0, 0]
+  })
+}
+
+test "a grace rides out its bad rounds and no more, and still tells what they saw" {
+  in_office(() => {
+    set_grace(2)
+    worker = start_worker()
+    for peer in ["w2", "w3"] { set_peer(peer, :stall) }
+    wait(15s)
+    for count in 1..=3 {
+      wait(70s)  // Each round waits 10 s for the two that time out.
+      saved = saved_status()
+      expect bad_rounds() == [count, 0]
+        and saved.addresses[0].verdict == "no address has a majority"
+      expect saved.witnesses.map(each => each.seen is none) == [false, true, true, false]
+      expect worker.stderr().contains("ipv4: no address has a majority")
+      if count <= 2 {
+        expect states() == all_current and saved.lagging == []
+        expect saved.addresses[0].address == address.parse("8.8.8.8")
+      } else {
+        expect states() == "no_address current no_address" and saved.addresses[0].address is none
+        expect saved.lagging == ["vpn.example.com", "mail.example.net"]
+      }
+    }
+  })
+}
+
+test "each agreement starts the grace anew" {
+  in_office(() => {
+    set_grace(2)
+    _ = start_worker()
+    _ = new_edits()
+    for count in [1, 2, 0, 1, 2] {
+      if count == 0 { agreeing_round("8.8.8.8") } else { bad_round() }
+      expect states() == all_current and bad_rounds() == [count, 0]
+    }
+
+    agreeing_round("9.9.9.9")
+    expect new_edits() == ["acme sets 9.9.9.9", "bolt sets 9.9.9.9"] and states() == all_current
+    bad_round()
+    expect saved_status().addresses[0].address == address.parse("9.9.9.9")
+  })
+}
+
+test "a majority for an address that isn't public leaves nothing to ride on" {
+  in_office(() => {
+    set_grace(2)
+    _ = start_worker()
+    bad_round()
+    agreeing_round("100.64.0.9")
+    expect states() == "no_address current no_address" and bad_rounds() == [0, 0]
+    bad_round()
+    expect states() == "no_address current no_address" and bad_rounds() == [1, 0]
+  })
+}
+
+test "a new run starts with nothing to ride on" {
+  ending = each(Ending.all)
+  in_office(() => {
+    set_grace(2)
+    worker = start_worker()
+    bad_round()
+    end_run(worker, ending)
+    _ = start_worker()
+    expect states() == "no_address current no_address" and bad_rounds() == [1, 0]
+  })
+}
+
+test "each family has its own grace, and a name that lagged still does" {
+  in_office(() => {
+    set_grace(2)
+    reconfigure(`"ipv4": ["vpn.example.com"`, `"ipv4": ["vpn.example.com", "www.example.com"`)
+    Peers.zones["acme"] = [
+      Record { ..vpn_record("1", "A", "4.4.4.4", none), name: "www.example.com" },
+    ]
+    Peers.sights["w6"] = "2a00:1450::ab"
+    _ = start_worker()
+    Peers.sights["w6"] = "unknown"
+    wait(2m)
+    expect states() == "current blocked current current" and bad_rounds() == [0, 2]
+
+    bad_round()
+    expect states() == "current blocked no_address current" and bad_rounds() == [1, 3]
+    expect saved_status().lagging == ["www.example.com", "vpn.example.com"]
+  })
+}
+
+test "an edit that's owed waits out a grace, and its name lags meanwhile" {
+  in_office(() => {
+    set_grace(100)
+    _ = start_throttled_worker()
+    calls = Peers.calls.size
+    for _ in 0..6 { bad_round() }
+    expect Peers.calls.size == calls and states() == "unconfirmed current current"
+
+    agreeing_round("9.9.9.9")
+    expect new_edits() == ["acme sets 9.9.9.9"] and states() == all_current
   })
 }
 

@@ -61,8 +61,13 @@ pub fn describe(state: State, slots: [Slot], now: Moment) -> Status {
   families = Family.all.filter(family => state.round.any(each => each.family == family))
   addresses = families.map(family => {
     verdict = board.verdict(state.round, family)
-    bad_rounds = state.standing(family).bad_rounds
-    AddressStatus { family, address: verdict.address(), verdict: "{verdict}", bad_rounds }
+    standing = state.standing(family)
+    AddressStatus {
+      family,
+      address: standing.address,
+      verdict: "{verdict}",
+      bad_rounds: standing.bad_rounds,
+    }
   })
 
   Status {

@@ -573,6 +573,32 @@ test "only a dyndns2 entry can be resumed, and it needn't have run" {
   })
 }
 
+// ## Bad rounds
+
+fn set_grace(rounds: Int) {
+  reconfigure(`"office",`, "\"office\", \"grace_rounds\": {rounds},")
+}
+
+test "in a grace, halts and polls go on, and an update that's owed waits" {
+  in_office("old vpn mail", () => {
+    set_grace(5)
+    reconfigure(`"requests": 100, "per": 60`, `"requests": 2, "per": 100`)
+    answer_next("nohost")
+    _ = start_worker()
+    Peers.sight = "unknown"
+    wait(3m)
+    expect states() == "halted propagating queued"
+
+    Peers.records["vpn"] = ["8.8.8.8"]
+    wait(1m)
+    expect states() == "halted current queued" and Peers.calls.size == 2
+
+    Peers.sight = "8.8.8.8"
+    wait(1m)
+    expect updates() == ["old 8.8.8.8", "vpn 8.8.8.8", "mail 8.8.8.8"]
+  })
+}
+
 // ## A model of the ticket
 
 type Host = vpn | mail
