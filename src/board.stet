@@ -14,6 +14,7 @@ pub const changed = tasks.Notify.new()
 pub shared port Board = State {
   hear,
   agreed_address,
+  standing,
   report,
   report_sighting,
   note_halt,

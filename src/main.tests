@@ -27,6 +27,7 @@ shared type Internet {
   raw_records: List<(Text, Text)> = [],
   // While this is set, a listing has status 200 and a body that says it failed.
   fails_listings: Bool = false,
+  listing_delay: Duration = 0s,
   // How long a provider takes to answer an edit, and the status with which it turns edits away.
   edit_delay: Duration = 0s,
   edit_refusal: Int? = none,
@@ -99,14 +100,17 @@ fn Internet.provide(edit self, request: PeerRequest) -> FakeResponse {
   match request.route {
     ["GET", "v4", "zones", "z", "dns_records"] => {
       if @fails_listings {
-        return FakeResponse { body: `{"success":false,"result":[]}` }
+        return FakeResponse { body: `{"success":false,"result":[]}`, delay_ms: @listing_delay.ms() }
       }
 
       shown = if request.peer == "bolt" { @stale_listing else records } else { records }
       host = request.query.get("name")
       found = shown.filter(record => host == record.name).map(record => json.encode(record))
         + @raw_records.filter(raw => request.peer == "acme" and host == raw.0).map(raw => raw.1)
-      return FakeResponse { body: "\{\"result\":[{found.join(",")}]}" }
+      return FakeResponse {
+        body: "\{\"result\":[{found.join(",")}]}",
+        delay_ms: @listing_delay.ms(),
+      }
     }
     ["POST", "v4", "zones", "z", "dns_records"] => {
       content = request.text_at("content")
@@ -390,6 +394,47 @@ test "an edit that's owed waits out a grace, and its name lags meanwhile" {
 
     agreeing_round("9.9.9.9")
     expect new_edits() == ["acme sets 9.9.9.9"] and states() == all_current
+  })
+}
+
+test "a recheck that's under way as a grace begins still counts, but its edit waits" {
+  (content, comment, fails_listings, state) = each(
+    ("8.8.8.8", mark, false, "current"),
+    ("5.5.5.5", mark, false, "queued"),
+    ("5.5.5.5", "Ann's", false, "blocked"),
+    ("8.8.8.8", mark, true, "failed"),
+  )
+  edits_may_wait = each(false, true)
+  in_office(() => {
+    set_grace(2)
+    reconfigure(`"office",`, `"office", "timing": {"recheck_every": 55},`)
+    if edits_may_wait { let_acmes_edits_wait() }
+    Peers.zones["acme"] = [vpn_record("1", "A", "8.8.8.8"), vpn_record("2", "AAAA", "2a00::1")]
+    _ = start_worker()
+    _ = new_edits()
+    Peers.zones.get_or_insert("acme", [])[0] = vpn_record("1", "A", content, comment)
+    Peers.fails_listings = fails_listings
+    Peers.listing_delay = 10s
+    bad_round()
+    expect saved_status().names[0].state == state and new_edits() == []
+
+    Peers.fails_listings = false
+    Peers.listing_delay = 0s
+    agreeing_round("8.8.8.8")
+    expect new_edits() == if state == "queued" { ["acme sets 8.8.8.8"] } else { [] }
+    expect saved_status().names[0].state == if state == "blocked" { state } else { "current" }
+  })
+}
+
+test "an edit that has waited for the limit isn't sent in a grace" {
+  in_office(() => {
+    set_grace(5)
+    limit_acme(1, 100)
+    let_acmes_edits_wait()
+    Peers.zones["acme"] = [vpn_record("1", "A", "5.5.5.5")]
+    _ = start_worker()
+    for _ in 0..2 { bad_round() }
+    expect contents("acme") == ["5.5.5.5"] and saved_status().names[0].state == "queued"
   })
 }
 

@@ -151,7 +151,7 @@ fn Publisher.retry_later(edit self, index: Int, setback: Setback) {
   if setback is :overloaded(asked) { @quota.pause(asked) }
   if tasks.is_canceled() { return }
 
-  wanted = Board.agreed_address(@jobs[index].target.family) else return
+  wanted = Board.standing(@jobs[index].target.family).address else return
   match setback {
     // It goes to the back of the line.
     :throttled(_) | :overloaded(_) => @jobs[index].note_visit(wanted, now, 0s)
@@ -213,13 +213,18 @@ fn Publisher.reconcile(edit self, index: Int) fails Setback {
   @jobs[index].begin_visit()
   listing = @list(index)
   listed_at = Clock.monotonic()
-  var wanted = Board.agreed_address(listing.target.family) else return
+  var wanted = Board.standing(listing.target.family).address else return
   var step = @jobs[index].next_step(listing, wanted, listed_at)
   if @edits_may_wait and step is :send(_) {
     @report(index, wanted, :queued)
     if not @wait_before_edit() { return }
-    wanted = Board.agreed_address(listing.target.family) else return
+    wanted = Board.standing(listing.target.family).address else return
     step = @jobs[index].next_step(listing, wanted, listed_at)
+  }
+
+  // A grace has begun. The job is still due, so it'll start again once a round agrees.
+  if step is :send(_) and Board.agreed_address(listing.target.family) != wanted {
+    return @report(index, wanted, :queued)
   }
 
   (progress, again_in) = match step {

@@ -23,7 +23,8 @@ pub type Updater {
   quota: Quota,
   timing: Timing,
   jobs: List<Job>,
-  // The jobs whose updates wait only for the limit or a pause, in the order of their turns.
+  // The jobs whose updates wait only for the limit, a pause or a majority, in the order of their
+  // turns.
   line: List<Int> = [],
   history: History = History {},
   file: HistoryFile,
@@ -189,15 +190,18 @@ fn Updater.visit(edit self, index: Int) {
     return @retry_later(index, "its lookup failed: {e.operator_message()}")
   }
 
-  wanted = Board.agreed_address(:ipv4) else return
+  wanted = Board.standing(:ipv4).address else return
   var step = @history.next_step(target.host, shown, wanted, @timing, Clock.monotonic())
-  if step is :send and @has_turn(index) {
+  if step is :send and Board.agreed_address(:ipv4) == wanted and @has_turn(index) {
     @save_ahead(target.host, wanted) catch e {
       return @retry_later(index, "its update can't be saved, so it isn't sent: {e}")
     }
 
     // The disk may have been slow. The job is still due, so it'll start again.
-    if tasks.is_canceled() or Board.agreed_address(:ipv4) != wanted { return }
+    if tasks.is_canceled() or Board.standing(:ipv4).address != wanted { return }
+
+    // If a grace has begun, the job waits in line until a round agrees.
+    if Board.agreed_address(:ipv4) != wanted { return @note_step(index, wanted, step) }
     @send(index, target.host, wanted)
 
     // What DNS showed dates from before the update.
@@ -273,7 +277,7 @@ fn Updater.retry_later(edit self, index: Int, reason: Str) {
   @leave_line(index)
   if tasks.is_canceled() { return }
 
-  wanted = Board.agreed_address(:ipv4) else return
+  wanted = Board.standing(:ipv4).address else return
   @jobs[index].note_failure(wanted, Clock.monotonic())
   @report(index, wanted, :failed(reason))
 }

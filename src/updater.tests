@@ -599,6 +599,49 @@ test "in a grace, halts and polls go on, and an update that's owed waits" {
   })
 }
 
+test "a recheck that's under way as a grace begins still counts, but its update waits" {
+  (record, state) = each(
+    ("8.8.8.8", "current"),
+    ("5.5.5.5", "queued"),
+    ("other.example.", "blocked"),
+    ("junk", "failed"),
+  )
+  in_office("vpn", () => {
+    set_grace(2)
+    set_timing(`"recheck_every": 55`)
+    Peers.records["vpn"] = ["8.8.8.8"]
+    _ = start_worker()
+    Peers.records["vpn"] = [record]
+    Peers.lookup_delay = 8s
+    Peers.sight = "unknown"
+    wait(90s)
+    expect states() == state and updates() == []
+
+    Peers.sight = "8.8.8.8"
+    wait(1m)
+    expect updates() == if state == "queued" { ["vpn 8.8.8.8"] } else { [] }
+  })
+}
+
+test "an update that's being saved as a grace begins isn't sent, and its name lags" {
+  in_office("vpn", () => {
+    set_grace(5)
+    set_timing(`"recheck_every": 59`)
+    Peers.records["vpn"] = ["8.8.8.8"]
+    _ = start_worker()
+    Peers.records["vpn"] = ["5.5.5.5"]
+    Peers.sight = "unknown"
+    set_disk_fault(:slow(1s))
+    wait(2m)
+    expect states() == "queued" and updates() == []
+
+    set_disk_fault(:ok)
+    Peers.sight = "8.8.8.8"
+    wait(1m)
+    expect states() == "propagating" and updates() == ["vpn 8.8.8.8"]
+  })
+}
+
 // ## A model of the ticket
 
 type Host = vpn | mail
