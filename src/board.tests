@@ -52,3 +52,59 @@ test "a halted name is halted whatever the witnesses say, and isn't polled" {
   state.agree_on(each(home, away))
   expect state.progress(vpn) == :halted("abuse")
 }
+
+// ## A model of the grace
+
+table Seen | ipv4: Str    | ipv6: Str {
+  home     | "8.8.8.8"    | "2a00::1"
+  away     | "9.9.9.9"    | "2a00::2"
+  private  | "100.64.0.9" | "fd00::1"
+  nothing  | ""           | ""
+}
+
+fn Seen.address(self, family: Family) -> Addr? {
+  address.parse(if family is :ipv4 { @ipv4 } else { @ipv6 })
+}
+
+type ShortGrace = Int where 0 <= it <= 3
+
+// Each family has one witness, so a round is bad just if that one sees nothing.
+test "a family rides on its last majority, if that was public and few enough rounds ago" (
+  grace: ShortGrace,
+  rounds: List<[Seen; 2]>,
+) {
+  var state = State.new(grace)
+  for at, round in rounds {
+    _ = state.hear(Family.all.map(family => Testimony {
+      witness: "w",
+      family,
+      seen: round[Int(family)].address(family),
+    }))
+
+    for family in Family.all {
+      so_far = rounds[..at + 1].map(each => each[Int(family)])
+      decided_at = so_far.find_last_where(seen => seen is not :nothing)
+      bad_rounds = at - (decided_at else -1)
+      public = if decided_at is some(then) and so_far[then] is not :private {
+        so_far[then].address(family)
+      } else {
+        none
+      }
+
+      expect state.standing(family).bad_rounds == bad_rounds
+      expect state.standing(family).address == if bad_rounds <= grace { public } else { none }
+      expect state.agreed_address(family) == if bad_rounds == 0 { public } else { none }
+    }
+  }
+}
+
+test "the longest grace lasts 100 bad rounds, and the count goes on" {
+  var state = State.new(100)
+  state.agree_on(home)
+  _ = state.report(vpn, Finding { wanted: home, progress: :current })
+  for count in 1..=300 {
+    _ = state.hear([Testimony { witness: "w", family: :ipv4 }])
+    expect state.progress(vpn) == if count <= 100 { :current } else { :no_address }
+    expect state.standing(:ipv4).bad_rounds == count
+  }
+}

@@ -1239,12 +1239,18 @@ table Sight   | text: Str         | means: Str    | is_public: Bool {
 // `rewrite` is someone setting vpn's A record by hand, and keeping it or leaving it to the worker.
 type Event = see([Sight; 3]) | rewrite(Sight, is_taken: Bool) | restart(Ending)
 type Events = List<Event> where it.size <= 6
+type ShortGrace = Int where 0 <= it <= 7
 
-test "the worker makes just the edits that the spec calls for" (events: Events) {
+test "the worker makes just the edits that the spec calls for" (
+  grace: ShortGrace?,
+  events: Events,
+) {
   set_time_limit(120s)
   in_office(() => {
     reconfigure(`"office",`, `"office", "timing": {"recheck_every": 60},`)
+    if grace is some(rounds) { set_grace(rounds) }
     var sights = [Sight.home; 3], held = Sight.home, is_ours = true
+    var bad_in_a_row = 0, state = "current"
     Peers.zones["acme"] = [vpn_record("1", "A", held.text), vpn_record("2", "AAAA", "2a00::1")]
     var worker = start_worker()
     for event in events {
@@ -1262,6 +1268,8 @@ test "the worker makes just the edits that the spec calls for" (events: Events) 
         :restart(ending) => {
           end_run(worker, ending)
           worker = start_command(arguments)
+          bad_in_a_row = 0
+          state = "no_address"
         }
       }
 
@@ -1269,9 +1277,13 @@ test "the worker makes just the edits that the spec calls for" (events: Events) 
       // time for that edit to be given up on.
       wait(3m)
       edits = new_edits().filter(change => change.starts_with("acme"))
-      agreed = sights.first_where(
-        sight => sight.is_public and sights.count(other => other.means == sight.means) >= 2
+      majority = sights.first_where(
+        sight => sight is not :nothing and sights.count(other => other.means == sight.means) >= 2
       )
+      agreed = if majority?.is_public == true { majority } else { none }
+
+      // There's a round a minute.
+      bad_in_a_row = if majority is none { bad_in_a_row + 3 } else { 0 }
       if agreed is some(wanted) and is_ours and wanted.means != held.means {
         expect edits == ["acme sets {wanted.means}"]
         held = wanted
@@ -1280,12 +1292,13 @@ test "the worker makes just the edits that the spec calls for" (events: Events) 
       }
 
       state = match agreed {
+        none if 0 < bad_in_a_row <= (grace else 0) => state
         none => "no_address"
         some(wanted) if wanted.means == held.means => "current"
         some(_) => "blocked"
       }
 
-      expect saved_status().names[0].state == state
+      expect saved_status().names[0].state == state and bad_rounds() == [bad_in_a_row, 0]
       expect saved_status().lagging.has("vpn.example.com") == (state != "current")
     }
   })

@@ -650,6 +650,7 @@ table Sight | text: Str {
   home      | "8.8.8.8"
   away      | "9.9.9.9"
   private   | "10.0.0.1"
+  nothing   | "<html>"
 }
 
 table Records | text: Str {
@@ -700,12 +701,17 @@ fn ModelName.note(edit self, call: Call, word: Word) {
   }
 }
 
-test "the worker sends just the updates that the ticket calls for" (first: Word, events: Events) {
+test "the worker sends just the updates that the ticket calls for" (
+  first: Word,
+  has_grace: Bool,
+  events: Events,
+) {
   set_time_limit(120s)
   in_office("vpn mail", () => {
     set_timing(`"ask_every": 5, "recheck_every": 5, "resend_after": 30, "repeat_after": 100`)
     var names = [ModelName {}, ModelName {}], sight = Sight.home, word = first
-    var paused_until = Moment.epoch(), checked = 0
+    var paused_until = Moment.epoch(), checked = 0, can_ride = false
+    if has_grace { set_grace(100) }  // That's more rounds than the events last.
     for host in Host.all { Peers.records[host.name] = [] }
     var worker = start_command(arguments)
     for event in [Event.answer(first)] + events {
@@ -738,11 +744,15 @@ test "the worker sends just the updates that the ticket calls for" (first: Word,
       // This is out of step with the worker's timers, so that no event comes during a call.
       wait(47_310ms)
 
+      if event is :restart(_) | :resume or sight is :private { can_ride = false }
+      if sight is :home | :away { can_ride = has_grace }
+
       // Each update was needed and allowed.
       for call in Peers.calls[checked..] {
         at = Int(Host.from_name(call.host) else panic("it's one of ours"))
         is_before_round = call.at <= began + 5s and call.address == earlier_sight.text
-        expect (call.address == sight.text or is_before_round) and call.address != "10.0.0.1"
+        expect (call.address == sight.text or is_before_round)
+          and call.address is "8.8.8.8" | "9.9.9.9"
         expect names[at].needs(call.address) and not names[at].is_halted
         expect call.at >= max(names[at].free_at(call.address), paused_until)
 
@@ -757,7 +767,10 @@ test "the worker sends just the updates that the ticket calls for" (first: Word,
       checked = Peers.calls.size
       for at, each in names {
         state = saved_status().names[at].state
-        if each.needs(sight.text) and not each.is_halted and sight is not :private {
+        if sight is :nothing {
+          expect (state == "halted") == each.is_halted
+          expect (state == "no_address") == not (each.is_halted or can_ride)
+        } else if each.needs(sight.text) and not each.is_halted and sight is not :private {
           expect Clock.now() < max(each.free_at(sight.text), paused_until) + 1s
           expect state is "queued" | "throttled" | "failed" | "unconfirmed" | "propagating"
         } else if Peers.calls.all(call => call.at < Clock.now() - 12s) {
