@@ -76,7 +76,7 @@ pub fn Progress.problem(self) -> Text? {
 pub type State {
   pub readonly round: List<Testimony> = [],
   pub readonly grace_rounds: GraceRounds,
-  // One for each family.
+  // For IPv4, and then for IPv6.
   standings: [Standing; 2] = [Standing {}; 2],
   pub readonly findings: Map<Slot, Finding> = Map(),
   // When each provider that has throttled may be called again.
@@ -86,18 +86,45 @@ pub type State {
   pub readonly halts: Map<Slot, Text> = Map(),
   changes: Int = 0,
 }
+  // Names are shown for the agreed address, except within `grace_rounds` bad rounds in a row.
+  claim every family: Family {
+    @standing(family).address == verdict(@round, family).address()
+      or (verdict(@round, family) is :no_majority
+        and 1 <= @standing(family).bad_rounds <= @grace_rounds)
+  }
 
-pub fn State.new(grace_rounds: GraceRounds = 0) -> State { State { grace_rounds } }
+pub fn State.new(grace_rounds: GraceRounds = 0) -> State {
+  // A new run has nothing to ride on.
+  claim every family: Family { result.standing(family).address is none }
+
+  State { grace_rounds }
+}
 
 // Replaces the witnesses' last answers, and returns a line for each verdict that has changed.
 fn State.hear(edit self, take round: List<Testimony>) -> List<LogLine> {
   claim @round == old round and @findings == old @findings
+  claim @grace_rounds == old @grace_rounds
 
-  earlier = replace(edit @round, round)
-  for family in Family.all {
-    @standings[Int(family)] = @standing(family).after(verdict(@round, family), @grace_rounds)
+  // Each family goes by its own witnesses.
+  claim every family: Family {
+    @standing(family) == (old self).standing(family).after(verdict(@round, family), @grace_rounds)
   }
 
+  // A bad round makes no name current, and within the grace it changes no name's state at all.
+  claim every slot: Slot {
+    if verdict(@round, slot.target.family) is :no_majority {
+      (if @progress(slot) is :current { (old self).progress(slot) is :current })
+        and (if @standing(slot.target.family).bad_rounds <= @grace_rounds {
+          @progress(slot) == (old self).progress(slot)
+        })
+    }
+  }
+
+  earlier = replace(edit @round, round)
+  @standings = [
+    @standings[0].after(verdict(@round, :ipv4), @grace_rounds),
+    @standings[1].after(verdict(@round, :ipv6), @grace_rounds),
+  ]
   @announce()
 
   Family.all.filter_map(family => {
@@ -140,7 +167,7 @@ fn State.report_sighting(edit self, slot: Slot, finding: Finding) -> LogLine? {
 }
 
 fn State.note_halt(edit self, slot: Slot, problem: Str) {
-  claim @round == old @round and @findings == old @findings and @halts.has(slot)
+  claim @has_same_rounds(old self) and @findings == old @findings and @halts.has(slot)
 
   @halts[slot] = problem
   @announce()
@@ -170,9 +197,15 @@ fn State.report_lookup(edit self, slot: Slot, finding: Finding) -> LogLine? {
   @record(slot, finding)
 }
 
-// The round and the findings haven't changed, except that this slot may now have this finding.
+spec fn State.has_same_rounds(self, earlier: State) -> Bool {
+  @round == earlier.round
+    and @standings == earlier.standings
+    and @grace_rounds == earlier.grace_rounds
+}
+
+// The rounds and the findings haven't changed, except that this slot may now have this finding.
 spec fn State.has_only_taken(self, earlier: State, slot: Slot, finding: Finding) -> Bool {
-  @round == earlier.round and every each: Slot {
+  @has_same_rounds(earlier) and every each: Slot {
     @findings.get(each) == earlier.findings.get(each)
       or (each == slot and @findings.get(each) == finding)
   }
@@ -191,21 +224,21 @@ fn State.record(edit self, slot: Slot, finding: Finding) -> LogLine? {
 }
 
 fn State.note_edit(edit self, recent: RecentEdit) {
-  claim @round == old @round and @findings == old @findings
+  claim @has_same_rounds(old self) and @findings == old @findings
 
   @edits[recent.slot] = recent
   @announce()
 }
 
 fn State.forget_edit(edit self, slot: Slot) {
-  claim @round == old @round and @findings == old @findings
+  claim @has_same_rounds(old self) and @findings == old @findings
 
   _ = @edits.swap_remove(slot)
   @announce()
 }
 
 fn State.note_pause(edit self, provider: Str, until: Moment) {
-  claim @round == old @round and @findings == old @findings
+  claim @has_same_rounds(old self) and @findings == old @findings
 
   @pauses[provider] = until
   @announce()
@@ -218,6 +251,11 @@ pub fn State.progress(self, slot: Slot) -> Progress {
       and finding.progress is :current
       and @standing(slot.target.family).address is some(newest)
       and finding.wanted == newest
+  }
+
+  // Only a grace lets a name be current with no majority.
+  claim if result is :current and @agreed_address(slot.target.family) is none {
+    1 <= @standing(slot.target.family).bad_rounds <= @grace_rounds
   }
 
   claim if @halts.has(slot) { result is :halted(_) }

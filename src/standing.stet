@@ -6,9 +6,16 @@ pub type GraceRounds = Int where 0 <= it <= 100
 
 // Names show their states for `address`. It's published only while the latest round agrees on it.
 // A round is bad if no address has a majority, and `bad_rounds` counts those in a row.
-pub data Standing { address: PublicAddress? = none, bad_rounds: Int = 0 }
+pub data Standing { address: PublicAddress? = none, bad_rounds: Size = 0 }
 
 pub fn Standing.after(self, verdict: Verdict, grace_rounds: GraceRounds) -> Standing {
+  claim result.bad_rounds == if verdict is :no_majority { @bad_rounds + 1 } else { 0 }
+  claim if verdict is :agreed(winner) { result.address == winner }
+  claim if verdict is :not_public(_) or result.bad_rounds > grace_rounds { result.address is none }
+
+  // A bad round never brings an address back, or puts another in its place.
+  claim if verdict is :no_majority { result.address is none or result.address == @address }
+
   if verdict is not :no_majority { return Standing { address: verdict.address() } }
 
   bad_rounds = @bad_rounds + 1

@@ -32,6 +32,11 @@ pub fn describe(state: State, slots: [Slot], now: Moment) -> Status {
     state.progress(slot) is :current or result.lagging.has(Text(slot.target.host))
   }
 
+  claim every entry in result.addresses {
+    entry.address == state.standing(entry.family).address
+      and entry.bad_rounds == state.standing(entry.family).bad_rounds
+  }
+
   var throttled_until = state.pauses
   throttled_until.retain((_, until) => until > now)
 
