@@ -87,6 +87,18 @@ def wait_until_published(address):
     raise AssertionError(f"{address} wasn't published: {str(status)[-2000:]}")
 
 
+def ride_out_grace(address):
+    deadline, bad_rounds = time.monotonic() + 120, 0
+    while bad_rounds <= 100:
+        assert time.monotonic() < deadline and worker.poll() is None, bad_rounds
+        time.sleep(0.2)
+        with open("state/status.json") as file:
+            status = json.load(file)
+        bad_rounds = status["addresses"][0]["bad_rounds"]
+        expected = (address, [names[0]]) if bad_rounds <= 100 else (None, names)
+        assert (status["addresses"][0].get("address"), status["lagging"]) == expected, bad_rounds
+
+
 provider = {
     "name": "東" * 21 + "/",  # As long as a name may be, and every byte is escaped in its file's name.
     "url": serve(),
@@ -97,6 +109,7 @@ provider = {
 }
 config = {
     "owner": "office",
+    "grace_rounds": 100,
     "timing": {"ask_every": 0.2, "poll_every": 0.2},
     "witnesses": [{"url": serve() + "/ip"} for _ in range(3)],
     "providers": [provider],
@@ -105,6 +118,10 @@ worker = start_worker("state")
 try:
     wait_until_published("8.8.8.8")
     office.update(address="9.9.9.9", throttles=True)
+    wait_until_published("1.1.1.1")
+    office.update(address="unknown")
+    ride_out_grace("1.1.1.1")
+    office.update(address="1.1.1.1")
     wait_until_published("1.1.1.1")
     worker.terminate()
     assert worker.wait(10) == -signal.SIGTERM
