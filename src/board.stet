@@ -258,6 +258,7 @@ pub fn State.progress(self, slot: Slot) -> Progress {
     1 <= @standing(slot.target.family).bad_rounds <= @grace_rounds
   }
 
+  claim if @standing(slot.target.family).address is none { result is :no_address | :halted(_) }
   claim if @halts.has(slot) { result is :halted(_) }
 
   if @halts.get(slot) is some(problem) { return :halted(problem) }
