@@ -17,6 +17,7 @@ so that a restart keeps to them.
 ```json
 {
   "owner": "main-office",
+  "grace_rounds": 2,
   "witnesses": [
     {"url": "https://one.example"},
     {"url": "https://two.example/ip"},
@@ -70,6 +71,21 @@ so that a restart keeps to them.
   how often a settled name is checked. The last is how long until a dyndns2 service may be sent an
   address again that it has accepted.
 
+## Riding out bad rounds
+
+A round is bad if no address has a majority, as when two of three witnesses time out. By default that
+makes every name of the family `no_address` at once. `grace_rounds`, a whole number from 0 (the
+default) to 100, is how many bad rounds in a row are ridden out on the last agreed address.
+
+- Names go on showing their states for that address, so a current one stays out of `lagging`. One bad
+  round more ends the grace, and they're `no_address`.
+- **Nothing is published during a grace, and no name is listed or rechecked,** since there's no
+  majority. An edit or update that's owed waits for one. A call that was under way still counts, and
+  DNS is still polled for names that are `propagating`.
+- Any majority starts the count again. If its address isn't public, the names are `no_address` at
+  once, and there's no grace until a public one is agreed.
+- IPv4 and IPv6 are counted separately, and a new run starts with nothing to ride on.
+
 ## dyndns2 services
 
 This goes in `providers`. It needs all of these keys, and takes no others. What's said above of zones,
@@ -112,7 +128,8 @@ are damaged. Mend the cause, stop the worker, run this, and start the worker aga
 
 That lifts the entry's halts, and keeps its count, its pause and its past updates. It exits with 0,
 or with 2 if there's no such dyndns2 entry or a worker is using the folder. Updates and halts are
-saved under the entry's `name`, so **renaming an entry forgets them.**
+saved under the entry's `name`, so **renaming an entry forgets them.** A damaged entry has lost its
+past updates, so once it's resumed, each of its names may have one repeated.
 
 ## The status file
 
@@ -121,10 +138,14 @@ state. The file also has each witness's answer and the verdicts, and the provide
 edits, which the next run carries on with. It's saved after every round, so an old `updated_at`
 means that the worker has stopped or can't save.
 
+`addresses` has an entry for each family. Its `address` is the one that's agreed or being ridden on,
+its `verdict` tells what the latest round saw, and `bad_rounds` counts the bad rounds in a row so far,
+with or without a grace.
+
 | State | Meaning |
 |-|-|
-| `no_address` | No public address has a majority, so the records are left as they are |
-| `queued` | It's waiting for its turn at the provider |
+| `no_address` | No public address has a majority and there's no grace, so the records are left as they are |
+| `queued` | It's waiting for its turn at the provider, or in a grace for a majority |
 | `throttled` | The provider has asked for a pause |
 | `failed` | The last call failed, or has an unknown outcome, and will be tried again. `problem` says why |
 | `blocked` | Someone else's record at this name points elsewhere. For dyndns2, DNS shows a CNAME or several addresses |
@@ -181,16 +202,28 @@ What's said of listings and edits is about Cloudflare's API, and dyndns2 has its
   An entry that's renamed between runs starts with no count and no pause.
 
 **The status (7)**
-- Proved: a name is given as `current` only on a finding about the address that's agreed now, and
-  every other name is in `lagging`. At Cloudflare, such a finding needs a listing with that address,
-  no other and no CNAME. If the name uses a resolver, it also needs an answer from DNS with that
-  address alone.
+- Proved: a name is given as `current` only on a finding about the address that's agreed now, or
+  is being ridden on, and every other name is in `lagging`. At Cloudflare, such a finding needs a
+  listing with that address, no other and no CNAME. If the name uses a resolver, it also needs an
+  answer from DNS with that address alone.
 - Proved: a name's finding is replaced by one that lags before its edit waits or is sent.
 - Only tested: working out from the config which names use a resolver, that no other is looked up,
   reading the resolver's answer, and writing the status as JSON.
 - Not covered: the file is true as of `updated_at`. It can be a second behind, or more if the disk
   fails, and a change that someone else makes to a settled name shows at its next recheck. So does
   an edit of the worker's own that shows only after it has been forgotten.
+
+**The grace (1, 11, 12)**
+- Proved: each family's `bad_rounds` goes up by one in a bad round, and any majority sets it to 0.
+  Names are shown for the latest round's public majority, or for no address if it has none, except in
+  the first `grace_rounds` bad rounds in a row. So with 0, there's no exception.
+- Proved: a bad round makes no name current, and within the grace it changes no name's state. It
+  never brings an address back or swaps it for another, and a new run starts with none.
+- Proved: what's said above of edits, and below of updates, holds in a grace too. Each needs a
+  majority in the latest round.
+- Only tested: reading `grace_rounds` and passing it on, that a current name stays out of `lagging`,
+  that a call that's under way as a grace begins still counts, and that owed edits go after it.
+- Not covered: a change that someone else makes to a settled name isn't seen during a grace.
 
 **dyndns2 (4 to 10)**
 - Proved: by the history that the worker holds, no update is for a halted name, repeats an accepted
