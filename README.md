@@ -156,91 +156,103 @@ with or without a grace.
 
 ## What's proved, and what's tested
 
-The numbers are those of the rules in NOTES.md. The proofs say what the worker never does. That it
-does publish, retry and catch up is tested, with lost replies, full disks, kills and power cuts, and
-against a model of the spec. The tests use fake services, and the worker hasn't been run against a
-real provider. That the config's limits, mark and resolvers reach the proved code is only tested.
-What's said of listings and edits is about Cloudflare's API, and dyndns2 has its own part at the end.
+The proofs say what the worker never does. That it does publish, retry and catch up is tested, with
+lost replies, full disks, kills and power cuts, and against a model of the spec. The tests use fake
+services, and the worker hasn't been run against a real provider. REVIEWS.md lists the known bugs.
+
+These are only tested, and every proof below relies on them:
+- Reading the config, and passing its settings on, such as the names, limits, timings and resolvers.
+- Reading what a witness, a provider or a resolver answers, and writing requests and files.
+- That all spellings of an address or a name are read alike.
+- That every round of asking the witnesses is taken into account. To the proofs, the latest round is
+  the latest that was.
+- That each wait is measured from the right time, and that each pause and count outlasts a restart.
+
+The numbers are those of the rules in NOTES.md. Listings and edits are Cloudflare's, and dyndns2 has
+its own part at the end.
 
 **The address (1, 2, 3)**
-- Proved: an address is agreed only if more than half of a round's witnesses for its family gave it,
-  counting the silent ones, and a round has as many answers as there are witnesses. It's never
-  private, loopback, link-local or carrier-grade NAT, even in IPv6's mapped form. Every create or
-  update that's sent has the agreed address.
-- Only tested: reading a witness's answer, that each place in a round is a different witness's, and
-  that all spellings of an address or a name parse alike. The proofs take the parsers as they are.
+- Proved: an address is agreed only if more than half of its family's witnesses gave it in the latest
+  round, counting the silent ones. It's never private, loopback, link-local or carrier-grade NAT, even
+  in IPv6's mapped form. Every create or update that's sent has the agreed address.
+- Only tested: that no witness votes twice in a round.
 
 **The edits (3, 4, 5)**
-- Proved: every update or delete is for a record that, in the latest listing, had the worker's mark,
-  the right name and type, and content that doesn't parse as the agreed address. A record is created
-  only if the listing had none of its name and type, and no CNAME there.
-- Proved: a plan mends each of the worker's stale records with one edit, or creates the missing one,
-  and has no other edits. Every edit that's sent leaves the listed name with the agreed address.
+- Proved: the worker updates or deletes a record only if the latest listing showed it with the
+  worker's comment, the right name and type, and something other than the agreed address. It creates
+  one only if that listing had none of its name and type, and no CNAME there.
+- Proved: from a listing, it plans one edit for each of its stale records, or one create, and nothing
+  else. By that listing, every edit that's sent leaves the name with a record of the agreed address.
 - Proved: each edit has a listing of its own. Unless `edits_may_wait` is set, the worker doesn't
   sleep, log or use the disk between the two.
-- Proved: no listing is taken that has a record of the type being published with no content.
-- Only tested: reading a listing, taking records of other types with no content, refusing a listing
-  that's failed or partial, turning an edit into its request, and not repeating an edit that has yet
-  to show, even after a restart.
-- Not covered: these are all about the listing. A change that's made after it isn't seen. If it
-  lags, an edit can be repeated once it's forgotten. That happens after `resend_after`, or if the
-  run ends before the status is saved, as it can in a kill within a second of the edit.
+- Proved: a listing is refused if a record of the type being published has no content.
+- Only tested: refusing a listing that's failed or partial, and sending a name no other edit while one
+  has yet to show, even after a restart. That wait can be missed if the name has several of the
+  worker's records and the listing's order changes.
+- Not covered: a change that's made after the listing isn't seen. An edit that's slow to show is
+  forgotten after `resend_after`, and can then be repeated. It's also forgotten if the run ends before
+  the status is saved, as it can in a kill within a second of the edit.
 
 **Limits and pauses (6)**
-- Proved: the address is read after an edit's last wait. From there to the HTTP client, the worker
-  doesn't sleep, log or use the disk.
-- Proved: a listing and its edit begin only once the pacer has allowed two calls, or one at a time at
-  a limit of one, and the ledger has been asked to reserve them and hasn't failed. Every call is
-  counted, and every pause that a call reports is passed to the pacer. The pacer allows nothing
-  until that pause is over, or beyond the limit for the calls that it has counted.
-- Checked on every call: that it was within the limit and the reservation. The worker stops if not.
+- Proved: an edit has the address that's agreed after its last wait. From then until it's sent, the
+  worker doesn't sleep, log or use the disk.
+- Proved: every call is counted. A listing begins only when the count leaves room for it and its edit,
+  or at a limit of one, for each in turn. The worker first asks to reserve those calls on disk, and
+  goes on only if that doesn't fail.
+- Proved: once the worker has taken a pause, it begins no listing until the pause is over.
+- Checked after every call: that it was within the limit and was reserved. The worker stops if not.
+- Only tested: that a provider's 429 or Retry-After leads to a pause. It doesn't if the reply has
+  status 200 and its body breaks off.
 - Only tested: refusing two entries for one account. The proofs are about one entry's calls.
-- Only tested: reading Retry-After, giving the pacer the right time, and carrying the count and the
-  pauses across restarts. Of that, just the sum and the ages that a new run starts from are proved.
 - Not covered: a date that jumps forward makes earlier calls, pauses and edits look older to the
-  next run. A pause is forgotten if the run ends before the status can be saved, or it's damaged.
-  An entry that's renamed between runs starts with no count and no pause.
+  next run, and one that's set back can prolong a pause by up to a day. A pause is forgotten if the
+  status can't be saved in time or is damaged, or if a run leaves its entry out of the config. An
+  entry that's renamed starts with no count and no pause.
 
 **The status (7)**
-- Proved: a name is given as `current` only on a finding about the address that's agreed now, or
-  is being ridden on, and every other name is in `lagging`. At Cloudflare, such a finding needs a
-  listing with that address, no other and no CNAME. If the name uses a resolver, it also needs an
-  answer from DNS with that address alone.
-- Proved: a name's finding is replaced by one that lags before its edit waits or is sent.
-- Only tested: working out from the config which names use a resolver, that no other is looked up,
-  reading the resolver's answer, and writing the status as JSON.
+- Proved: a name is `current` only if it has been seen with the address that's agreed now, or is being
+  ridden on. Every other name is in `lagging`. At Cloudflare, "seen" means that a listing had that
+  address, no other and no CNAME. If the name uses a resolver, DNS also gave that address alone.
+- Proved: a name stops being `current` before its edit is sent, or waits under `edits_may_wait`.
+- Only tested: that a name stops being `current` when a later listing shows anything else. If that
+  listing arrives while the name is `no_address`, it's ignored, and the name can be `current` again
+  until it's next listed.
 - Not covered: the file is true as of `updated_at`. It can be a second behind, or more if the disk
-  fails, and a change that someone else makes to a settled name shows at its next recheck. So does
-  an edit of the worker's own that shows only after it has been forgotten.
+  fails. Someone else's change to a settled name isn't seen until its next recheck, and neither is an
+  edit that shows after it's forgotten. At Cloudflare a recheck reads just the listing, so if only DNS
+  goes wrong, a `current` name stays `current`.
 
 **The grace (1, 11, 12)**
 - Proved: each family's `bad_rounds` goes up by one in a bad round, and any majority sets it to 0.
-  Names are shown for the latest round's public majority, or for no address if it has none, except in
-  the first `grace_rounds` bad rounds in a row. So with 0, there's no exception.
+- Proved: names show their states for the public address that the latest round agreed on, and have no
+  address if there's none. The only exception is the first `grace_rounds` bad rounds in a row.
 - Proved: a bad round makes no name current, and within the grace it changes no name's state. It
   never brings an address back or swaps it for another, and a new run starts with none.
-- Proved: what's said above of edits, and below of updates, holds in a grace too. Each needs a
-  majority in the latest round.
-- Only tested: reading `grace_rounds` and passing it on, that a current name stays out of `lagging`,
-  that a call that's under way as a grace begins still counts, and that owed edits go after it.
+- Proved: every edit and update needs a majority in the latest round, even in a grace.
+- Only tested: that a current name stays out of `lagging`, that a call that's under way as a grace
+  begins still counts, and that owed edits go after it.
 - Not covered: a change that someone else makes to a settled name isn't seen during a grace.
 
 **dyndns2 (4 to 10)**
-- Proved: by the history that the worker holds, no update is for a halted name, repeats an accepted
-  last update within `repeat_after`, or follows an unknown outcome within `resend_after`. Every reply
-  is kept in that history. One that's read as a halt halts its name or the entry, no reply lifts a
-  halt, and an update that was turned down never becomes the last.
-- Proved: each update follows a lookup of its own, which gave no CNAME and at most one address. It
-  also follows a save of a history that has it with an unknown outcome. The address is read after both.
-- Proved: an update goes only once the pacer has allowed it, and the ledger has been asked to reserve
-  it and hasn't failed. It's counted, and any pause that its reply reports is passed to the pacer.
-- Proved: a lookup makes a name `current` only if DNS gave that address, no other and no CNAME. A name
-  is `current`, or is polled, only if it has no last update, or that was accepted with this address.
-- Only tested: turning an update into its request, finding a reply's first word, which words halt,
-  the doubling waits, giving the history the right time, and never showing the password.
-- Only tested: that the history is the same after a restart, a kill or a power cut, that damage to
-  it is noticed, and `--resume`.
+- Proved: the worker keeps each reply's outcome. By what it has kept, it never updates a halted name,
+  repeats an accepted last update within `repeat_after`, or sends one within `resend_after` of an
+  unknown outcome.
+- Proved: a reply that's read as a halt halts its name or the entry, and no reply lifts a halt. An
+  update that was turned down never counts as the last.
+- Proved: each update follows a lookup of its own, which gave no CNAME and at most one address. It's
+  also saved first, as having an unknown outcome. It has the address that's agreed after both.
+- Proved: an update goes only when the count leaves room for it, any pause is over, and reserving it
+  on disk hasn't failed. It's counted, and any pause that's read from its reply is taken.
+- Proved: a name becomes `current` only when DNS gives the address, no other and no CNAME. It's called
+  `propagating`, or a recheck calls it `current`, only if it has had no update, or its last was
+  accepted with that address.
+- Only tested: that a name stops being `current` once it's sent another address, which matters if the
+  old one comes back.
+- Only tested: which words halt, the doubling waits, and never showing the password.
+- Only tested: that updates and halts are the same after a restart, a kill or a power cut, that damage
+  to their file is noticed, and `--resume`.
 - Not covered: a name that's taken over after its lookup, or while the resolver has an older answer.
   Updates and halts are forgotten if their file is deleted or the entry is renamed, and updates also
   when a damaged entry is resumed. A date that jumps forward makes them look older to the next run.
-  A reply that's never saved, even a refusal, is an unknown outcome to the next run.
+  One that's set back can revive a pause that was over, for up to a day. A reply that's never saved,
+  even a refusal, is an unknown outcome to the next run.
