@@ -86,3 +86,90 @@ move the date, I moved the dates in the saved files the other way.
 - **Two tokens of one account each get the whole limit.** At 4 calls a minute, there were 8 in 2 s.
 - **The worker can give a name away.** It deleted its own stale record when someone else's had the new
   address, so at the next change the name was `blocked`.
+
+## 2027-01-07, of 102733c
+
+I looked where the review above didn't, again with the built worker and fake services. I tried HTTPS
+with good and untrusted certificates, killing the TLS helper, writes that fail for a while, 32 slow or
+odd dyndns2 replies, odd JSON from providers and resolvers, and about 80 configs. I also tried 17 more
+special addresses, 500 starts on state files with changed digits, 300 entries, and 2,000 dyndns2 names
+(12 s). Then 24 workers ran through random changes, failures, stops and kills, and all kept to their
+limits and pauses and caught up. Nothing panicked, showed a secret or published a private address. I
+didn't try a power cut or a real service. The code is the same, so the five bugs above remain.
+
+### Bugs, worst first
+In each, three witnesses agree on 8.8.8.8, and there's one entry with the name a.example.com. Bugs 1
+and 2 do the most harm, but need a reply that's rare.
+
+**1. A failed listing is taken for an empty one if its JSON repeats a key.**
+- Input: the name has someone else's A record, at 4.4.4.4. Its first listing is answered with status
+  200, `Retry-After: 600` and this body:
+  `{"success":false,"errors":[{"code":10000,"message":"try later"}],"result":[],"messages":[],"messages":[]}`.
+- Right: no edit, and a pause of 600 s, as happens with `messages` just once. NOTES.md says that a
+  listing has failed "if its body reports a failure, even with status 200", and that nothing is created
+  beside someone else's record.
+- Seen: the worker created a record at once, beside the other, and took no pause. A key that's
+  repeated inside an unknown field also leads to a create.
+- Also: an edit that got such a failure showed no `problem`, and its Retry-After was ignored.
+
+**2. A DNS answer that's marked as truncated is taken to be whole.**
+- Input: a dyndns2 name has 4.4.4.4 and 5.5.5.5, so it's `blocked`. At its recheck, the resolver
+  answers `{"Status":0,"TC":true}`.
+- Right: `failed`, and no update, as for any lookup that fails. `TC` says that records were left out,
+  so the answer doesn't show that the name has no address. Rule 4 protects a name with several.
+- Seen: the worker sent an update with 8.8.8.8 for someone else's name.
+- Also: a truncated answer with just 8.8.8.8 made a name `current`, which is to mean "and no other".
+
+**3. Names whose calls time out hold up the entry's healthy names for minutes.**
+- Input: a Cloudflare entry has six names in one zone, and then a.example.com in another, with a limit
+  of 1,000 a second. All are `current`. Calls for the first zone stop being answered, and the
+  witnesses move to 9.9.9.9.
+- Right: a.example.com is edited within seconds. Its own calls work, there's no pause, and the limit
+  has room. NOTES.md says "Other failures delay only that name".
+- Seen: its edit came after 120 s, which is 20 s for each failing name. With the same zones at a
+  start, it was created after 120 s, and not confirmed until 220 s.
+- Also: at a dyndns2 entry whose resolver didn't answer for six names, the seventh's update took 60 s.
+
+**4. A Cloudflare pause is lost if the worker is stopped before the 429's body ends.**
+- Input: a listing or a create is answered with status 429, `Retry-After: 3600` and
+  `Content-Length: 50`, and the body stalls after `{`. Send SIGTERM 3 s later, and start the worker again.
+- Right: no call for an hour, by rule 6. The header had arrived, and the stop was clean. The pause is
+  kept if the worker isn't stopped, and a dyndns2 entry keeps its pause through such a stop.
+- Seen: `throttled_until` was empty, and the new run called the provider at once.
+
+**5. A restart shortens the wait for an edit whose call was slow, so a record is created twice.**
+- Input: `resend_after` is 30, and the name has no record. The create is answered after 15 s, and
+  shows 20 s after that. Stop the worker with SIGTERM 3 s after the answer, and start it again.
+- Right: one create, as there is with no restart. NOTES.md says that an edit has `resend_after` to
+  show "even across a restart", so the restart shouldn't matter.
+- Seen: a second create went 15 s after the answer, and the name ended with two records.
+
+### For the owner to decide
+I saw each of these. The first six are new, and README.md or NOTES.md already names the others.
+
+- **A name stays `current` for as long as its rechecks are throttled.** Someone changed the record, and
+  every listing got a 403 with Retry-After and "account suspended". After four such rechecks, `lagging`
+  was still empty, and the provider's message wasn't in the log.
+- **A dyndns2 entry that's moved to another service keeps its past updates.** With a new `url` and
+  `username` under the same `name`, a name was `propagating` at a service that had never been called.
+  Its first update there has to wait out `repeat_after`.
+- **A short name such as `vpn` is accepted.** My fake provider added the zone's name on a create, as I
+  believe Cloudflare does, so listings of `vpn` stayed empty. Each address then left another record at
+  vpn.example.com, beside someone else's.
+- **An HTTPS witness that gives no length and closes without TLS's close_notify has no vote,** even with
+  a final newline. Over plain HTTP that answer counts. Its `problem` advises setting
+  `Request.allow_close_delimited`, which a user can't do.
+- **A dyndns2 URL may have `hostname` and `myip` of its own,** as one copied from a service's help page
+  might. Each update then has both keys twice, with the URL's values first.
+- **Deleting the state folder's `lock` lets a second worker start** while the first still runs.
+- **The outage that begins a grace can still page you.** A recheck failed after the network went down,
+  and before the first bad round. The name stayed `failed` and in `lagging` through the grace, though its
+  record was right and the provider was back.
+- **After a kill, a small limit holds up a new address for a whole period,** even if the last call was
+  over two periods ago. I saw that at 1 request for dyndns2, and at 3 for Cloudflare. The name was just
+  `queued`, with no reason in the log. A power cut counts the same, and often brings a new address.
+- **A dyndns2 service that refuses connections gets the doubling waits,** though nothing reached it. With
+  `repeat_after` at 30 and `resend_after` at 1, the update came 28 s after an outage of 33 s had ended.
+  By default that wait can reach an hour.
+- **While nothing can be saved, dyndns2 names go stale and the status still calls them `current`.** In
+  that file, only `updated_at` shows it. The worker caught up once it could write again.
