@@ -1,10 +1,7 @@
 # Notes
 
 ## Open questions about the spec
-- **Should the worker go on calling providers during a grace?** The ticket says only what the status
-  shows, and rule 1 needs a majority, so owed edits and updates wait, as they do with no grace. So do
-  listings and rechecks, so a name can stay `current` past its recheck, or `unconfirmed`, until a
-  round agrees or the grace ends.
+There are none.
 
 ## Rules that must always hold
 1. An address is published only when more than half of the configured witnesses agree on it. A
@@ -46,6 +43,8 @@ CNAME or several addresses, and for 5, an update is needed as the rules for dynd
   address, names show their states for that address through up to `grace_rounds` bad rounds in a row.
 - Any majority sets `bad_rounds` to 0. One for an address that isn't public ends a grace at once, and
   there's none until a public one is agreed. Each family has its own count, and each run starts anew.
+- In a grace, edits, updates, listings and rechecks all wait for a majority. So a name can stay
+  `current` past its recheck, or `unconfirmed`, until a round agrees or the grace ends.
 - A call that's under way as a grace begins still counts, and so does a poll of DNS. So a name can
   begin or stop lagging during a grace, by what those find.
 - A provider that can't take two calls together has its names left lagging, unless it has
@@ -79,7 +78,10 @@ CNAME or several addresses, and for 5, an update is needed as the rules for dynd
 - A name's records are listed just before each edit, and again after an edit is throttled.
 - An edit has `resend_after` to show, even across a restart. Until it does, its name gets no other.
 - A 429, or any failed call with Retry-After, pauses the whole provider for as long as it asks, up to
-  a day. Other failures delay only that name. Both waits are at least 5 s, doubling to 5 minutes.
+  a day. After any other failure, only that name waits. Both waits are at least 5 s, doubling to 5
+  minutes.
+- An entry's names are served one at a time, so a call or lookup that stalls holds up its other names
+  until it times out. That takes 20 s for a call, and 10 s for a lookup.
 - A date in Retry-After is measured from the response's Date, if it has one.
 - A provider's error message is shown with its token hidden, and cut to 500 bytes.
 - A pause and the count toward the limit both outlast a restart on the same state folder, going by

@@ -397,6 +397,20 @@ test "an edit that's owed waits out a grace, and its name lags meanwhile" {
   })
 }
 
+test "in a grace, no name is listed or rechecked until there's a majority" {
+  in_office(() => {
+    set_grace(5)
+    reconfigure(`"office",`, `"office", "timing": {"recheck_every": 100},`)
+    _ = start_worker()
+    Peers.zones["bolt"] = []
+    for _ in 0..4 { bad_round() }
+    expect states() == all_current and contents("bolt") == []
+
+    agreeing_round("8.8.8.8")
+    expect contents("bolt") == ["8.8.8.8"]
+  })
+}
+
 test "a recheck that's under way as a grace begins still counts, but its edit waits" {
   (content, comment, fails_listings, state) = each(
     ("8.8.8.8", mark, false, "current"),
@@ -540,6 +554,19 @@ test "a failing provider holds up no other, and catches up later" {
     set_peer("acme", :ok)
     wait(2m)
     expect states() == all_current
+  })
+}
+
+test "a call that stalls holds up its entry's other names until it times out" {
+  in_office(() => {
+    Peers.listing_delay = 1m
+    _ = start_command(arguments)
+    wait(19s)
+    expect Peers.calls.size == 1
+
+    Peers.listing_delay = 0s
+    wait(2s)
+    expect contents("acme") == ["2a00::1"]
   })
 }
 

@@ -208,6 +208,18 @@ test "a name whose lookup fails gets no update until one succeeds" {
   })
 }
 
+test "a lookup that stalls holds up its entry's other names until it times out" {
+  in_office("vpn mail", () => {
+    Peers.lookup_delay = 1m
+    _ = start_worker()
+    Peers.lookup_delay = 0s
+    wait(4s)
+    expect updates() == []
+    wait(2s)
+    expect updates() == ["mail 8.8.8.8"]
+  })
+}
+
 test "a name lags again when a recheck finds it wrong, but its update isn't repeated early" {
   in_office("vpn", () => {
     _ = start_worker()
