@@ -215,6 +215,11 @@ test "two dyndns2 entries are one account just if they share a URL and a usernam
   }
 }
 
+test "a dyndns2 name is short even with a final dot" with scenarios {
+  entry = dyn_entry.replace(`"vpn.example.com"`, `"vpn.example.com", "mailbox."`)
+  expect refusal_of(entry)?.contains("mailbox") == true
+}
+
 test "two accounts at one service can't share a name" with scenarios {
   second = dyn_entry.replace(`"dyn"`, `"second"`).replace("ann", "bob")
   expect refusal_of(dyn_entry + second)?.contains("is listed twice") == true

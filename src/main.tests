@@ -114,9 +114,10 @@ fn Internet.provide(edit self, request: PeerRequest) -> FakeResponse {
     }
     ["POST", "v4", "zones", "z", "dns_records"] => {
       content = request.text_at("content")
+      host = request.text_at("name")
       records.push(Record {
         id: "new{@edits.size}",
-        name: request.text_at("name"),
+        name: if host.has('.') { host } else { "{host}.example.com" },
         kind: request.text_at("type"),
         content,
         comment: request.text_at("comment"),
@@ -901,6 +902,17 @@ test "a name isn't created twice because two provider entries lead to it" {
     worker = start_worker()
     expect contents("acme") == []
     expect worker.exit_code() == 2 and worker.stderr().contains("is listed twice")
+  })
+}
+
+test "a short name is refused before it can pile up records beside someone else's" {
+  in_office(() => {
+    reconfigure(acmes_zone, `{"id": "z", "ipv4": ["example.com", "vpn"]}`)
+    Peers.zones["acme"] = [vpn_record("1", "A", "4.4.4.4", none)]
+    worker = start_worker()
+    wait(3m)
+    expect contents("acme") == ["4.4.4.4"]
+    expect worker.exit_code() == 2 and worker.stderr().contains("vpn") and worker.stdout() == ""
   })
 }
 
