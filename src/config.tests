@@ -225,6 +225,39 @@ test "two accounts at one service can't share a name" with scenarios {
   expect refusal_of(dyn_entry + second)?.contains("is listed twice") == true
 }
 
+// ## Short names
+
+table Label | text: Str {
+  plain     | "printer"
+  upper     | "SHOP"
+  odd       | "_x-1"
+  digits    | "365"
+}
+
+type Labels = List<Label> where 1 <= it.size <= 3
+type Place = ipv4 | ipv6 | dyndns2
+
+test "wherever a name is listed, it's taken just if it has several labels" (
+  labels: Labels,
+  has_final_dot: Bool,
+  place: Place,
+) with scenarios {
+  host = labels.map(label => label.text).join(".") + if has_final_dot { "." } else { "" }
+  config = valid.replace(`two.example"`, `two.example", "family": "ipv6"`)
+  message = match place {
+    :dyndns2 => refusal_of(dyn_entry.replace("vpn.example.com", host), config)
+    :ipv4 | :ipv6 => refusal_of(
+      "",
+      config.replace(
+        `"zones": [`,
+        "\"zones\": [\{\"id\": \"y\", \"{place.name}\": [\"{host}\"]}, ",
+      ),
+    )
+  }
+
+  expect message?.contains(host) == if labels.size == 1 { some(true) } else { none }
+}
+
 // ## The grace
 
 fn config_with_grace(rounds: Str) -> Text {
