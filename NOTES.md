@@ -63,6 +63,7 @@ CNAME or several addresses, and for 5, an update is needed as the rules for dynd
   host, the spelling of an IP address, escapes in its path or an empty query. Another query is
   another URL.
 - Two provider entries with the same URL can't both have a name in the same zone.
+- A name with no dot, not counting a final one, is refused at either kind of entry.
 - One provider entry can't list a name twice for one family, even under two zone ids.
 - "Private" means anything that isn't public, so multicast and documentation ranges too.
 - Zeros in front of an IPv4 number are padding and not octal, and `::ffff:a.b.c.d` is `a.b.c.d`.

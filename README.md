@@ -48,6 +48,9 @@ so that a restart keeps to them.
 - A **provider** has Cloudflare's v4 API for DNS records, unless its `api` is `dyndns2` (see below)
   and not the default, `cloudflare`. It gets at most `requests` calls in any `per` seconds. Its
   `name` can be any text that isn't blank, of up to 64 bytes of UTF-8.
+- **Write every name in full,** as in `vpn.example.com`, at either kind of entry. One with no dot but
+  a final one is refused. A partial name such as `vpn.office` can't be told from a full one, and the
+  worker would keep creating records for it that it never finds.
 - Give each **account** one entry. Two with the same URL and token are refused, whatever the host's
   case, a default port or a final slash. Entries with different tokens stay separate, and the worker
   can't tell if they share an account. If they do, **you have to split the account's limit between

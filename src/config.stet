@@ -245,6 +245,9 @@ fn ZoneEntry.targets(self) -> List<Target> { @targets_in(:ipv4, @ipv4) + @target
 fn ZoneEntry.targets_in(self, family: Family, hosts: [Text]) -> List<Target> {
   hosts.map(text => {
     host = HostName.parse(text) else fail invalid("{text} isn't a host name")
+
+    // A provider adds its zone's name to a short one on a create, but not in a listing.
+    if not Text(host).has('.') { fail invalid("name {text} has to be written in full") }
     Target { zone: @id, host, family }
   })
 }

@@ -1051,6 +1051,31 @@ test "a damaged status is reported and replaced" {
   })
 }
 
+// As an earlier version could leave it, with a pause at bolt and a create at acme.
+fn write_status_with_edit(host: Str, family: Str, content: Str) {
+  text = `
+    {
+      "throttled_until": {"bolt": "2999-01-01T00:00:00Z"},
+      "recent_edits": [{
+        "slot": {"provider": "acme", "target": {"zone": "z", "host": "<host>", "family": "<family>"}},
+        "change": {"create": "<content>"}, "wanted": "<content>", "give_up_at": "2999-01-01T00:00:00Z"
+      }]
+    }
+    `
+  write_file(
+    "state/status.json",
+    text.replace("<host>", host).replace("<family>", family).replace("<content>", content),
+  )
+}
+
+test "a status that has an edit for a short name still gives its pause" {
+  in_office(() => {
+    write_status_with_edit("vpn", "ipv4", "8.8.8.8")
+    expect not start_worker().stderr().contains("damaged")
+    expect states() == "current current throttled"
+  })
+}
+
 test "a saved pause that ends in the far future lasts a day" {
   in_office(() => {
     write_file("state/status.json", `{"throttled_until":{"acme":"2999-01-01T00:00:00Z"}}`)
