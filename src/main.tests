@@ -33,6 +33,7 @@ shared type Internet {
   edit_refusal: Int? = none,
   // What DNS gives for every name, and the lookups that it expects and has had.
   dns_answer: Text = "",
+  dns_is_truncated: Bool = false,
   expected_lookups: List<Text> = ["mail.example.net A"],
   lookups: Set<Text> = Set(),
   // A token that acme takes besides its own.
@@ -71,7 +72,8 @@ fn Internet.resolve(edit self, request: PeerRequest) -> FakeResponse {
   expect @expected_lookups.has(lookup)
   @lookups.add(lookup)
   if @dns_answer == "" { return FakeResponse { body: `{"Status":3}` } }
-  FakeResponse { body: `{"Status":0,"Answer":[{"type":1,"data":"?"}]}`.replace("?", @dns_answer) }
+  body = `{"Status":0,"TC":<tc>,"Answer":[{"type":1,"data":"<data>"}]}`
+  FakeResponse { body: body.replace("<tc>", "{@dns_is_truncated}").replace("<data>", @dns_answer) }
 }
 
 fn Internet.throttle(edit self, request: PeerRequest) -> FakeResponse? {
@@ -672,6 +674,20 @@ test "with a resolver, a name lags until DNS has the newest address" {
     Peers.dns_answer = "9.9.9.9"
     wait(12s)
     expect states() == all_current and Peers.edits.size == 5
+  })
+}
+
+test "a poll that gets a truncated answer leaves a name propagating" {
+  in_office(() => {
+    add_resolver("bolt")
+    Peers.dns_answer = "8.8.8.8"
+    Peers.dns_is_truncated = true
+    _ = start_worker()
+    expect states() == "current current propagating"
+
+    Peers.dns_is_truncated = false
+    wait(12s)
+    expect states() == all_current
   })
 }
 

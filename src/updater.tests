@@ -22,6 +22,8 @@ shared type Internet {
   records: Map<Text, List<Text>> = Map(),
   lookups: List<(Text, Moment)> = [],
   lookup_delay: Duration = 0s,
+  // While this is set, it's the resolver's answer for every name.
+  dns_body: Text? = none,
   // The service's next replies. After those, it answers with the usual word.
   replies: List<FakeResponse> = [],
   usual_word: Text = "good",
@@ -58,6 +60,7 @@ fn Internet.resolve(edit self, request: PeerRequest) -> FakeResponse {
   expect request.query.get("type") == "A" and request.header("authorization") is none
   host = label_in(request, "name")
   @lookups.push((host, request.at))
+  if @dns_body is some(body) { return FakeResponse { body } }
 
   records: List<Text> = @records.get(host) else ["5.5.5.5"]
   if records.is_empty() { return FakeResponse { body: `{"Status":3}` } }
@@ -241,6 +244,34 @@ test "a poll doesn't make a name current that has become someone else's" {
     expect states() == "propagating"
     wait(15m)
     expect states() == "blocked"
+  })
+}
+
+const truncated_answer = `{"Status":0,"TC":true,"Answer":[{"type":1,"data":"8.8.8.8"}]}`
+
+test "a truncated answer fails a recheck, so someone else's name gets no update" {
+  (body, state) = each(
+    (`{"Status":0,"TC":true}`, "failed"),
+    (truncated_answer, "failed"),
+    (`{"Status":0,"TC":false,"Answer":[{"type":1,"data":"8.8.8.8"}]}`, "current"),
+  )
+  in_office("a", () => {
+    Peers.records["a"] = ["4.4.4.4", "5.5.5.5"]
+    _ = start_worker()
+    expect states() == "blocked"
+
+    Peers.dns_body = body
+    wait(16m)
+    expect updates() == [] and states() == state
+  })
+}
+
+test "a poll that gets a truncated answer leaves a dyndns2 name propagating" {
+  in_office("a", () => {
+    _ = start_worker()
+    Peers.dns_body = truncated_answer
+    wait(1m)
+    expect states() == "propagating" and problem(0).contains("truncated")
   })
 }
 
