@@ -18,11 +18,12 @@ pub type Resolver { provider: Text, api: web.Client, replaces_listing: Bool }
 // What DNS gives for a name. With a CNAME or several addresses, it's someone else's.
 pub type Sighting = nothing | one(Addr) | foreign
 
-data Reply { status: Int, answers: List<Answer> = [] }
+data Reply { status: Int, is_truncated: Bool? = none, answers: List<Answer> = [] }
 data Answer { kind: Int, content: Text }
 
 Reply is Json {
   status as "Status"
+  is_truncated as "TC"
   answers as "Answer"
 }
 
@@ -125,6 +126,9 @@ pub spec fn dns_gave_nothing(target: Target) -> Bool {
 }
 
 fn Resolver.look_up(self, target: Target) -> Reply fails error.Error {
+  // So nothing rests on an answer that says it's failed or incomplete.
+  claim if succeeds { result.status is 0 | 3 and result.is_truncated != true }
+
   reply = @api.get_json<Reply>("?name={target.host}&type={target.family.record_type}")
   if reply.status != no_error and reply.status != no_such_name {
     fail error.other("the resolver answered with DNS code {reply.status}")

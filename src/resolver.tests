@@ -68,6 +68,26 @@ test "an error or an unreadable address isn't taken for no address" {
   expect sighting_of(0, [(1, "junk")]) fails _
 }
 
+test "an answer counts just if nothing in it may mark it as truncated" {
+  (flag, is_whole) = each(
+    ("", true),
+    (`,"TC":false`, true),
+    (`,"TC":null`, true),
+    (`,"TC":true`, false),
+    (`,"TC":1`, false),
+    (`,"TC":"true"`, false),
+    (`,"TC":true,"TC":false`, false),
+    (`,"TC":false,"TC":true`, false),
+  )
+  answers =
+    each("", `,"Answer":[{"type":1,"data":"8.8.8.8"}]`, `,"Answer":[{"type":5,"data":"b."}]`)
+  body = "\{\"Status\":{each(0, 3)}{answers}{flag}}"
+  with Http = web.FakeHttp { replies: [web.reply(200, body)] } {
+    dns = Resolver.new("dyn", "https://dns.example")
+    if is_whole { _ = dns.sighting(vpn) } else { expect dns.sighting(vpn) fails _ }
+  }
+}
+
 test "a poll takes an address behind a CNAME only if a listing has vouched for the name" {
   replaces_listing = each(true, false)
   with Http = web.FakeHttp { replies: [dns_reply(0, [(5, "other.example."), (1, "8.8.8.8")])] } {
