@@ -23,6 +23,8 @@ There are none.
 10. A password is never shown, and nothing that's derived from a token is saved.
 11. A grace never lasts beyond `grace_rounds` bad rounds in a row.
 12. A bad round never takes a name out of `lagging` by itself.
+13. Nothing is published, and no name becomes `current`, on the word of an answer that says it's
+    failed or incomplete.
 
 Renaming is an exception to 6, 8 and 9. The count, the pause, the updates and the halts go by the
 entry's name, so an entry with a new name starts with none.
@@ -38,6 +40,7 @@ CNAME or several addresses, and for 5, an update is needed as the rules for dynd
   records, listings and edits are for Cloudflare's.
 - The worker owns just those A and AAAA records of the configured names whose comment is its mark.
 - An edit has to be visible in the provider's own listing, and in DNS if its name uses a resolver.
+- A DNS answer that's marked as truncated counts as a lookup that failed, at either kind of entry.
 - An agreement lasts until the witnesses are next asked. If they then disagree, owed edits wait too.
 - A bad round is one in which no address has a majority. After a round that agreed on a public
   address, names show their states for that address through up to `grace_rounds` bad rounds in a row.

@@ -134,6 +134,7 @@ fn Resolver.look_up(self, target: Target) -> Reply fails error.Error {
     fail error.other("the resolver answered with DNS code {reply.status}")
   }
 
+  if reply.is_truncated == true { fail error.other("the resolver's answer was truncated") }
   reply
 }
 
