@@ -42,6 +42,8 @@ shared type Internet {
   calls: List<Moment> = [],
   throttles_next: Text? = none,  // a method
   throttle_status: Int = 429,
+  throttle_body: Text = "\{}",
+  retry_after: Duration = 5m,
   burst: Size = 1,  // the most calls that it takes within `min_gap`
   min_gap: Duration = 0s,
   closed_until: Moment = Moment.epoch(),
@@ -85,8 +87,9 @@ fn Internet.throttle(edit self, request: PeerRequest) -> FakeResponse? {
   if @throttles_next != request.route[0] { return none }
 
   @throttles_next = none
-  @closed_until = request.at + 5m
-  FakeResponse { status: @throttle_status, headers: [("retry-after", "300")] }
+  @closed_until = request.at + @retry_after
+  headers: List<(Text, Text)> = [("retry-after", "{@retry_after.seconds()}")]
+  FakeResponse { status: @throttle_status, headers, body: @throttle_body }
 }
 
 fn Internet.provide(edit self, request: PeerRequest) -> FakeResponse {
@@ -534,6 +537,28 @@ test "nothing is created on the word of a listing that failed" {
     Peers.fails_listings = false
     wait(2m)
     expect contents("acme") == ["2a00::1", "4.4.4.4"] and states() == "blocked current current"
+  })
+}
+
+test "a listing that failed is no less failed if its body repeats a key" {
+  in_office(() => {
+    reconfigure(acmes_zone, `{"id": "z", "ipv4": ["a.example.com"]}`)
+    Peers.zones["acme"] = [
+      Record { ..vpn_record("1", "A", "4.4.4.4", none), name: "a.example.com" },
+    ]
+    Peers.throttles_next = "GET"
+    Peers.throttle_status = 200
+    Peers.throttle_body = `{"success":false,"errors":[{"code":10000,"message":"try later"}],"result":[],"messages":[],"messages":[]}`
+    Peers.retry_after = 600s
+    _ = start_worker()
+    expect states() == "throttled current"
+    expect saved_status().throttled_until.get("acme") is some(until)
+      and 600s <= until - Peers.calls[0] < 601s
+
+    wait(565s)
+    expect Peers.calls.size == 1
+    wait(10s)
+    expect contents("acme") == ["4.4.4.4"] and states() == "blocked current"
   })
 }
 
