@@ -83,12 +83,46 @@ test "a broken or partial listing isn't taken for an empty one" {
     `{"result":[`,
     `{"result":[],"result_info":{"total_pages":2}}`,
     `{"result":[],"result_info":{"total_count":1}}`,
+    `{"result":[],"result_info":{"total_count":1,"total_count":0}}`,
+    `{"result":[],"result_info":{"total_count":1},"result_info":{}}`,
+    `{"result":[{"id":"7","name":"a","type":"A","content":"b"}],"result":[]}`,
     `{"success":false,"result":[]}`,
     `{"success":"false","result":[]}`,
     `{"errors":[{"code":1000}],"result":[]}`,
   )
   with Http = web.FakeHttp { replies: [web.reply(200, body)] } {
     expect acme().list(vpn) fails Setback.refused(_)
+  }
+}
+
+table Member | text: Str                                  | reports_failure: Bool {
+  success    | `"success":true`                           | false
+  no_success | `"success":false`                          | true
+  no_errors  | `"errors":[]`                              | false
+  errors     | `"errors":[{"message":"try later"}]`       | true
+  odd_errors | `"errors":[{"code":1,"code":2}]`           | true
+  messages   | `"messages":[]`                            | false
+  nested     | `"meta":{"success":false,"success":false}` | false
+}
+
+type Members = List<Member> where it.size <= 5
+
+test "a call has failed just if some part of its body says so, whatever else is there" (
+  members: Members,
+  is_listing: Bool,
+) {
+  body = "\{{members.map(member => "{member.text},").join("")}\"result\":[]}"
+  with Http = web.FakeHttp { replies: [web.reply(200, body, [("retry-after", "600")])] } {
+    api = acme()
+    var setback: Setback? = none
+    {
+      if is_listing { _ = api.list(vpn) } else { api.apply(vpn, :delete("7")) }
+    } catch e {
+      setback = e
+    }
+
+    has_failed = members.any(member => member.reports_failure)
+    expect setback == if has_failed { some(Setback.overloaded(10m)) } else { none }
   }
 }
 
