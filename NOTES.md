@@ -77,6 +77,7 @@ CNAME or several addresses, and for 5, an update is needed as the rules for dynd
 - A listing counts as failed if its body reports a failure, even with status 200, if it leaves
   records out, has over 5,000, has two that share an id, or has one of the type being published
   whose `content` is missing or null. Nothing is edited on its word.
+- A body reports a failure if any `success` or `errors` at its top does, even if its JSON repeats a key.
 - A record of any other type needs no `content`, and counts as it would with any.
 - An update changes only the address. A new record gets the provider's automatic TTL.
 - A name's records are listed just before each edit, and again after an edit is throttled.

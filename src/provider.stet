@@ -139,19 +139,31 @@ pub fn asked_pause(response: web.Response) -> Duration? {
 
 // A response can report a failure in its body even though its status is 200.
 fn Provider.failure_in_body(self, response: web.Response) -> Text? {
-  document = response.json() catch _ { return none }
-  success = document.at("success")
-  if (success.has_value() and success.as_bool() != true)
-      or document.at("errors").item(0).has_value() {
+  document = try document_in(response)
+  if (try document.root().as_object()).any(member => reports_failure(member)) {
     "the provider says that the call failed: {@first_error(response) else "it gave no reason"}"
   } else {
     none
   }
 }
 
+fn reports_failure(member: json.Member) -> Bool {
+  match member.name {
+    "success" => member.value.has_value() and member.value.as_bool() != true
+    "errors" => member.value.item(0).has_value()
+    else => false
+  }
+}
+
 // This goes to the log and the status, and a provider may quote the request in it.
 fn Provider.first_error(self, response: web.Response) -> Text? {
-  document = response.json() catch _ { return none }
+  document = try document_in(response)
   message = try document.at("errors").item(0).at("message").as_text()
   message.replace(@token.expose(), "[token]").first_bytes(max_message_bytes)
+}
+
+// This has to take every body that a Page can be read from, or a failure could pass for a listing.
+fn document_in(response: web.Response) -> json.Doc? {
+  options = json.Options { allow_duplicates: true, keep_deeper_raw: true }
+  json.parse_with(response.full_body(), options) catch _ { none }
 }
