@@ -23,6 +23,8 @@ shared type Internet {
   edits_checked: Size = 0,
   // While this is set, bolt lists these in place of its records.
   stale_listing: List<Record>? = none,
+  // While this is set, each edit that bolt has carried out reverses the order of its listings.
+  reorders: Bool = false,
   // Records that acme also lists, as the name that they're at and their JSON.
   raw_records: List<(Text, Text)> = [],
   // While this is set, a listing has status 200 and a body that says it failed.
@@ -108,7 +110,9 @@ fn Internet.provide(edit self, request: PeerRequest) -> FakeResponse {
         return FakeResponse { body: `{"success":false,"result":[]}`, delay_ms: @listing_delay.ms() }
       }
 
-      shown = if request.peer == "bolt" { @stale_listing else records } else { records }
+      held = if request.peer == "bolt" { @stale_listing else records } else { records }
+      is_reversed = @reorders and @edits.count(each => each.starts_with("bolt")) % 2 == 1
+      shown = if is_reversed { held.reversed() } else { held }
       host = request.query.get("name")
       found = shown.filter(record => host == record.name).map(record => json.encode(record))
         + @raw_records.filter(raw => request.peer == "acme" and host == raw.0).map(raw => raw.1)
@@ -611,6 +615,55 @@ test "an edit is sent once, and its name lags until the provider lists it" {
     Peers.stale_listing = none
     wait(12s)
     expect states() == all_current and contents("bolt") == ["8.8.8.8"]
+  })
+}
+
+// Gives bolt's name the records r1 and r2, and leaves its edits unlisted until `stale_listing` is
+// cleared.
+fn start_with_two_records(first: Str, second: Str) {
+  reconfigure(`"office",`, `"office", "timing": {"ask_every": 1, "poll_every": 1},`)
+  Peers.zones["bolt"] = [("r1", first), ("r2", second)].map(((id, content)) => Record {
+    ..vpn_record(id, "A", content),
+    name: "mail.example.net",
+  })
+
+  Peers.stale_listing = Peers.zones.get("bolt")
+  Peers.reorders = each(false, true)
+  _ = start_command(arguments)
+  wait(2s)
+}
+
+fn bolts_edits() -> List<Text> { Peers.edits.filter(change => change.starts_with("bolt")) }
+
+test "a name isn't current while an edit has yet to show, whichever record is listed first" {
+  in_office(() => {
+    start_with_two_records("8.8.8.8", "8.8.8.8")
+    move_to("9.9.9.9")
+    wait(2s)
+    move_to("8.8.8.8")
+    wait(2s)
+    for _ in 0..2 {
+      wait(1s)
+      expect states() == "current current unconfirmed"
+    }
+
+    Peers.stale_listing = none
+    wait(5s)
+    expect contents("bolt") == ["8.8.8.8"] and states() == all_current
+  })
+}
+
+test "a name gets no other edit while one has yet to show, whichever record is listed first" {
+  in_office(() => {
+    start_with_two_records("5.5.5.5", "6.6.6.6")
+    for _ in 0..4 {
+      wait(1s)
+      expect bolts_edits() == ["bolt sets 8.8.8.8"] and states() == "current current unconfirmed"
+    }
+
+    Peers.stale_listing = none
+    wait(5s)
+    expect bolts_edits() == ["bolt sets 8.8.8.8", "bolt deletes r2"] and states() == all_current
   })
 }
 
