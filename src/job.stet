@@ -33,8 +33,12 @@ pub fn Job.next_step(self, listing: Listing, wanted: PublicAddress, now: Monoton
 
   claim if result is :current { listing.shows_only(wanted) }
 
-  // It holds back an edit that's needed only while an earlier one has time left to show.
-  claim if result is :keep_polling { @last_edit is some(sent) and now < sent.give_up_at }
+  // It waits just while the listing lacks an earlier edit that has time left to show.
+  claim (result is :keep_polling)
+    == (@last_edit is some(sent)
+      and now < sent.give_up_at
+      and listing.has_yet_to_show(sent.change, sent.wanted))
+
   claim if result is :current | :blocked { listing.edits(wanted).is_empty() }
   claim if result is :blocked { not listing.shows_only(wanted) }
 

@@ -96,11 +96,22 @@ pub fn Listing.edits(self, wanted: PublicAddress) -> List<Edit> {
 // one of those can't change the claims too.
 pub spec fn Listing.allows(self, change: Edit, wanted: Addr) -> Bool {
   match change {
-    :create(to) => to == wanted
-      and every record in @records { not @is_address_record(record) and not @is_alias(record) }
+    :create(to) => to == wanted and @is_vacant()
     :update(id, to) => to == wanted and @may_change(id, wanted)
     :delete(id) => @may_change(id, wanted)
   }
+}
+
+// What the edit was to mend is still there.
+pub spec fn Listing.has_yet_to_show(self, change: Edit, wanted: Addr) -> Bool {
+  match change {
+    :create(_) => @is_vacant()
+    :update(id, _) | :delete(id) => @may_change(id, wanted)
+  }
+}
+
+spec fn Listing.is_vacant(self) -> Bool {
+  every record in @records { not @is_address_record(record) and not @is_alias(record) }
 }
 
 spec fn Listing.may_change(self, id: Text, wanted: Addr) -> Bool {
