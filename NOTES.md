@@ -25,6 +25,7 @@ There are none.
 12. A bad round never takes a name out of `lagging` by itself.
 13. Nothing is published, and no name becomes `current`, on the word of an answer that says it's
     failed or incomplete.
+14. The order of a listing never hides an edit that has yet to show.
 
 Renaming is an exception to 6, 8 and 9. The count, the pause, the updates and the halts go by the
 entry's name, so an entry with a new name starts with none.
@@ -82,6 +83,8 @@ CNAME or several addresses, and for 5, an update is needed as the rules for dynd
 - An update changes only the address. A new record gets the provider's automatic TTL.
 - A name's records are listed just before each edit, and again after an edit is throttled.
 - An edit has `resend_after` to show, even across a restart. Until it does, its name gets no other.
+- An update or a delete has shown once its record is gone, isn't the worker's or has the edit's
+  address. A create has shown once the name has any record of its type, or a CNAME.
 - A 429, or any failed call with Retry-After, pauses the whole provider for as long as it asks, up to
   a day. After any other failure, only that name waits. Both waits are at least 5 s, doubling to 5
   minutes.

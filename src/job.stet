@@ -45,7 +45,7 @@ pub fn Job.next_step(self, listing: Listing, wanted: PublicAddress, now: Monoton
   // Acting on a listing that lacks the last edit could repeat that edit, or be undone by it.
   if @last_edit is some(sent)
       and now < sent.give_up_at
-      and listing.edits(sent.wanted).has(sent.change) {
+      and listing.lacks(sent.change, sent.wanted) {
     return :keep_polling
   }
 

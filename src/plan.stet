@@ -92,6 +92,18 @@ pub fn Listing.edits(self, wanted: PublicAddress) -> List<Edit> {
   edits
 }
 
+// Whether an edit that was sent toward this address is still to come. A new plan can't tell, since
+// the records' order decides which of them it updates.
+pub fn Listing.lacks(self, change: Edit, wanted: Addr) -> Bool {
+  claim result == @has_yet_to_show(change, wanted)
+
+  match change {
+    :create(_) => not @records.any(record => @answers(record))
+    :update(id, _) | :delete(id) =>
+      @records.any(record => record.id == id and @owns(record) and not @points_at(record, wanted))
+  }
+}
+
 // What an edit may do. The spec functions here use none of the planner's helpers, so that a slip in
 // one of those can't change the claims too.
 pub spec fn Listing.allows(self, change: Edit, wanted: Addr) -> Bool {
