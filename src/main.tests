@@ -1065,6 +1065,33 @@ test "a pause outlasts a run that ends a moment after it began" {
   })
 }
 
+fn config_without_acme() -> Text {
+  (head, _) = config_text().cut_text(`"name": "acme"`)
+  (_, some(tail)) = config_text().cut_text(`"name": "bolt"`) else panic("bolt is there")
+  head + `"name": "bolt"` + tail
+}
+
+test "a pause outlasts runs that leave its entry out" {
+  in_office(() => {
+    Peers.throttles_next = "GET"
+    Peers.retry_after = 20s
+    for config in [config_text(), config_without_acme(), config_without_acme()] {
+      write_file("c.json", config)
+      worker = start_command(arguments)
+      wait(1s)
+      end_run(worker, :stopped)
+      expect contents("bolt") == ["8.8.8.8"]
+    }
+
+    write_file("c.json", config_text())
+    _ = start_command(arguments)
+    wait(2s)
+    expect states() == "throttled throttled current" and Peers.calls.size == 1
+    wait(30s)
+    expect Peers.calls[1] - Peers.calls[0] >= 20s and states() == all_current
+  })
+}
+
 test "a restart doesn't create a record again while its listing lags" {
   in_office(() => {
     Peers.stale_listing = []
