@@ -1092,6 +1092,42 @@ test "a pause outlasts runs that leave its entry out" {
   })
 }
 
+type LeftOut = nothing | acme | bolt | bolts_name
+
+fn LeftOut.config(self) -> Text {
+  match self {
+    :nothing => config_text()
+    :acme => config_without_acme()
+    :bolt => config_text().cut_text(`"name": "bolt"`).0.cut_last(',').0 + "]}"
+    :bolts_name => config_text().replace("mail.example.net", "www.example.net")
+  }
+}
+
+data Interlude { left_out: LeftOut, lifetime_ms: u8, ending: Ending }
+type Interludes = List<Interlude> where it.size <= 4
+
+test "what a run waits for outlasts any runs that come between, whatever they leave out" (
+  interludes: Interludes,
+) {
+  set_time_limit(120s)
+  in_office(() => {
+    Peers.throttles_next = "GET"
+    Peers.stale_listing = []
+    end_run(start_worker(), :stopped)
+    for interlude in interludes {
+      write_file("c.json", interlude.left_out.config())
+      worker = start_command(arguments)
+      expect worker.wait_for_exit(1ms * interlude.lifetime_ms) is none
+      end_run(worker, interlude.ending)
+    }
+
+    write_file("c.json", config_text())
+    _ = start_worker()
+    expect Peers.calls.size == 1 and states() == "throttled throttled unconfirmed"
+    expect Peers.zones.get("bolt")?.count(record => record.name == "mail.example.net") == 1
+  })
+}
+
 test "a restart doesn't create a record again while its listing lags" {
   in_office(() => {
     Peers.stale_listing = []
