@@ -26,9 +26,11 @@ There are none.
 13. Nothing is published, and no name becomes `current`, on the word of an answer that says it's
     failed or incomplete.
 14. The order of a listing never hides an edit that has yet to show.
+15. A pause holds until it's over, whatever clean stops, starts and runs without its entry come
+    between.
 
-Renaming is an exception to 6, 8 and 9. The count, the pause, the updates and the halts go by the
-entry's name, so an entry with a new name starts with none.
+Renaming is an exception to 6, 8, 9 and 15. The count, the pause, the updates and the halts go by
+the entry's name, so an entry with a new name starts with none.
 
 Resuming a damaged entry is an exception to 9. Its past updates are lost, so each of its names may
 have one update repeated within `repeat_after`. The halt's `problem` warns of this.
@@ -97,6 +99,8 @@ CNAME or several addresses, and for 5, an update is needed as the rules for dynd
   on disk at a time. After a kill or a power cut all of that counts as just used, and if the count
   is damaged, the whole limit does. Either can hold calls up for one period. Any other call of an
   earlier run counts for its own period, and at most 1/64 more.
+- A pause, or an edit that has yet to show, stays in the status until its time is up, even if its
+  entry or its name has left the config.
 - Only one worker may use a state folder. If the status can't be saved once it's running, the
   worker logs that and goes on publishing. If calls can't be reserved, it makes no more in each
   period than it last reserved.

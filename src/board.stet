@@ -93,11 +93,17 @@ pub type State {
         and 1 <= @standing(family).bad_rounds <= @grace_rounds)
   }
 
-pub fn State.new(grace_rounds: GraceRounds = 0) -> State {
+// It keeps all of the last run's pauses and edits, since an entry or a name that this run leaves
+// out may be back in the next.
+pub fn State.new(
+  grace_rounds: GraceRounds = 0,
+  pauses: Map<Text, Moment> = Map(),
+  edits: [RecentEdit] = [],
+) -> State {
   // A new run has nothing to ride on.
   claim every family: Family { result.standing(family).address is none }
 
-  State { grace_rounds }
+  State { grace_rounds, pauses, edits: Map.of(edits, recent => (recent.slot, recent)) }
 }
 
 // Replaces the witnesses' last answers, and returns a line for each verdict that has changed.

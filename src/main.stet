@@ -91,8 +91,8 @@ fn run(setup: Config, folder: Path) {
   }))
 
   status_file = StatusFile { path: "{folder}/status.json", slots }
-  with Board = board.State.new(setup.grace_rounds) {
-    earlier = status_file.recall()
+  earlier = status_file.recall()
+  with Board = board.State.new(setup.grace_rounds, earlier.throttled_until, earlier.recent_edits) {
     for edit each in keepers { each.carry_on(earlier) }
     status_file.save()
 
