@@ -232,6 +232,12 @@ test "a gateway that asks for a pause may still have passed the edit on" {
   }
 }
 
+test "a 429 gives a pause even if a stop cuts its body off" {
+  with Http = web.FakeHttp { replies: [:canceled(429)] } {
+    expect acme().list(vpn) fails Setback.throttled(some(5m))
+  }
+}
+
 test "a pause until a date is measured on the provider's clock" {
   headers = [
     ("date", "Sun, 06 Nov 1994 08:00:00 GMT"),
