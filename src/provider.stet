@@ -107,6 +107,11 @@ pub fn Provider.apply(self, target: Target, change: Edit) fails Setback {
 }
 
 fn Provider.call(self, path: Url, method: Str, body: web.Body) -> web.Response fails Setback {
+  // A 429 asks for a pause, however little of it arrives.
+  claim every web.Client.send returned sent {
+    if sent.status() == 429 { fails Setback.throttled(_) }
+  }
+
   // With `truncate_body`, Retry-After is kept even if the body breaks off.
   request = web.Request { method, body, truncate_body: true }
   sent = @api.send(path, request)
