@@ -1,7 +1,11 @@
 # Notes
 
 ## Open questions about the spec
-There are none.
+- **How long is the pause if the worker is stopped while a Cloudflare 429's body is still arriving?**
+  The HTTP client then gives only the status, so Retry-After is unknown. It could keep the headers only
+  by cutting every listing at 64 KiB. The pause is 5 minutes, which breaks rules 6 and 15 if the
+  provider asked for longer. Only a day would be sure to keep them, and that would leave the names stale
+  for a day. A failure with another status gives no pause if it's cut off that way.
 
 ## Rules that must always hold
 1. An address is published only when more than half of the configured witnesses agree on it. A

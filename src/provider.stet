@@ -15,6 +15,9 @@ const automatic_ttl = 1
 // A Retry-After beyond this is taken for a mistake.
 pub const longest_pause = 24h
 
+// The pause for a 429 whose Retry-After is unknown. It's the longest that the worker takes unasked.
+const unread_pause = 5m
+
 // How much of a provider's error message is shown.
 const max_message_bytes = 500
 
@@ -126,6 +129,9 @@ fn Provider.call(self, path: Url, method: Str, body: web.Body) -> web.Response f
 
     if @first_error(response) is some(message) { explanation = ": {message}" }
   }
+
+  // The client keeps only the status if the worker is stopped during the body.
+  if sent.status() == 429 { fail Setback.throttled(unread_pause) }
 
   sent.require_success(request) catch e {
     reason = e.operator_message() + explanation
