@@ -492,6 +492,25 @@ test "a private or disputed address isn't published, and the old records stay" {
   })
 }
 
+test "a translator's stand-in for an IPv4 address isn't published" {
+  in_office(() => {
+    reconfigure(acmes_zone, `{"id": "z", "ipv6": ["a.example.com"]}`)
+    for peer in ["w7", "w8"] {
+      witness = "\{\"url\": \"{peer_address(peer)}\", \"family\": \"ipv6\"},"
+      reconfigure(`"witnesses": [`, `"witnesses": [` + witness)
+    }
+
+    for peer in ["w6", "w7", "w8"] { Peers.sights[peer] = "64:ff9b::808:808" }
+    _ = start_worker()
+    expect contents("acme") == [] and states() == "no_address current"
+    expect saved_status().addresses[1].verdict.ends_with("which isn't public")
+
+    for peer in ["w6", "w7", "w8"] { Peers.sights[peer] = "2a00:1450::808:808" }
+    wait(1m)
+    expect contents("acme") == ["2a00:1450::808:808"] and states() == "current current"
+  })
+}
+
 test "only the worker's own stale records are edited" {
   in_office(() => {
     kept: List<Record> = [
