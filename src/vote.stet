@@ -52,6 +52,7 @@ pub spec fn is_private(candidate: Addr) -> Bool {
     :v4(n) => is_private_v4(n)
     :v6(high, low) => high >= 0xfc00_0000_0000_0000
       or (high == 0 and low <= 1)
+      or (high == 0x0064_ff9b_0000_0000 and low <= 0xffff_ffff)  // 64:ff9b::/96
       or (high == 0
         and 0xffff_0000_0000 <= low <= 0xffff_ffff_ffff
         and is_private_v4(Int(low) - 0xffff_0000_0000))

@@ -33,6 +33,11 @@ test "an address that isn't public is refused even if all agree" {
     "fd00::1",
     "fe80::1",
     "2002:c0a8:101::1",
+    "64:ff9b::8.8.8.8",
+    "64:ff9b::dfff:ffff",
+    "64:ff9b:1::808:808",
+    "::8.8.8.8",
+    "::ffff:0:808:808",
   )
   seen = address.parse(text) else panic("it's an address")
   expect decide(family_of(seen), [seen, seen, seen]) == :not_public(seen)
