@@ -76,6 +76,7 @@ CNAME or several addresses, and for 5, an update is needed as the rules for dynd
 - A name with no dot, not counting a final one, is refused at either kind of entry.
 - One provider entry can't list a name twice for one family, even under two zone ids.
 - "Private" means anything that isn't public, so multicast and documentation ranges too.
+- No address in NAT64's 64:ff9b::/96 is public, whatever IPv4 address it stands for.
 - Zeros in front of an IPv4 number are padding and not octal, and `::ffff:a.b.c.d` is `a.b.c.d`.
 - Nothing is created beside someone else's record of the same type, or beside a CNAME. A record of
   the worker's that's already there is still kept up to date.

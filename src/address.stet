@@ -14,7 +14,13 @@ pub fn family_of(address: Addr) -> Family {
 }
 
 // An address that the internet can reach. Nothing else can be put in an edit.
-pub type PublicAddress = Addr where it.scope() is :public
+pub type PublicAddress = Addr where is_public(it)
+
+// The library judges NAT64's 64:ff9b::/96 by the IPv4 address inside, but only a network that has a
+// translator of its own can reach it.
+fn is_public(address: Addr) -> Bool {
+  address.scope() is :public and address is not :v6(0x0064_ff9b_0000_0000, 0..=0xffff_ffff)
+}
 
 // Reads any usual spelling of an address. An IPv4 address in IPv6's mapped form is read as IPv4.
 pub fn parse(text: Str) -> Addr? {

@@ -4,7 +4,7 @@ import json { Json }
 import tasks
 import ./address { Family, PublicAddress }
 import ./name { Target }
-import ./plan { Edit }
+import ./plan { PastEdit }
 import ./standing { GraceRounds, Standing }
 import ./vote { Verdict }
 
@@ -35,7 +35,7 @@ pub Testimony is Json
 pub data Slot { provider: Text, target: Target }
 
 // An edit that may have been carried out, and has until `give_up_at` to show in a listing.
-pub data RecentEdit { slot: Slot, change: Edit, wanted: PublicAddress, give_up_at: Moment }
+pub data RecentEdit { slot: Slot, change: PastEdit, wanted: Addr, give_up_at: Moment }
 pub RecentEdit is Json
 
 // How far a name has come toward the address `wanted`.

@@ -16,7 +16,7 @@ pub data History {
 }
 
 // An update that the service carried out, or may have. With no `doubt`, it was accepted.
-pub data Update { address: PublicAddress, ended_at: MonotonicTime, doubt: Doubt? }
+pub data Update { address: Addr, ended_at: MonotonicTime, doubt: Doubt? }
 
 // `in_a_row` counts the updates with this address whose outcome is unknown.
 pub data Doubt { reason: Text, in_a_row: Int }

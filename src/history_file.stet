@@ -1,8 +1,8 @@
 // Carries a dyndns2 entry's history from one run to the next.
+import addr { Addr }
 import crc
 import io
 import json { Json, RawJson }
-import ./address { PublicAddress }
 import ./history { Doubt, History, Update }
 import ./name { HostName }
 import ./provider
@@ -22,7 +22,7 @@ data Saved {
 
 Saved is Json { is_saved = true }
 
-data SavedUpdate { host: HostName, address: PublicAddress, ended_at: Moment, doubt: Doubt? }
+data SavedUpdate { host: HostName, address: Addr, ended_at: Moment, doubt: Doubt? }
 
 const damage = "the saved updates and halts were damaged, so a recent update may be repeated"
 

@@ -1,5 +1,6 @@
 import system { FakeDisk }
 import tasks
+import ./address { PublicAddress }
 import ./dyndns { Outcome }
 
 with Fs, Disk, FileInfo, FileControl = FakeDisk.new()

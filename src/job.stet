@@ -3,7 +3,7 @@ import addr { Addr }
 import backoff
 import ./address { PublicAddress }
 import ./name { Target }
-import ./plan { Edit, Listing }
+import ./plan { Edit, Listing, PastEdit }
 
 pub type Job {
   pub readonly target: Target,
@@ -13,7 +13,7 @@ pub type Job {
 }
 
 data Visit { wanted: Addr, at: MonotonicTime, next_at: MonotonicTime }
-data SentEdit { change: Edit, wanted: PublicAddress, give_up_at: MonotonicTime }
+data SentEdit { change: PastEdit, wanted: Addr, give_up_at: MonotonicTime }
 
 pub type Step = send(Edit) | keep_polling | current | blocked
 
@@ -57,7 +57,7 @@ pub fn Job.next_step(self, listing: Listing, wanted: PublicAddress, now: Monoton
 pub fn Job.begin_visit(edit self) { @last_visit = none }
 
 // Notes an edit that was carried out, or may have been.
-pub fn Job.note_edit(edit self, change: Edit, wanted: PublicAddress, give_up_at: MonotonicTime) {
+pub fn Job.note_edit(edit self, change: PastEdit, wanted: Addr, give_up_at: MonotonicTime) {
   @last_edit = SentEdit { change, wanted, give_up_at }
 }
 

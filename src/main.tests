@@ -1252,6 +1252,14 @@ test "a status that has an edit for a short name still gives its pause" {
   })
 }
 
+test "a status that has an edit to a translator's address still gives its pause and its edit" {
+  in_office(() => {
+    write_status_with_edit("vpn.example.com", "ipv6", "64:ff9b::808:808")
+    _ = start_worker()
+    expect states() == "current unconfirmed throttled" and contents("acme") == ["8.8.8.8"]
+  })
+}
+
 test "a saved pause that ends in the far future lasts a day" {
   in_office(() => {
     write_file("state/status.json", `{"throttled_until":{"acme":"2999-01-01T00:00:00Z"}}`)

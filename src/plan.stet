@@ -10,6 +10,17 @@ pub Record is Json { kind as "type" }
 
 pub type Edit = create(PublicAddress) | update(id: Text, PublicAddress) | delete(id: Text)
 
+// An edit that was sent. It may be an earlier version's, whose address no longer counts as public.
+pub type PastEdit = create(Addr) | update(id: Text, Addr) | delete(id: Text)
+
+pub fn Edit.past(self) -> PastEdit {
+  match self {
+    :create(to) => :create(to)
+    :update(id, to) => :update(id, to)
+    :delete(id) => :delete(id)
+  }
+}
+
 // What a provider holds for one target. Records with `mark` as their comment are the worker's.
 pub data Listing { target: Target, mark: Text, records: Records }
 
@@ -94,7 +105,7 @@ pub fn Listing.edits(self, wanted: PublicAddress) -> List<Edit> {
 
 // Whether an edit that was sent toward this address is still to come. A new plan can't tell, since
 // the records' order decides which of them it updates.
-pub fn Listing.lacks(self, change: Edit, wanted: Addr) -> Bool {
+pub fn Listing.lacks(self, change: PastEdit, wanted: Addr) -> Bool {
   claim result == @has_yet_to_show(change, wanted)
 
   match change {
@@ -115,7 +126,7 @@ pub spec fn Listing.allows(self, change: Edit, wanted: Addr) -> Bool {
 }
 
 // What the edit was to mend is still there.
-pub spec fn Listing.has_yet_to_show(self, change: Edit, wanted: Addr) -> Bool {
+pub spec fn Listing.has_yet_to_show(self, change: PastEdit, wanted: Addr) -> Bool {
   match change {
     :create(_) => @is_vacant()
     :update(id, _) | :delete(id) => @may_change(id, wanted)

@@ -278,7 +278,7 @@ fn Publisher.send(edit self, index: Int, change: Edit, wanted: PublicAddress) fa
   slot = @slot(index)
   Board.note_edit(RecentEdit {
     slot,
-    change,
+    change: change.past(),
     wanted,
     give_up_at: Clock.now() + @timing.resend_after,
   })
@@ -290,7 +290,7 @@ fn Publisher.send(edit self, index: Int, change: Edit, wanted: PublicAddress) fa
   @quota.count_request(now)
   @quota.pacer.note_edit(was_throttled: setback is some(:throttled(_)))
   if setback is none | some(:overloaded(_) | :in_doubt(_)) {
-    @jobs[index].note_edit(change, wanted, now + @timing.resend_after)
+    @jobs[index].note_edit(change.past(), wanted, now + @timing.resend_after)
   } else {
     Board.forget_edit(slot)
   }

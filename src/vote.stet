@@ -22,7 +22,7 @@ pub fn decide(family: Family, votes: [Addr?]) -> Verdict {
   }
 
   claim if result is :agreed(winner) { not is_private(winner) }
-  claim if result is :not_public(winner) { winner.scope() is not :public }
+  claim if result is :not_public(winner) { winner.scope() is not :public or is_private(winner) }
   claim if result is :no_majority {
     every vote in votes {
       if vote is some(loser) and family_of(loser) == family {
