@@ -407,6 +407,28 @@ test "an edit that's owed waits out a grace, and its name lags meanwhile" {
   })
 }
 
+test "an edit that was turned away is queued in a grace, once the pause is over" {
+  in_office(() => {
+    set_grace(100)
+    reconfigure(`"office",`, `"office", "timing": {"ask_every": 1, "poll_every": 0.2},`)
+    _ = start_worker()
+    Peers.throttles_next = "PATCH"
+    Peers.retry_after = 5s
+    move_to("9.9.9.9")
+    wait(1500ms)
+    for peer in ["w2", "w3"] { set_peer(peer, :down) }
+    wait(3s)
+    expect states() == "throttled current current" and new_edits().has("bolt sets 9.9.9.9")
+
+    wait(5s)
+    expect states() == "queued current current" and saved_status().lagging == ["vpn.example.com"]
+
+    for peer in ["w2", "w3"] { set_peer(peer, :ok) }
+    wait(15s)
+    expect new_edits() == ["acme sets 9.9.9.9"] and states() == all_current
+  })
+}
+
 test "in a grace, no name is listed or rechecked until there's a majority" {
   in_office(() => {
     set_grace(5)
