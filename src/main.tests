@@ -429,6 +429,30 @@ test "an edit that was turned away is queued in a grace, once the pause is over"
   })
 }
 
+test "an edit that isn't taken never shows as sent, whatever is agreed meanwhile" {
+  set_time_limit(120s)
+  (refusal, state) = each((429, "queued"), (403, "failed"), (200, "unconfirmed"))
+  meanwhile = each("9.9.9.9", "1.1.1.1", "10.0.0.1")
+  in_office(() => {
+    reconfigure(`"office",`, `"office", "timing": {"ask_every": 1},`)
+    reconfigure(acmes_zone, `{"id": "z", "ipv4": ["vpn.example.com"]}`)
+    limit_acme(2, 100)  // So the name gets no second visit.
+    Peers.edit_refusal = refusal
+    Peers.edit_delay = 5s
+    move_to("9.9.9.9")
+    _ = start_command(arguments)
+    wait(2s)
+    move_to(meanwhile)
+    wait(10s)
+    move_to("9.9.9.9")
+    wait(5s)
+
+    // A failure is shown for the address that's agreed as it comes.
+    expect saved_status().names[0].state
+      == if refusal == 403 and meanwhile == "1.1.1.1" { "queued" } else { state }
+  })
+}
+
 test "in a grace, no name is listed or rechecked until there's a majority" {
   in_office(() => {
     set_grace(5)

@@ -120,6 +120,13 @@ fn Publisher.visit(edit self, index: Int) {
     }
   }
 
+  // An edit that the provider turned away isn't left showing as sent.
+  claim after Provider.apply(_, target, _) failed :throttled(_) | :refused(_) {
+    last Board.report(slot, finding) returned _
+      and slot.target == target
+      and finding.progress is :queued | :failed(_)
+  }
+
   // Every pause that the provider asks for is taken, even as the worker stops.
   claim after Publisher.reconcile failed :throttled(asked) { Pacer.note_throttle(_, asked) called }
   claim after Publisher.reconcile failed :overloaded(asked) {
