@@ -89,6 +89,8 @@ CNAME or several addresses, and for 5, an update is needed as the rules for dynd
 - A record of any other type needs no `content`, and counts as it would with any.
 - An update changes only the address. A new record gets the provider's automatic TTL.
 - A name's records are listed just before each edit, and again after an edit is throttled.
+- An edit that's turned away is still owed, so once any pause is over its name is `queued`, or `failed`
+  if it was refused with no pause. One that may have been carried out stays `unconfirmed` after a pause.
 - An edit has `resend_after` to show, even across a restart. Until it does, its name gets no other.
 - An update or a delete has shown once its record is gone, isn't the worker's or has the edit's
   address. A create has shown once the name has any record of its type, or a CNAME.

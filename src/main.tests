@@ -400,7 +400,7 @@ test "an edit that's owed waits out a grace, and its name lags meanwhile" {
     _ = start_throttled_worker()
     calls = Peers.calls.size
     for _ in 0..6 { bad_round() }
-    expect Peers.calls.size == calls and states() == "unconfirmed current current"
+    expect Peers.calls.size == calls and states() == "queued current current"
 
     agreeing_round("9.9.9.9")
     expect new_edits() == ["acme sets 9.9.9.9"] and states() == all_current

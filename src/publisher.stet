@@ -299,7 +299,13 @@ fn Publisher.send(edit self, index: Int, change: Edit, wanted: PublicAddress) fa
   if setback is none | some(:overloaded(_) | :in_doubt(_)) {
     @jobs[index].note_edit(change.past(), wanted, now + @timing.resend_after)
   } else {
+    // It was turned away, so it's still owed.
     Board.forget_edit(slot)
+    @report(
+      index,
+      wanted,
+      if setback is some(:refused(reason)) { :failed(reason) } else { :queued },
+    )
   }
 
   if setback is some(e) { fail e }
