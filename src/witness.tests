@@ -27,3 +27,17 @@ test "wherever an answer breaks off, it gives the witness's address or none" (oc
     expect heard is none or heard == seen
   }
 }
+
+test "an answer that says it's only a part isn't taken for a shorter address" {
+  entry = config.Witness {
+    label: "one.example",
+    family: :ipv4,
+    url: "http://one.example",
+    field: none,
+  }
+
+  reply = web.reply(206, "93.184.216.3", [("content-range", "bytes 0-11/13")])
+  with Http = web.FakeHttp { replies: [reply] } {
+    expect Witness.new(entry).testimony().seen is none
+  }
+}
