@@ -126,6 +126,17 @@ test "a call has failed just if some part of its body says so, whatever else is 
   }
 }
 
+test "a listing counts just if its status says that it's whole and has succeeded" {
+  status = u16(each(200..600))
+  with Http = web.FakeHttp { replies: [web.reply(status, `{"result":[]}`)] } {
+    if status < 300 and status is not 204 | 206 {
+      expect acme().list(vpn).records == []
+    } else {
+      expect acme().list(vpn) fails _
+    }
+  }
+}
+
 test "a listing in which two records share an id is refused" {
   record = Record { id: "7", name: "vpn.example.com", kind: "A", content: "9.9.9.9" }
   records: List<Record> = [record, Record { ..record, comment: "mine" }]

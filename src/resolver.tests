@@ -88,6 +88,18 @@ test "an answer counts just if nothing in it may mark it as truncated" {
   }
 }
 
+test "an answer counts just if its status says that it's whole and has succeeded" {
+  status = u16(each(200..600))
+  with Http = web.FakeHttp { replies: [web.reply(status, `{"Status":0}`)] } {
+    dns = Resolver.new("dyn", "https://dns.example")
+    if status < 300 and status is not 204 | 206 {
+      expect dns.sighting(vpn) == :nothing
+    } else {
+      expect dns.sighting(vpn) fails _
+    }
+  }
+}
+
 test "a poll takes an address behind a CNAME only if a listing has vouched for the name" {
   replaces_listing = each(true, false)
   with Http = web.FakeHttp { replies: [dns_reply(0, [(5, "other.example."), (1, "8.8.8.8")])] } {

@@ -41,3 +41,18 @@ test "an answer that says it's only a part isn't taken for a shorter address" {
     expect Witness.new(entry).testimony().seen is none
   }
 }
+
+test "an answer is a vote just if its status says that it's whole and has succeeded" {
+  entry = config.Witness {
+    label: "one.example",
+    family: :ipv4,
+    url: "http://one.example",
+    field: none,
+  }
+
+  status = u16(each(200..600))
+  with Http = web.FakeHttp { replies: [web.reply(status, "8.8.8.8\n")] } {
+    expect (Witness.new(entry).testimony().seen is not none)
+      == (status < 300 and status is not 204 | 206)
+  }
+}
