@@ -48,6 +48,7 @@ CNAME or several addresses, and for 5, an update is needed as the rules for dynd
 - The worker owns just those A and AAAA records of the configured names whose comment is its mark.
 - An edit has to be visible in the provider's own listing, and in DNS if its name uses a resolver.
 - A DNS answer that's marked as truncated counts as a lookup that failed, at either kind of entry.
+- Status 206 marks an answer as incomplete, so it's no vote, and it fails a listing or a lookup.
 - An agreement lasts until the witnesses are next asked. If they then disagree, owed edits wait too.
 - A bad round is one in which no address has a majority. After a round that agreed on a public
   address, names show their states for that address through up to `grace_rounds` bad rounds in a row.

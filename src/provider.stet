@@ -73,8 +73,9 @@ fn Provider.read_records(self, response: web.Response, kind: Str) -> Records fai
     fail Setback.refused(e.operator_message())
   }
 
-  if page.result_info is some(info)
-      and (info.total_pages > 1 or info.total_count > page.result.size) {
+  if response.status == 206
+      or (page.result_info is some(info)
+        and (info.total_pages > 1 or info.total_count > page.result.size)) {
     fail Setback.refused("the provider listed only some of this name's records")
   }
 

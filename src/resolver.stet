@@ -129,12 +129,18 @@ fn Resolver.look_up(self, target: Target) -> Reply fails error.Error {
   // So nothing rests on an answer that says it's failed or incomplete.
   claim if succeeds { result.status is 0 | 3 and result.is_truncated != true }
 
-  reply = @api.get_json<Reply>("?name={target.host}&type={target.family.record_type}")
+  // JSON marks its own end, so the body needs no length.
+  request = web.Request { decompress: true, allow_close_delimited: true }
+  response = @api.request("?name={target.host}&type={target.family.record_type}", request)
+  reply = response.parse_json<Reply>()
   if reply.status != no_error and reply.status != no_such_name {
     fail error.other("the resolver answered with DNS code {reply.status}")
   }
 
-  if reply.is_truncated == true { fail error.other("the resolver's answer was truncated") }
+  if reply.is_truncated == true or response.status == 206 {
+    fail error.other("the resolver's answer was truncated")
+  }
+
   reply
 }
 
