@@ -13,7 +13,8 @@ import urllib.parse
 names = [f"host{n}.example.com" for n in range(int(os.environ.get("NAMES", 500)))]
 foreign = {"id": names[0], "name": names[0], "type": "A", "content": "4.4.4.4", "comment": None}
 records = {names[0]: dict(foreign)}  # A record's id is its name.
-office = {"address": "8.8.8.8", "throttles": False}
+office = {"address": "8.8.8.8", "throttles": False, "stalls": False}
+stalled = threading.Event()
 edits = []
 calls = []
 
@@ -28,6 +29,8 @@ class Services(http.server.BaseHTTPRequestHandler):
         if url.path == "/resolve":
             answers = [{"type": 1, "data": record["content"]} for record in found]
             return self.reply(json.dumps({"Status": 0, "Answer": answers}))
+        if office["stalls"]:
+            return self.stall()
         self.reply(json.dumps({"result": found}))
 
     def do_POST(self):
@@ -56,6 +59,14 @@ class Services(http.server.BaseHTTPRequestHandler):
         self.send_header("Content-Length", str(len(text)))
         self.end_headers()
         self.wfile.write(text.encode())
+
+    def stall(self):
+        calls.append(self.command)
+        self.send_response(429)
+        self.send_header("Content-Length", "50")
+        self.end_headers()
+        stalled.set()
+        self.rfile.read(1)  # Until the worker hangs up.
 
     def log_message(self, *_):
         pass
@@ -149,3 +160,19 @@ for ending in [signal.SIGKILL, signal.SIGTERM, signal.SIGKILL, signal.SIGTERM]:
         worker.kill()
 
 assert calls == ["GET", "GET"], calls
+
+# A 429 still gives a pause if the worker is stopped before its body ends.
+provider["limit"] = {"requests": 5000, "per": 1}
+office.update(stalls=True)
+calls.clear()
+for _ in range(2):
+    worker = start_worker("stalled")
+    try:
+        assert stalled.wait(60)
+        time.sleep(2)
+        worker.terminate()
+        assert worker.wait(10) == -signal.SIGTERM
+    finally:
+        worker.kill()
+
+assert calls == ["GET"], calls
