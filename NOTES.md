@@ -100,6 +100,7 @@ CNAME or several addresses, and for 5, an update is needed as the rules for dynd
   minutes.
 - An entry's names are served one at a time, so a call or lookup that stalls holds up its other names
   until it times out. That takes 20 s for a call, and 10 s for a lookup.
+- A Cloudflare 429 whose headers are lost, as in a stop during its body, pauses for 5 minutes.
 - A date in Retry-After is measured from the response's Date, if it has one.
 - A provider's error message is shown with its token hidden, and cut to 500 bytes.
 - A pause and the count toward the limit both outlast a restart on the same state folder, going by

@@ -55,8 +55,11 @@ so that a restart keeps to them.
   case, a default port or a final slash. Entries with different tokens stay separate, and the worker
   can't tell if they share an account. If they do, **you have to split the account's limit between
   them, and a pause holds for just the entry that was asked for it.**
-- The count and the pause are saved under the entry's `name`. If you rename or merge entries, leave
-  the worker stopped for one period, and until any pause is over.
+- The count and the pause are saved under the entry's `name`, and outlast runs that leave the entry
+  out. If you rename or merge entries, leave the worker stopped for one period, and until any pause
+  is over.
+- An entry's names are served one at a time, so a call or lookup that stalls holds up its other names
+  until it times out.
 - An edit follows its listing at once, so `requests` has to be 2 or more. The API has no conditional
   edit, so a record that's taken over while those two calls are on their way can still be changed.
   If a provider can't take two calls together, give it `"edits_may_wait": true`, or its names stay
@@ -138,8 +141,8 @@ past updates, so once it's resumed, each of its names may have one repeated.
 
 In state/status.json, `lagging` lists the names that aren't current, and `names` gives each one's
 state. The file also has each witness's answer and the verdicts, and the providers' pauses and recent
-edits, which the next run carries on with. It's saved after every round, so an old `updated_at`
-means that the worker has stopped or can't save.
+edits, which the next run carries on with, even those of an entry that's left out for now. It's saved
+after every round, so an old `updated_at` means that the worker has stopped or can't save.
 
 `addresses` has an entry for each family. Its `address` is the one that's agreed or being ridden on,
 its `verdict` tells what the latest round saw, and `bad_rounds` counts the bad rounds in a row so far,
@@ -148,12 +151,12 @@ with or without a grace.
 | State | Meaning |
 |-|-|
 | `no_address` | No public address has a majority and there's no grace, so the records are left as they are |
-| `queued` | It's waiting for its turn at the provider, or in a grace for a majority |
+| `queued` | It's waiting for its turn at the provider, or in a grace for a majority. So is a throttled edit, once the pause is over |
 | `throttled` | The provider has asked for a pause |
 | `failed` | The last call failed, or has an unknown outcome, and will be tried again. `problem` says why |
 | `blocked` | Someone else's record at this name points elsewhere. For dyndns2, DNS shows a CNAME or several addresses |
 | `halted` | A dyndns2 service refused it, so it waits for `--resume`. `problem` gives the reply |
-| `unconfirmed` | An edit was sent, and the provider doesn't list it yet, or a dyndns2 service has yet to reply |
+| `unconfirmed` | An edit was sent and not turned away, and the provider doesn't list it yet, or a dyndns2 service has yet to reply |
 | `propagating` | The provider lists the address or has accepted it, and the resolver doesn't give it yet |
 | `current` | The name was seen with the newest address and no other |
 
@@ -174,13 +177,14 @@ These are only tested, and every proof below relies on them:
 The numbers are those of the rules in NOTES.md. Listings and edits are Cloudflare's, and dyndns2 has
 its own part at the end.
 
-**The address (1, 2, 3)**
+**The address (1, 2, 3, 13)**
 - Proved: an address is agreed only if more than half of its family's witnesses gave it in the latest
   round, counting the silent ones. It's never private, loopback, link-local or carrier-grade NAT, even
-  in IPv6's mapped form. Every create or update that's sent has the agreed address.
-- Only tested: that no witness votes twice in a round.
+  in IPv6's mapped form, and never in NAT64's 64:ff9b::/96. Every create or update that's sent has
+  the agreed address.
+- Only tested: that no witness votes twice in a round, or by an answer that's failed or partial.
 
-**The edits (3, 4, 5)**
+**The edits (3, 4, 5, 13, 14)**
 - Proved: the worker updates or deletes a record only if the latest listing showed it with the
   worker's comment, the right name and type, and something other than the agreed address. It creates
   one only if that listing had none of its name and type, and no CNAME there.
@@ -189,14 +193,16 @@ its own part at the end.
 - Proved: each edit has a listing of its own. Unless `edits_may_wait` is set, the worker doesn't
   sleep, log or use the disk between the two.
 - Proved: a listing is refused if a record of the type being published has no content.
-- Only tested: refusing a listing that's failed or partial, and sending a name no other edit while one
-  has yet to show, even after a restart. That wait can be missed if the name has several of the
-  worker's records and the listing's order changes.
+- Proved: the worker decides to wait just if the listing lacks the last edit that it remembers, and
+  that edit has time left to show. The order of the records makes no difference to that.
+- Only tested: refusing a listing that's failed or partial. Also that each edit is remembered, even
+  after a restart, and that while its name waits it gets no other and isn't `current`.
 - Not covered: a change that's made after the listing isn't seen. An edit that's slow to show is
   forgotten after `resend_after`, and can then be repeated. It's also forgotten if the run ends before
-  the status is saved, as it can in a kill within a second of the edit.
+  the status is saved, as it can in a kill within a second of the edit. A create is taken to have
+  shown once any record of its type does.
 
-**Limits and pauses (6)**
+**Limits and pauses (6, 15)**
 - Proved: an edit has the address that's agreed after its last wait. From then until it's sent, the
   worker doesn't sleep, log or use the disk.
 - Proved: every call is counted. A listing begins only when the count leaves room for it and its edit,
@@ -205,18 +211,22 @@ its own part at the end.
 - Proved: once the worker has taken a pause, it begins no listing until the pause is over.
 - Checked after every call: that it was within the limit and was reserved. The worker stops if not.
 - Only tested: that a provider's 429 or Retry-After leads to a pause. It doesn't if the reply has
-  status 200 and its body breaks off.
+  status 200 and its body breaks off. If the worker is stopped during a reply's body, Retry-After is
+  lost, so a 429 gives 5 minutes and any other status no pause.
 - Only tested: refusing two entries for one account. The proofs are about one entry's calls.
 - Not covered: a date that jumps forward makes earlier calls, pauses and edits look older to the
   next run, and one that's set back can prolong a pause by up to a day. A pause is forgotten if the
-  status can't be saved in time or is damaged, or if a run leaves its entry out of the config. An
-  entry that's renamed starts with no count and no pause.
+  status can't be saved in time or is damaged. An entry that's renamed starts with no count and no
+  pause.
 
-**The status (7)**
+**The status (7, 13)**
 - Proved: a name is `current` only if it has been seen with the address that's agreed now, or is being
   ridden on. Every other name is in `lagging`. At Cloudflare, "seen" means that a listing had that
   address, no other and no CNAME. If the name uses a resolver, DNS also gave that address alone.
 - Proved: a name stops being `current` before its edit is sent, or waits under `edits_may_wait`.
+- Proved: a DNS answer that's read as truncated, or as having an error, is a lookup that failed. So it
+  makes no name `current`, and at a dyndns2 entry it leads to no update.
+- Proved: an edit that's read as turned away leaves its name noted as `queued` or `failed`.
 - Only tested: that a name stops being `current` when a later listing shows anything else. If that
   listing arrives while the name is `no_address`, it's ignored, and the name can be `current` again
   until it's next listed.

@@ -9,7 +9,8 @@ edit. I also tried graces, state files that are cut short, linked or deleted, 3,
 a listing of 5,000 records (1 s). Nothing panicked, showed a secret or published a private address.
 
 ### Bugs, worst first
-In each, there are three witnesses, and one Cloudflare entry with the name a.example.com.
+In each, there are three witnesses, and one Cloudflare entry with the name a.example.com. Bugs 2 and 3
+have since been fixed.
 
 **1. A name is `current` after its recheck has listed another address.**
 - Input: no `grace_rounds`, a limit of 2 requests in 30 s, `ask_every` 1 and `recheck_every` 30. The
@@ -99,7 +100,8 @@ didn't try a power cut or a real service. The code is the same, so the five bugs
 
 ### Bugs, worst first
 In each, three witnesses agree on 8.8.8.8, and there's one entry with the name a.example.com. Bugs 1
-and 2 do the most harm, but need a reply that's rare.
+and 2 do the most harm, but need a reply that's rare. Those two have since been fixed, and so has the
+short name further down. The owner has made a rule of 3, and 4 now gives a pause of 5 minutes.
 
 **1. A failed listing is taken for an empty one if its JSON repeats a key.**
 - Input: the name has someone else's A record, at 4.4.4.4. Its first listing is answered with status
