@@ -59,7 +59,7 @@ so that a restart keeps to them.
   out. If you rename or merge entries, leave the worker stopped for one period, and until any pause
   is over.
 - An entry's names are served one at a time, so a call or lookup that stalls holds up its other names
-  until it times out.
+  until it times out. That takes 20 s for a call, and 10 s for a lookup.
 - An edit follows its listing at once, so `requests` has to be 2 or more. The API has no conditional
   edit, so a record that's taken over while those two calls are on their way can still be changed.
   If a provider can't take two calls together, give it `"edits_may_wait": true`, or its names stay
@@ -177,14 +177,14 @@ These are only tested, and every proof below relies on them:
 The numbers are those of the rules in NOTES.md. Listings and edits are Cloudflare's, and dyndns2 has
 its own part at the end.
 
-**The address (1, 2, 3, 13)**
+**The address (1, 2, 3, 12)**
 - Proved: an address is agreed only if more than half of its family's witnesses gave it in the latest
   round, counting the silent ones. It's never private, loopback, link-local or carrier-grade NAT, even
   in IPv6's mapped form, and never in NAT64's 64:ff9b::/96. Every create or update that's sent has
   the agreed address.
 - Only tested: that no witness votes twice in a round, or by an answer that's failed or partial.
 
-**The edits (3, 4, 5, 13, 14)**
+**The edits (3, 4, 5, 12)**
 - Proved: the worker updates or deletes a record only if the latest listing showed it with the
   worker's comment, the right name and type, and something other than the agreed address. It creates
   one only if that listing had none of its name and type, and no CNAME there.
@@ -202,7 +202,7 @@ its own part at the end.
   the status is saved, as it can in a kill within a second of the edit. A create is taken to have
   shown once any record of its type does.
 
-**Limits and pauses (6, 15)**
+**Limits and pauses (6)**
 - Proved: an edit has the address that's agreed after its last wait. From then until it's sent, the
   worker doesn't sleep, log or use the disk.
 - Proved: every call is counted. A listing begins only when the count leaves room for it and its edit,
@@ -219,7 +219,7 @@ its own part at the end.
   status can't be saved in time or is damaged. An entry that's renamed starts with no count and no
   pause.
 
-**The status (7, 13)**
+**The status (7, 12)**
 - Proved: a name is `current` only if it has been seen with the address that's agreed now, or is being
   ridden on. Every other name is in `lagging`. At Cloudflare, "seen" means that a listing had that
   address, no other and no CNAME. If the name uses a resolver, DNS also gave that address alone.
@@ -235,7 +235,7 @@ its own part at the end.
   edit that shows after it's forgotten. At Cloudflare a recheck reads just the listing, so if only DNS
   goes wrong, a `current` name stays `current`.
 
-**The grace (1, 11, 12)**
+**The grace (1, 11)**
 - Proved: each family's `bad_rounds` goes up by one in a bad round, and any majority sets it to 0.
 - Proved: names show their states for the public address that the latest round agreed on, and have no
   address if there's none. The only exception is the first `grace_rounds` bad rounds in a row.
