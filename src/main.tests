@@ -1,11 +1,15 @@
 // These tests run the real main against fake services, with a simulated disk, network and clock.
 import json
 import server/scenarios {
-  FakeResponse, HostProcess, PeerRequest, Peers, peer_address, power_loss, read_file, run_command,
-  set_disk_fault, set_peer, set_peer_deadline, start_command, wait, write_file,
+  FakeResponse, HostProcess, PeerRequest, Peers, peer_address, run_command, set_disk_fault,
+  set_peer, set_peer_deadline, start_command, wait, write_file,
 }
 import ./plan { Record }
 import ./address
+import ./stories/worker {
+  Ending, arguments, end_run, reconfigure, saved_status, set_grace, set_timing, states, with_config,
+  with_urls_of,
+}
 
 with scenarios
 
@@ -187,10 +191,8 @@ with Peers = Internet {}
 
 // ## Running the worker
 
-const arguments = "--config c.json --state state"
-
 fn config_text() -> Text {
-  var text: Text = `
+  template = `
     {
       "owner": "office",
       "witnesses": [
@@ -211,22 +213,10 @@ fn config_text() -> Text {
       ]
     }
     `
-  for peer in ["w1", "w2", "w3", "w6", "acme", "bolt"] {
-    text = text.replace("<{peer}>", peer_address(peer))
-  }
-
-  text
+  with_urls_of(["w1", "w2", "w3", "w6", "acme", "bolt"], template)
 }
 
-fn in_office(story: fn()) {
-  scenarios.run(main, autostart: false, files: [("c.json", config_text())], story)
-}
-
-fn reconfigure(from: Str, to: Str) {
-  text = read_file("c.json") else panic("there's no config")
-  expect text.contains(from)
-  write_file("c.json", text.replace(from, to))
-}
+fn in_office(story: fn()) { with_config(config_text(), story) }
 
 fn limit_acme(requests: Int, seconds: Int) {
   reconfigure(`"requests": 100, "per": 60`, "\"requests\": {requests}, \"per\": {seconds}")
@@ -251,13 +241,7 @@ fn move_to(text: Str) {
   for peer in ["w1", "w2", "w3"] { Peers.sights[peer] = text }
 }
 
-fn saved_status() -> status.Status {
-  json.decode<status.Status>(read_file("state/status.json") else panic("there's no status file"))
-}
-
-// The states of vpn's A and AAAA records at acme, and of mail's A record at bolt.
-fn states() -> Text { saved_status().names.map(each => each.state).join(" ") }
-
+// `states` gives those of vpn's A and AAAA records at acme, and of mail's A record at bolt.
 const all_current = "current current current"
 
 // ## Witnesses
@@ -277,10 +261,6 @@ test "the status follows the majority" {
 }
 
 // ## Bad rounds
-
-fn set_grace(rounds: Int) {
-  reconfigure(`"office",`, "\"office\", \"grace_rounds\": {rounds},")
-}
 
 // Returns half way between this round and the next, as `start_worker` does after the first.
 fn next_round(first: Str, others: Str) {
@@ -410,7 +390,7 @@ test "an edit that's owed waits out a grace, and its name lags meanwhile" {
 test "an edit that was turned away is queued in a grace, once the pause is over" {
   in_office(() => {
     set_grace(100)
-    reconfigure(`"office",`, `"office", "timing": {"ask_every": 1, "poll_every": 0.2},`)
+    set_timing(`"ask_every": 1, "poll_every": 0.2`)
     _ = start_worker()
     Peers.throttles_next = "PATCH"
     Peers.retry_after = 5s
@@ -434,7 +414,7 @@ test "an edit that isn't taken never shows as sent, whatever is agreed meanwhile
   (refusal, state) = each((429, "queued"), (403, "failed"), (200, "unconfirmed"))
   meanwhile = each("9.9.9.9", "1.1.1.1", "10.0.0.1")
   in_office(() => {
-    reconfigure(`"office",`, `"office", "timing": {"ask_every": 1},`)
+    set_timing(`"ask_every": 1`)
     reconfigure(acmes_zone, `{"id": "z", "ipv4": ["vpn.example.com"]}`)
     limit_acme(2, 100)  // So the name gets no second visit.
     Peers.edit_refusal = refusal
@@ -456,7 +436,7 @@ test "an edit that isn't taken never shows as sent, whatever is agreed meanwhile
 test "in a grace, no name is listed or rechecked until there's a majority" {
   in_office(() => {
     set_grace(5)
-    reconfigure(`"office",`, `"office", "timing": {"recheck_every": 100},`)
+    set_timing(`"recheck_every": 100`)
     _ = start_worker()
     Peers.zones["bolt"] = []
     for _ in 0..4 { bad_round() }
@@ -477,7 +457,7 @@ test "a recheck that's under way as a grace begins still counts, but its edit wa
   edits_may_wait = each(false, true)
   in_office(() => {
     set_grace(2)
-    reconfigure(`"office",`, `"office", "timing": {"recheck_every": 55},`)
+    set_timing(`"recheck_every": 55`)
     if edits_may_wait { let_acmes_edits_wait() }
     Peers.zones["acme"] = [vpn_record("1", "A", "8.8.8.8"), vpn_record("2", "AAAA", "2a00::1")]
     _ = start_worker()
@@ -686,7 +666,7 @@ test "an edit is sent once, and its name lags until the provider lists it" {
 // Gives bolt's name the records r1 and r2, and leaves its edits unlisted until `stale_listing` is
 // cleared.
 fn start_with_two_records(first: Str, second: Str) {
-  reconfigure(`"office",`, `"office", "timing": {"ask_every": 1, "poll_every": 1},`)
+  set_timing(`"ask_every": 1, "poll_every": 1`)
   Peers.zones["bolt"] = [("r1", first), ("r2", second)].map(((id, content)) => Record {
     ..vpn_record(id, "A", content),
     name: "mail.example.net",
@@ -734,7 +714,7 @@ test "a name gets no other edit while one has yet to show, whichever record is l
 
 test "an edit that's unanswered as the majority is lost is undone when the old address is back" {
   in_office(() => {
-    reconfigure(`"office",`, `"office", "timing": {"ask_every": 5},`)
+    set_timing(`"ask_every": 5`)
     _ = start_worker()
     Peers.edit_delay = 1m
     move_to("9.9.9.9")
@@ -752,7 +732,7 @@ test "an edit that's unanswered as the majority is lost is undone when the old a
 
 test "an edit that's refused as the majority is lost doesn't leave the old address lagging" {
   in_office(() => {
-    reconfigure(`"office",`, `"office", "timing": {"ask_every": 5},`)
+    set_timing(`"ask_every": 5`)
     _ = start_worker()
     Peers.edit_delay = 15s
     Peers.edit_refusal = 403
@@ -774,7 +754,7 @@ test "however an edit ends, and whatever is agreed meanwhile, the names settle s
   meanwhile = each("unknown", "8.8.8.8", "1.1.1.1")
   final = each("8.8.8.8", "9.9.9.9")
   in_office(() => {
-    reconfigure(`"office",`, `"office", "timing": {"ask_every": 5, "resend_after": 30},`)
+    set_timing(`"ask_every": 5, "resend_after": 30`)
     _ = start_worker()
     Peers.edit_delay = delay
     Peers.edit_refusal = refusal
@@ -1318,18 +1298,6 @@ test "a saved pause that ends in the far future lasts a day" {
 
 // ## The limit across runs
 
-type Ending = stopped | killed | power_cut
-
-fn end_run(worker: HostProcess, ending: Ending) {
-  match ending {
-    :stopped => worker.signal(:term)
-    :killed => worker.signal(:kill)
-    :power_cut => power_loss()
-  }
-
-  expect worker.wait_for_exit(1s) is not none
-}
-
 // Gives acme 14 more names, so that a run has more to do than its limit allows.
 fn add_names_at_acme() {
   names = List.filled_by(14, n => "\"host{n}.example.com\"").join(",")
@@ -1541,7 +1509,7 @@ test "the worker makes just the edits that the spec calls for" (
 ) {
   set_time_limit(120s)
   in_office(() => {
-    reconfigure(`"office",`, `"office", "timing": {"recheck_every": 60},`)
+    set_timing(`"recheck_every": 60`)
     if grace is some(rounds) { set_grace(rounds) }
     var sights = [Sight.home; 3], held = Sight.home, is_ours = true
     var bad_in_a_row = 0, state = "current"

@@ -2,11 +2,13 @@
 // clock.
 import json
 import server/scenarios {
-  FakeResponse, HostProcess, PeerRequest, Peers, peer_address, power_loss, read_file, run_command,
+  FakeResponse, HostProcess, PeerRequest, Peers, peer_address, read_file, run_command,
   set_disk_fault, set_peer, set_peer_deadline, start_command, wait, write_file,
 }
-import ./main
-import ./status { NameStatus, Status }
+import ./stories/worker {
+  Ending, arguments, end_run, reconfigure, saved_status, set_grace, set_timing, states, with_config,
+  with_urls_of,
+}
 
 with scenarios
 
@@ -92,14 +94,11 @@ fn gaps() -> List<Int> {
 
 // ## Running the worker
 
-const arguments = "--config c.json --state state"
-
 // `hosts` has the first label of each name.
 fn in_office(hosts: Str, story: fn()) {
-  var text = `
+  template = `
     {
       "owner": "office",
-      "timing": {},
       "witnesses": [{"url": "<witness>"}],
       "providers": [{
         "name": "dyn", "api": "dyndns2", "url": "<dyn>/nic/update?system=dyndns",
@@ -108,35 +107,14 @@ fn in_office(hosts: Str, story: fn()) {
       }]
     }
     `.replace("<names>", json.encode(hosts.words().map(host => "{host}.example.com")))
-  for peer in ["witness", "dyn", "dns"] { text = text.replace("<{peer}>", peer_address(peer)) }
-  scenarios.run(main.main, autostart: false, files: [("c.json", text)], story)
+  with_config(with_urls_of(["witness", "dyn", "dns"], template), story)
 }
-
-fn reconfigure(from: Str, to: Str) {
-  text = read_file("c.json") else panic("there's no config")
-  expect text.contains(from)
-  write_file("c.json", text.replace(from, to))
-}
-
-fn set_timing(fields: Str) { reconfigure(`"timing": {}`, "\"timing\": \{{fields}}") }
 
 // Starts the worker, and gives it time to publish.
 fn start_worker() -> HostProcess {
   worker = start_command(arguments)
   wait(5s)
   worker
-}
-
-type Ending = stopped | killed | power_cut
-
-fn end_run(worker: HostProcess, ending: Ending) {
-  match ending {
-    :stopped => worker.signal(:term)
-    :killed => worker.signal(:kill)
-    :power_cut => power_loss()
-  }
-
-  expect worker.wait_for_exit(1s) is not none
 }
 
 fn restart(worker: HostProcess, ending: Ending) -> HostProcess {
@@ -151,12 +129,6 @@ fn resume(entry: Str = "dyn") -> Int {
   expect run.stdout == "" and Peers.calls.size == calls and Peers.lookups.size == lookups
   run.exit_code
 }
-
-fn saved_status() -> Status {
-  json.decode<Status>(read_file("state/status.json") else panic("there's no status file"))
-}
-
-fn states() -> Text { saved_status().names.map(each => each.state).join(" ") }
 
 fn problem(at: Int) -> Text { saved_status().names[at].problem else "" }
 
@@ -617,10 +589,6 @@ test "only a dyndns2 entry can be resumed, and it needn't have run" {
 }
 
 // ## Bad rounds
-
-fn set_grace(rounds: Int) {
-  reconfigure(`"office",`, "\"office\", \"grace_rounds\": {rounds},")
-}
 
 test "in a grace, halts and polls go on, and an update that's owed waits" {
   in_office("old vpn mail", () => {
