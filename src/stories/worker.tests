@@ -47,3 +47,6 @@ pub fn saved_status() -> Status {
 
 // The state of each name, in the config's order.
 pub fn states() -> Text { saved_status().names.map(each => each.state).join(" ") }
+
+// For IPv4, and then for IPv6.
+pub fn bad_rounds() -> List<Int> { saved_status().addresses.map(each => each.bad_rounds) }
