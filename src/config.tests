@@ -1,5 +1,7 @@
 import server/scenarios { run_command, start_command }
-import ./main
+import ./stories/worker { arguments, with_config }
+
+with scenarios
 
 const valid = `
   {
@@ -14,7 +16,56 @@ const valid = `
   }
   `
 
-test "a mistake in the config is refused by name" with scenarios {
+const dyn_entry = `
+  {
+    "name": "dyn", "api": "dyndns2", "url": "https://members.dyn.example/nic/update",
+    "username": "ann", "token": "placeholder", "limit": {"requests": 1, "per": 60},
+    "resolver": "https://dns.example/dns-query", "names": ["vpn.example.com"]
+  },
+  `
+
+fn entry_text(
+  title: Str,
+  location: Str,
+  token: Str,
+  zone: Str,
+  host: Str = "www.example.com",
+) -> Text {
+  `
+    {
+      "name": <name>, "url": "<url>", "token": "<token>", "limit": {"requests": 5, "per": 60},
+      "zones": [{"id": "<zone>", "ipv4": ["<host>"]}]
+    },
+    `
+    .replace("<url>", location)
+    .replace("<token>", token)
+    .replace("<zone>", zone)
+    .replace("<host>", host)
+    .replace("<name>", json.quote(title))
+}
+
+// The config with these entries in front of its own.
+fn with_entries(entries: Str, config: Str = valid) -> Text {
+  config.replace(`"providers": [`, `"providers": [` + entries)
+}
+
+// The worker's message if it refuses this config. Either way, it mustn't show a token.
+fn refusal_of(config: Str) -> Text? {
+  var message: Text? = none
+  with_config(config, () => {
+    worker = start_command(arguments)
+    if worker.wait_for_exit(1s) is some(code) {
+      expect code == 2 and worker.stdout() == ""
+      message = worker.stderr()
+    }
+
+    expect not worker.stderr().lower_ascii().contains("placeholder")
+  })
+
+  message
+}
+
+test "a mistake in the config is refused by name" {
   (right, wrong, message) = each(
     ("https://two.example", "http://ONE.example.:80/ip", "is listed twice"),
     (
@@ -45,19 +96,10 @@ test "a mistake in the config is refused by name" with scenarios {
     ("ask_every", "ask_evry", "ask_evry"),
     ("office", " ", "can't be blank"),
   )
-  scenarios.run(
-    main.main,
-    autostart: false,
-    files: [("c.json", valid.replace(right, wrong))],
-    () => {
-      run = run_command("--config c.json --state state")
-      expect run.exit_code == 2 and run.stderr.contains(message)
-      expect not run.stderr.contains("placeholder-token")
-    },
-  )
+  expect refusal_of(valid.replace(right, wrong))?.contains(message) == true
 }
 
-test "two provider entries are refused just if they share a record" with scenarios {
+test "two provider entries are refused just if they share a record" {
   (location, is_same_api) = each(
     ("https://acme.example", true),
     ("https://ACME.example.:443/", true),
@@ -66,20 +108,9 @@ test "two provider entries are refused just if they share a record" with scenari
   )
   (zone, is_same_zone) = each(("z", true), ("y", false))
   (host, is_same_host) = each(("VPN.example.com.", true), ("www.example.com", false))
-  second = `
-    "providers": [{
-      "name": "other", "url": "<url>", "token": "other-token", "limit": {"requests": 5, "per": 60},
-      "zones": [{"id": "<zone>", "ipv4": ["<host>"]}]
-    },
-    `
-    .replace("<url>", location)
-    .replace("<zone>", zone)
-    .replace("<host>", host)
-  text = valid.replace(`"providers": [`, second)
-  scenarios.run(main.main, autostart: false, files: [("c.json", text)], () => {
-    exit_code = start_command("--config c.json --state state").wait_for_exit(1s)
-    expect exit_code == if is_same_api and is_same_zone and is_same_host { some(2) } else { none }
-  })
+  second = entry_text("other", location, "other-placeholder", zone, host)
+  expect (refusal_of(with_entries(second)) is not none)
+    == (is_same_api and is_same_zone and is_same_host)
 }
 
 // Each row has the spellings of one URL.
@@ -102,71 +133,27 @@ const urls: List<List<Text>> = [
   ["https://localhost/v4"],
 ]
 
-fn entry_text(title: Str, location: Str, token: Str, zone: Str) -> Text {
-  `
-    {
-      "name": <name>, "url": "<url>", "token": "<token>", "limit": {"requests": 5, "per": 60},
-      "zones": [{"id": "<zone>", "ipv4": ["www.example.com"]}]
-    },
-    `
-    .replace("<url>", location)
-    .replace("<token>", token)
-    .replace("<zone>", zone)
-    .replace("<name>", json.quote(title))
-}
-
-test "two provider entries are refused as one account just if they share a URL and a token"
-    with scenarios {
+test "two provider entries are refused as one account just if they share a URL and a token" {
   set_time_limit(120s)
   row = each(0..urls.size)
   other_row = each(0..=row)
-  token = each("secret-1", "SECRET-1")
-  entries = entry_text("first", urls[row][each(0..urls[row].size)], "secret-1", "x")
-    + entry_text("between", "https://between.example", "secret-1", "x")
+  token = each("placeholder-1", "PLACEHOLDER-1")
+  entries = entry_text("first", urls[row][each(0..urls[row].size)], "placeholder-1", "x")
+    + entry_text("between", "https://between.example", "placeholder-1", "x")
     + entry_text("last", urls[other_row][each(0..urls[other_row].size)], token, "y")
-  text = valid.replace(`"providers": [`, `"providers": [` + entries)
-  scenarios.run(main.main, autostart: false, files: [("c.json", text)], () => {
-    worker = start_command("--config c.json --state state")
-    exit_code = worker.wait_for_exit(1s)
-    if row == other_row and token == "secret-1" {
-      expect exit_code == 2
-      expect ["first", "last", "one account", "use_resolver"].all(
-        word => worker.stderr().contains(word)
-      )
-    } else {
-      expect exit_code is none
-    }
-
-    expect not worker.stderr().lower_ascii().contains("secret-1")
-  })
+  message = refusal_of(with_entries(entries))
+  if row == other_row and token == "placeholder-1" {
+    expect ["first", "last", "one account", "use_resolver"].all(
+      word => message?.contains(word) == true
+    )
+  } else {
+    expect message is none
+  }
 }
 
 // ## dyndns2
 
-const dyn_entry = `
-  {
-    "name": "dyn", "api": "dyndns2", "url": "https://members.dyn.example/nic/update",
-    "username": "ann", "token": "placeholder", "limit": {"requests": 1, "per": 60},
-    "resolver": "https://dns.example/dns-query", "names": ["vpn.example.com"]
-  },
-  `
-
-// The worker's message if it refuses the config with these entries in front.
-fn refusal_of(entries: Str, config: Str = valid) -> Text? {
-  text = config.replace(`"providers": [`, `"providers": [` + entries)
-  var message: Text? = none
-  scenarios.run(main.main, autostart: false, files: [("c.json", text)], () => {
-    worker = start_command("--config c.json --state state")
-    if worker.wait_for_exit(1s) is some(code) {
-      expect code == 2 and not worker.stderr().contains("placeholder")
-      message = worker.stderr()
-    }
-  })
-
-  message
-}
-
-test "a dyndns2 entry needs its own keys, and may have no others" with scenarios {
+test "a dyndns2 entry needs its own keys, and may have no others" {
   (right, wrong, message) = each(
     (`"resolver": "https://dns.example/dns-query",`, "", "needs the key resolver"),
     (`"https://dns.example/dns-query"`, "null", "needs the key resolver"),
@@ -184,10 +171,10 @@ test "a dyndns2 entry needs its own keys, and may have no others" with scenarios
     (`"vpn.example.com"`, `"vpn.example.com", "VPN.example.com."`, "is listed twice"),
     ("vpn.example.com", "a.example.com,b.example.com", "isn't a host name"),
   )
-  expect refusal_of(dyn_entry.replace(right, wrong))?.contains(message) == true
+  expect refusal_of(with_entries(dyn_entry.replace(right, wrong)))?.contains(message) == true
 }
 
-test "a Cloudflare entry takes the keys that it did, and may name its api" with scenarios {
+test "a Cloudflare entry may name its api and have a null resolver, but not dyndns2's keys" {
   (keys, is_taken) = each(
     (`"api": "cloudflare"`, true),
     (`"resolver": null`, true),
@@ -195,10 +182,11 @@ test "a Cloudflare entry takes the keys that it did, and may name its api" with 
     (`"username": "ann"`, false),
     (`"names": []`, false),
   )
-  expect (refusal_of(dyn_entry, valid.replace(`"acme",`, "\"acme\", {keys},")) is none) == is_taken
+  config = with_entries(dyn_entry, valid.replace(`"acme",`, "\"acme\", {keys},"))
+  expect (refusal_of(config) is none) == is_taken
 }
 
-test "two dyndns2 entries are one account just if they share a URL and a username" with scenarios {
+test "two dyndns2 entries are one account just if they share a URL and a username" {
   (site, is_same_url) = each(("Members.dyn.example:443", true), ("other.example", false))
   username = each("ann", "bob")
   second = dyn_entry
@@ -207,7 +195,7 @@ test "two dyndns2 entries are one account just if they share a URL and a usernam
     .replace("ann", username)
     .replace("placeholder", each("placeholder", "other-placeholder"))
     .replace("vpn.", "mail.")
-  message = refusal_of(dyn_entry + second)
+  message = refusal_of(with_entries(dyn_entry + second))
   if is_same_url and username == "ann" {
     expect message?.contains("one account") == true
   } else {
@@ -215,14 +203,14 @@ test "two dyndns2 entries are one account just if they share a URL and a usernam
   }
 }
 
-test "a dyndns2 name is short even with a final dot" with scenarios {
+test "a dyndns2 name is short even with a final dot" {
   entry = dyn_entry.replace(`"vpn.example.com"`, `"vpn.example.com", "mailbox."`)
-  expect refusal_of(entry)?.contains("mailbox") == true
+  expect refusal_of(with_entries(entry))?.contains("mailbox") == true
 }
 
-test "two accounts at one service can't share a name" with scenarios {
+test "two accounts at one service can't share a name" {
   second = dyn_entry.replace(`"dyn"`, `"second"`).replace("ann", "bob")
-  expect refusal_of(dyn_entry + second)?.contains("is listed twice") == true
+  expect refusal_of(with_entries(dyn_entry + second))?.contains("is listed twice") == true
 }
 
 // ## Short names
@@ -241,19 +229,14 @@ test "wherever a name is listed, it's taken just if it has several labels" (
   labels: Labels,
   has_final_dot: Bool,
   place: Place,
-) with scenarios {
+) {
   host = labels.map(label => label.text).join(".") + if has_final_dot { "." } else { "" }
   config = valid.replace(`two.example"`, `two.example", "family": "ipv6"`)
-  message = match place {
-    :dyndns2 => refusal_of(dyn_entry.replace("vpn.example.com", host), config)
-    :ipv4 | :ipv6 => refusal_of(
-      "",
-      config.replace(
-        `"zones": [`,
-        "\"zones\": [\{\"id\": \"y\", \"{place.name}\": [\"{host}\"]}, ",
-      ),
-    )
-  }
+  message = refusal_of(match place {
+    :dyndns2 => with_entries(dyn_entry.replace("vpn.example.com", host), config)
+    :ipv4 | :ipv6 =>
+      config.replace(`"zones": [`, "\"zones\": [\{\"id\": \"y\", \"{place.name}\": [\"{host}\"]}, ")
+  })
 
   expect message?.contains(host) == if labels.size == 1 { some(true) } else { none }
 }
@@ -261,23 +244,17 @@ test "wherever a name is listed, it's taken just if it has several labels" (
 // ## The grace
 
 fn config_with_grace(rounds: Str) -> Text {
-  valid
-    .replace(`"office",`, "\"office\", \"grace_rounds\": {rounds},")
-    .replace(`"providers": [`, `"providers": [` + dyn_entry)
+  with_entries(dyn_entry).replace(`"office",`, "\"office\", \"grace_rounds\": {rounds},")
 }
 
-test "grace_rounds has to be a whole number from 0 to 100" with scenarios {
+test "grace_rounds has to be a whole number from 0 to 100" {
   rounds = each("-1", "101", "1.5", "1e30", `"2"`, "true", "null", "[2]")
-  scenarios.run(main.main, autostart: false, files: [("c.json", config_with_grace(rounds))], () => {
-    run = run_command("--config c.json --state state")
-    expect run.exit_code == 2 and run.stdout == "" and run.stderr.contains("grace_rounds")
-  })
+  expect refusal_of(config_with_grace(rounds))?.contains("grace_rounds") == true
 }
 
-test "grace_rounds may be at either end of its range" with scenarios {
-  text = config_with_grace(each("0", "100"))
-  scenarios.run(main.main, autostart: false, files: [("c.json", text)], () => {
-    run = run_command("--config c.json --state state --resume dyn")
+test "grace_rounds may be at either end of its range" {
+  with_config(config_with_grace(each("0", "100")), () => {
+    run = run_command("{arguments} --resume dyn")
     expect run.exit_code == 0 and run.stdout == ""
   })
 }

@@ -653,7 +653,7 @@ test "an update that's being saved as a grace begins isn't sent, and its name la
   })
 }
 
-// ## A model of the ticket
+// ## A simple model of the rules for updates
 
 type Host = vpn | mail
 
@@ -712,7 +712,7 @@ fn ModelName.note(edit self, call: Call, word: Word) {
   }
 }
 
-test "the worker sends just the updates that the ticket calls for" (
+test "the worker sends just the updates that are needed and allowed" (
   first: Word,
   has_grace: Bool,
   events: Events,

@@ -1,4 +1,10 @@
-// What a witness is heard to say, if only the connection's closing marks the end of this body.
+// What a witness is heard to say, if this is its reply.
+fn heard_from(reply: web.SendResult, field: Text? = none) -> Addr? {
+  entry = config.Witness { label: "one.example", family: :ipv4, url: "http://one.example", field }
+  with Http = web.FakeHttp { replies: [reply] } { Witness.new(entry).testimony().seen }
+}
+
+// The same, if only the connection's closing marks the end of this body.
 fn heard_before_close(body: Str, field: Text? = none) -> Addr? {
   response = web.Response {
     status: 200,
@@ -7,10 +13,7 @@ fn heard_before_close(body: Str, field: Text? = none) -> Addr? {
     may_have_dropped: true,
   }
 
-  entry = config.Witness { label: "one.example", family: :ipv4, url: "http://one.example", field }
-  with Http = web.FakeHttp { replies: [:response(response)] } {
-    Witness.new(entry).testimony().seen
-  }
+  heard_from(:response(response), field)
 }
 
 test "an answer that breaks off isn't taken for a shorter address" {
@@ -29,30 +32,11 @@ test "wherever an answer breaks off, it gives the witness's address or none" (oc
 }
 
 test "an answer that says it's only a part isn't taken for a shorter address" {
-  entry = config.Witness {
-    label: "one.example",
-    family: :ipv4,
-    url: "http://one.example",
-    field: none,
-  }
-
-  reply = web.reply(206, "93.184.216.3", [("content-range", "bytes 0-11/13")])
-  with Http = web.FakeHttp { replies: [reply] } {
-    expect Witness.new(entry).testimony().seen is none
-  }
+  expect heard_from(web.reply(206, "93.184.216.3", [("content-range", "bytes 0-11/13")])) is none
 }
 
 test "an answer is a vote just if its status says that it's whole and has succeeded" {
-  entry = config.Witness {
-    label: "one.example",
-    family: :ipv4,
-    url: "http://one.example",
-    field: none,
-  }
-
   status = u16(each(200..600))
-  with Http = web.FakeHttp { replies: [web.reply(status, "8.8.8.8\n")] } {
-    expect (Witness.new(entry).testimony().seen is not none)
-      == (status < 300 and status is not 204 | 206)
-  }
+  expect (heard_from(web.reply(status, "8.8.8.8\n")) is not none)
+    == (status < 300 and status is not 204 | 206)
 }
