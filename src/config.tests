@@ -1,4 +1,4 @@
-import server/scenarios { run_command, start_command }
+import server/scenarios { run_command, start_command, write_file }
 import ./stories/worker { arguments, with_config }
 
 with scenarios
@@ -256,5 +256,44 @@ test "grace_rounds may be at either end of its range" {
   with_config(config_with_grace(each("0", "100")), () => {
     run = run_command("{arguments} --resume dyn")
     expect run.exit_code == 0 and run.stdout == ""
+  })
+}
+
+// ## A config like an office's
+
+const office = `
+  {
+    "owner": "office",
+    "witnesses": [
+      {"url": "https://one.example"}, {"url": "https://two.example"}, {"url": "https://three.example"}
+    ],
+    "providers": [{
+      "name": "acme", "url": "https://api.acme.example/client/v4", "token": "placeholder",
+      "limit": {"requests": 1200, "per": 300}, "zones": [{"id": "z", "ipv4": ["www.example.org"]}]
+    }]
+  }
+  `
+
+test "one mistake in an office's config keeps the worker from starting" {
+  (right, wrong, message) = each(
+    (`1200, "per": 300`, `1, "per": 60`, "edits_may_wait"),
+    (`three.example"}`, `three.example"}, {"url": "http://ONE.example.:80/ip"}`, "twice"),
+    (`"ipv4"`, `"ipv6"`, "witness"),
+    (`"ann",`, `"ann", "edits_may_wait": false,`, "edits_may_wait"),
+  )
+  expect refusal_of(with_entries(dyn_entry, office).replace(right, wrong))?.contains(message)
+    == true
+}
+
+test "resuming is refused by name for a Cloudflare entry, and mends a dyndns2 entry's damaged file" {
+  with_config(with_entries(dyn_entry, office), () => {
+    write_file("state/updates-dyn.json", "junk")
+    refused = run_command("{arguments} --resume acme")
+    expect refused.exit_code == 2 and refused.stdout == "" and refused.stderr.contains("acme")
+
+    resumed = run_command("{arguments} --resume dyn")
+    expect resumed.exit_code == 0 and resumed.stdout == ""
+    expect scenarios.read_file("state/updates-dyn.json")
+      == `{"crc32":1042684802,"history":{"last_updates":[],"name_halts":{}}}`
   })
 }
