@@ -21,7 +21,7 @@ pub data Update { address: Addr, ended_at: MonotonicTime, doubt: Doubt? }
 // `in_a_row` counts the updates with this address whose outcome is unknown.
 pub data Doubt { reason: Text, in_a_row: Int }
 
-pub type Step = halted | blocked | current | wait(until: MonotonicTime) | send
+pub type UpdateStep = halted | blocked | current | wait(until: MonotonicTime) | send
 
 pub fn History.halt(self, host: HostName) -> Text? { @name_halts.get(host) else @entry_halt }
 
@@ -38,7 +38,7 @@ pub fn History.next_step(
   wanted: PublicAddress,
   timing: Timing,
   now: MonotonicTime,
-) -> Step {
+) -> UpdateStep {
   claim if result is :send { @allows(host, wanted, timing, now) and shown is not :foreign }
 
   // A name that's ours is current just if DNS shows the address, and that can't be a cached answer

@@ -11,11 +11,11 @@ fn after_updates(updates: [(PublicAddress, Outcome)]) -> History {
   history
 }
 
-fn History.step_toward_home(self, shown: Sighting, timing: Timing = Timing {}) -> Step {
+fn History.step_toward_home(self, shown: Sighting, timing: Timing = Timing {}) -> UpdateStep {
   @next_step(vpn, shown, home, timing, Clock.monotonic())
 }
 
-fn wait_of(length: Duration) -> Step { :wait(Clock.monotonic() + length) }
+fn wait_of(length: Duration) -> UpdateStep { :wait(Clock.monotonic() + length) }
 
 test "with no update, DNS decides" {
   steps = [Sighting.nothing, :one(away), :one(home), :foreign].map(

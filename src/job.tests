@@ -1,37 +1,8 @@
 import ./name { HostName }
 
-const home: PublicAddress = :v4(0x0808_0808)
-const away: PublicAddress = :v4(0x0909_0909)
+const home: Addr = :v4(0x0808_0808)
+const away: Addr = :v4(0x0909_0909)
 const vpn = Target { zone: "z", host: HostName("vpn.example.com"), family: :ipv4 }
-
-fn holding(content: Addr) -> Listing {
-  record = plan.Record {
-    id: "1",
-    name: "vpn.example.com",
-    kind: "A",
-    content: "{content}",
-    comment: "mine",
-  }
-
-  Listing { target: vpn, mark: "mine", records: [record] }
-}
-
-test "an edit isn't sent again until it has had its time to show" {
-  now = Clock.monotonic()
-  var job = Job.new(vpn)
-  job.note_edit(:update("1", away), away, now + 2m)
-  expect job.next_step(holding(home), away, now + 119s) == :keep_polling
-  expect job.next_step(holding(home), away, now + 2m) == :send(:update("1", away))
-  expect job.next_step(holding(away), away, now) == :current
-}
-
-test "an address that comes back isn't current while an edit away from it is on its way" {
-  now = Clock.monotonic()
-  var job = Job.new(vpn)
-  job.note_edit(:update("1", away), away, now + 2m)
-  expect job.next_step(holding(home), home, now) == :keep_polling
-  expect job.next_step(holding(away), home, now) == :send(:update("1", home))
-}
 
 test "failures are retried less and less often, but a new address at once" {
   now = Clock.monotonic()

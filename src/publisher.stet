@@ -12,6 +12,7 @@ import ./pacer { Pacer }
 import ./plan { Edit, Listing }
 import ./provider { Provider, Setback }
 import ./quota { Quota }
+import ./sent_edits { SentEdit, SentEdits }
 
 const disk_retry_gap = 10s
 
@@ -23,6 +24,7 @@ pub type Publisher {
   needs_lookup: Set<Target>,
   edits_may_wait: Bool,
   jobs: List<Job>,
+  sent_edits: SentEdits,
   // Lines for the log. Writing one can block, so they're held until the visit is over.
   news: List<LogLine> = [],
 }
@@ -37,6 +39,7 @@ pub fn Publisher.new(entry: config.Provider, mark: Str, timing: Timing, folder: 
     needs_lookup: entry.needs_lookup,
     edits_may_wait: entry.edits_may_wait,
     jobs,
+    sent_edits: SentEdits.new(),
   }
 }
 
@@ -50,9 +53,15 @@ pub fn Publisher.resume_quota(edit self, pauses: Map<Text, Moment>) {
 pub fn Publisher.resume_edits(edit self, edits: [RecentEdit]) {
   for recent in edits {
     if recent.slot.provider != @name { continue }
-    index = @jobs.find_where(each => each.target == recent.slot.target) else continue
+    if not @jobs.any(each => each.target == recent.slot.target) { continue }
     left = min(recent.give_up_at - Clock.now(), @timing.resend_after)
-    @jobs[index].note_edit(recent.change, recent.wanted, Clock.monotonic() + left)
+    give_up_at = Clock.monotonic() + left
+    @sent_edits.note(recent.slot.target, SentEdit {
+      change: recent.change,
+      wanted: recent.wanted,
+      give_up_at,
+    })
+
     Board.note_edit(RecentEdit { ..recent, give_up_at: Clock.now() + left })
   }
 }
@@ -221,12 +230,12 @@ fn Publisher.reconcile(edit self, index: Int) fails Setback {
   listing = @list(index)
   listed_at = Clock.monotonic()
   var wanted = Board.standing(listing.target.family).address else return
-  var step = @jobs[index].next_step(listing, wanted, listed_at)
+  var step = @sent_edits.next_step(listing, wanted, listed_at)
   if @edits_may_wait and step is :send(_) {
     @report(index, wanted, :queued)
     if not @wait_before_edit() { return }
     wanted = Board.standing(listing.target.family).address else return
-    step = @jobs[index].next_step(listing, wanted, listed_at)
+    step = @sent_edits.next_step(listing, wanted, listed_at)
   }
 
   // A grace has begun. The job is still due, so it'll start again once a round agrees.
@@ -297,7 +306,8 @@ fn Publisher.send(edit self, index: Int, change: Edit, wanted: PublicAddress) fa
   @quota.count_request(now)
   @quota.pacer.note_edit(was_throttled: setback is some(:throttled(_)))
   if setback is none | some(:overloaded(_) | :in_doubt(_)) {
-    @jobs[index].note_edit(change.past(), wanted, now + @timing.resend_after)
+    give_up_at = now + @timing.resend_after
+    @sent_edits.note(slot.target, SentEdit { change: change.past(), wanted, give_up_at })
   } else {
     // It was turned away, so it's still owed.
     Board.forget_edit(slot)

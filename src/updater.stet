@@ -5,7 +5,7 @@ import ./address { PublicAddress }
 import ./board { Board, Finding, Progress, Slot }
 import ./config { Timing }
 import ./dyndns { Service }
-import ./history { History, Step }
+import ./history { History, UpdateStep }
 import ./history_file { HistoryFile }
 import ./job { Job }
 import ./ledger { Ledger }
@@ -253,7 +253,7 @@ fn Updater.send(edit self, index: Int, host: HostName, wanted: PublicAddress) {
 }
 
 // Reports where a name stands, and sets the time of its next visit.
-fn Updater.note_step(edit self, index: Int, wanted: PublicAddress, step: Step) {
+fn Updater.note_step(edit self, index: Int, wanted: PublicAddress, step: UpdateStep) {
   latest = @history.last_updates.get(@jobs[index].target.host)
   progress: Progress = match step {
     :halted => return

@@ -1,0 +1,48 @@
+// The last edit that each of a Cloudflare entry's targets was sent, and what that allows next.
+import addr { Addr }
+import ./address { PublicAddress }
+import ./name { Target }
+import ./plan { Edit, Listing, PastEdit }
+
+pub type SentEdits { latest: Map<Target, SentEdit> }
+
+// An edit that was carried out, or may have been.
+pub data SentEdit { change: PastEdit, wanted: Addr, give_up_at: MonotonicTime }
+
+pub type EditStep = send(Edit) | keep_polling | current | blocked
+
+pub fn SentEdits.new() -> SentEdits { SentEdits { latest: Map() } }
+
+pub fn SentEdits.note(edit self, target: Target, sent: SentEdit) { @latest[target] = sent }
+
+pub fn SentEdits.next_step(
+  self,
+  listing: Listing,
+  wanted: PublicAddress,
+  now: MonotonicTime,
+) -> EditStep {
+  claim if result is :send(change) {
+    listing.allows(change, wanted) and listing.has_address_after([change], wanted)
+  }
+
+  claim if result is :current { listing.shows_only(wanted) }
+
+  // It waits just while the listing lacks an earlier edit that has time left to show.
+  claim (result is :keep_polling)
+    == (@latest.get(listing.target) is some(sent)
+      and now < sent.give_up_at
+      and listing.has_yet_to_show(sent.change, sent.wanted))
+
+  claim if result is :current | :blocked { listing.edits(wanted).is_empty() }
+  claim if result is :blocked { not listing.shows_only(wanted) }
+
+  // Acting on a listing that lacks the last edit could repeat that edit, or be undone by it.
+  if @latest.get(listing.target) is some(sent)
+      and now < sent.give_up_at
+      and listing.lacks(sent.change, sent.wanted) {
+    return :keep_polling
+  }
+
+  if listing.edits(wanted).first() is some(change) { return :send(change) }
+  if listing.is_current(wanted) { :current } else { :blocked }
+}
