@@ -61,11 +61,8 @@ fn Keeper.new(entry: config.Provider, setup: Config, folder: Path) -> Keeper {
 
 fn Keeper.carry_on(edit self, earlier: Remembered) {
   match edit self {
-    :cloudflare(each) => {
-      each.resume_quota(earlier.throttled_until)
-      each.resume_edits(earlier.recent_edits)
-    }
-    :dyndns2(each) => each.carry_on(earlier.throttled_until)
+    :cloudflare(each) => each.carry_on(earlier)
+    :dyndns2(each) => each.carry_on(earlier)
   }
 }
 

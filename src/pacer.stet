@@ -15,7 +15,7 @@ pub fn Pacer.new(limit: WindowLimit) -> Pacer {
 }
 
 // Starts from the calls of earlier runs.
-pub fn Pacer.resume(edit self, take earlier: Tally) { @calls = earlier }
+pub fn Pacer.carry_on(edit self, take earlier: Tally) { @calls = earlier }
 
 // Returns none if this many requests may go now, or as many as the limit ever allows. Otherwise it
 // returns how long to wait before asking again.

@@ -13,6 +13,7 @@ import ./plan { Edit, Listing }
 import ./provider { Provider, Setback }
 import ./quota { Quota }
 import ./sent_edits { SentEdit, SentEdits }
+import ./status { Remembered }
 
 const disk_retry_gap = 10s
 
@@ -43,14 +44,15 @@ pub fn Publisher.new(entry: config.Provider, mark: Str, timing: Timing, folder: 
   }
 }
 
-// Carries on with the count and the pause of earlier runs.
-pub fn Publisher.resume_quota(edit self, pauses: Map<Text, Moment>) {
-  @quota.resume_count()
-  if pauses.get(@name) is some(until) { @quota.resume_pause(until - Clock.now()) }
+// Takes up the count, the pause and the edits that earlier runs left.
+pub fn Publisher.carry_on(edit self, earlier: Remembered) {
+  @quota.carry_on_with_count()
+  @quota.carry_on_with_pause(earlier.pause_left(@name))
+  @carry_on_with_edits(earlier.recent_edits)
 }
 
-// Goes on waiting for the edits of an earlier run to show, though never for longer than a new one.
-pub fn Publisher.resume_edits(edit self, edits: [RecentEdit]) {
+// Goes on waiting for these edits to show, though never for longer than a new one.
+fn Publisher.carry_on_with_edits(edit self, edits: [RecentEdit]) {
   for recent in edits {
     if recent.slot.provider != @name { continue }
     if not @jobs.any(each => each.target == recent.slot.target) { continue }

@@ -13,13 +13,13 @@ pub fn Quota.new(folder: Path, name: Str, limit: WindowLimit) -> Quota {
 
 // Carries on with the count of earlier runs. Saving it at once dates what they had reserved, which
 // every later start would otherwise count anew.
-pub fn Quota.resume_count(edit self) {
-  @pacer.resume(@ledger.earlier_calls(@pacer.calls.limit))
+pub fn Quota.carry_on_with_count(edit self) {
+  @pacer.carry_on(@ledger.earlier_calls(@pacer.calls.limit))
   @ledger.settle(@pacer.calls)
 }
 
 // Carries on with a pause that an earlier run began. The date may have been set back since then.
-pub fn Quota.resume_pause(edit self, left: Duration) {
+pub fn Quota.carry_on_with_pause(edit self, left: Duration) {
   if left > 0s { @pause(min(left, provider.longest_pause)) }
 }
 

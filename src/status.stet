@@ -104,6 +104,11 @@ pub fn StatusFile.save(self) {
 pub data Remembered { throttled_until: Map<Text, Moment>, recent_edits: List<RecentEdit> = [] }
 pub Remembered is Json { is_saved = true }
 
+// This isn't above zero if the provider has no pause, or its pause is over.
+pub fn Remembered.pause_left(self, provider: Str) -> Duration {
+  @throttled_until.get(provider).map(until => until - Clock.now()) else 0s
+}
+
 // What the last run was waiting for. A damaged file isn't worth leaving the names stale for.
 pub fn StatusFile.recall(self) -> Remembered {
   nothing = Remembered { throttled_until: Map() }

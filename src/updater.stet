@@ -13,6 +13,7 @@ import ./name { HostName }
 import ./pacer { Pacer }
 import ./quota { Quota }
 import ./resolver { Resolver }
+import ./status { Remembered }
 
 const disk_retry_gap = 10s
 
@@ -49,15 +50,14 @@ pub fn Updater.new(entry: config.Provider, username: Str, timing: Timing, folder
 
 // Takes up what earlier runs left. Saving the history at once mends any dates in the future, whose
 // waits every later start would otherwise begin anew.
-pub fn Updater.carry_on(edit self, pauses: Map<Text, Moment>) {
-  @quota.resume_count()
+pub fn Updater.carry_on(edit self, earlier: Remembered) {
+  @quota.carry_on_with_count()
   @history = @file.recall()
   @file.save(@history)
 
   // A pause is in both files, and either may have been damaged or not saved in time.
-  in_status = pauses.get(@name).map(until => until - Clock.now()) else 0s
   in_history = @history.paused_until.map(until => until - Clock.monotonic()) else 0s
-  @quota.resume_pause(max(in_status, in_history))
+  @quota.carry_on_with_pause(max(earlier.pause_left(@name), in_history))
 
   for index in 0..@jobs.size { @show_any_halt(index) }
   @log_news()
