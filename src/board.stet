@@ -15,11 +15,11 @@ pub shared port Board = State {
   hear,
   agreed_address,
   standing,
-  report,
-  report_sighting,
-  note_halt,
+  report_visit,
+  start_polling,
   propagating,
-  report_lookup,
+  report_poll,
+  note_halt,
   note_edit,
   forget_edit,
   note_pause,
@@ -153,30 +153,20 @@ pub fn State.agreed_address(self, family: Family) -> PublicAddress? {
 
 pub fn State.standing(self, family: Family) -> Standing { @standings[Int(family)] }
 
-// Takes a publisher's finding. A recheck that finds the same address doesn't undo what DNS showed.
-fn State.report(edit self, slot: Slot, finding: Finding) -> LogLine? {
-  claim @has_only_taken(old self, slot, finding)
-
-  // Bad news is always taken.
-  claim if finding.progress is not :propagating(_) { @findings.get(slot) == finding }
-
-  known = @progress_toward(slot, finding.wanted)
-  if finding.progress is :propagating(_) and known is :propagating(_) | :current { return none }
-  @record(slot, finding)
-}
-
-// Takes an updater's finding. That rests on a lookup of its own, so it may undo what DNS showed.
-fn State.report_sighting(edit self, slot: Slot, finding: Finding) -> LogLine? {
+// Takes what a visit found, in place of whatever was known.
+fn State.report_visit(edit self, slot: Slot, finding: Finding) -> LogLine? {
   claim @has_only_taken(old self, slot, finding) and @findings.get(slot) == finding
 
   @record(slot, finding)
 }
 
-fn State.note_halt(edit self, slot: Slot, problem: Str) {
-  claim @has_same_rounds(old self) and @findings == old @findings and @halts.has(slot)
+// Has DNS polled for an address that a listing shows. The listing says nothing about DNS, so this
+// doesn't undo what polls for the same address have found.
+fn State.start_polling(edit self, slot: Slot, wanted: Addr) -> LogLine? {
+  claim @has_only_taken(old self, slot, Finding { wanted, progress: :propagating(none) })
 
-  @halts[slot] = problem
-  @announce()
+  if @progress_toward(slot, wanted) is :propagating(_) | :current { return none }
+  @record(slot, Finding { wanted, progress: :propagating(none) })
 }
 
 // The names that this provider holds but DNS hasn't shown yet.
@@ -191,8 +181,8 @@ fn State.propagating(self, provider: Str) -> List<(Slot, Addr)> {
   waiting
 }
 
-// Takes a resolver's finding, unless the publisher has found something else during the lookup.
-fn State.report_lookup(edit self, slot: Slot, finding: Finding) -> LogLine? {
+// Takes what a poll of DNS found, unless a visit has found something else meanwhile.
+fn State.report_poll(edit self, slot: Slot, finding: Finding) -> LogLine? {
   claim @has_only_taken(old self, slot, finding)
   claim @findings.get(slot) == (old @findings).get(slot)
     or ((old @findings).get(slot) is some(earlier)
@@ -227,6 +217,13 @@ fn State.record(edit self, slot: Slot, finding: Finding) -> LogLine? {
     "name {slot.target.host} at {slot.provider} for {finding.wanted}: {label(finding.progress)}"
   if finding.progress.problem() is some(problem) { news.add(": {problem}") }
   news
+}
+
+fn State.note_halt(edit self, slot: Slot, problem: Str) {
+  claim @has_same_rounds(old self) and @findings == old @findings and @halts.has(slot)
+
+  @halts[slot] = problem
+  @announce()
 }
 
 fn State.note_edit(edit self, recent: RecentEdit) {

@@ -20,16 +20,21 @@ test "a lookup that the publisher has overtaken makes nothing current" {
   )
   var state = State.new()
   state.agree_on(home)
-  _ = state.report(vpn, Finding { wanted: home, progress: :propagating(none) })
-  _ = state.report(vpn, later)
-  _ = state.report_lookup(vpn, Finding { wanted: home, progress: :current })
+  _ = state.start_polling(vpn, home)
+  _ = if later.progress is :propagating(_) {
+    state.start_polling(vpn, later.wanted)
+  } else {
+    state.report_visit(vpn, later)
+  }
+
+  _ = state.report_poll(vpn, Finding { wanted: home, progress: :current })
   expect state.progress(vpn) is not :current
 }
 
 test "a name stops being current as soon as another address is agreed" {
   var state = State.new()
   state.agree_on(home)
-  _ = state.report(vpn, Finding { wanted: home, progress: :current })
+  _ = state.report_visit(vpn, Finding { wanted: home, progress: :current })
   expect state.progress(vpn) == :current
   state.agree_on(away)
   expect state.progress(vpn) == :queued
@@ -38,15 +43,15 @@ test "a name stops being current as soon as another address is agreed" {
 test "an updater's lookup can undo what DNS showed" {
   var state = State.new()
   state.agree_on(home)
-  _ = state.report_sighting(vpn, Finding { wanted: home, progress: :current })
-  _ = state.report_sighting(vpn, Finding { wanted: home, progress: :propagating(none) })
+  _ = state.report_visit(vpn, Finding { wanted: home, progress: :current })
+  _ = state.report_visit(vpn, Finding { wanted: home, progress: :propagating(none) })
   expect state.propagating("acme") == [(vpn, home)]
 }
 
 test "a halted name is halted whatever the witnesses say, and isn't polled" {
   var state = State.new()
   progress: Progress = each(:current, :propagating(none))
-  _ = state.report_sighting(vpn, Finding { wanted: home, progress })
+  _ = state.report_visit(vpn, Finding { wanted: home, progress })
   state.note_halt(vpn, "abuse")
   expect state.progress(vpn) == :halted("abuse") and state.propagating("acme") == []
   state.agree_on(each(home, away))
@@ -101,7 +106,7 @@ test "a family rides on its last majority, if that was public and few enough rou
 test "the longest grace lasts 100 bad rounds, and the count goes on" {
   var state = State.new(100)
   state.agree_on(home)
-  _ = state.report(vpn, Finding { wanted: home, progress: :current })
+  _ = state.report_visit(vpn, Finding { wanted: home, progress: :current })
   for count in 1..=300 {
     _ = state.hear([Testimony { witness: "w", family: :ipv4 }])
     expect state.progress(vpn) == if count <= 100 { :current } else { :no_address }

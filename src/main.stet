@@ -34,9 +34,9 @@ claim never uses network except [
 
 // And so the claims on `keep_asking`, `visit` and `poll` cover every round and finding.
 claim never uses Board.hear except [witness.keep_asking]
-claim never uses Board.report except [Publisher.visit]
-claim never uses Board.report_sighting except [Updater.visit]
-claim never uses Board.report_lookup except [Resolver.poll]
+claim never uses Board.report_visit except [Publisher.visit, Updater.visit]
+claim never uses Board.start_polling except [Publisher.visit]
+claim never uses Board.report_poll except [Resolver.poll]
 
 // Keeps host names pointed at this office's changing internet addresses.
 data Options {

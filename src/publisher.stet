@@ -1,5 +1,6 @@
 // Keeps one provider's names pointed at the agreed addresses. Each provider has a task of its own,
 // so a slow one holds up no other.
+import addr { Addr }
 import tasks
 import web
 import ./address { Family, PublicAddress }
@@ -122,20 +123,27 @@ fn Publisher.earliest_job(self) -> (Int, MonotonicTime)? {
 
 fn Publisher.visit(edit self, index: Int) {
   // Good news about a name rests on its latest listing. If it uses a resolver, DNS decides.
-  claim before Board.report(slot, finding) {
-    if finding.progress is :current | :propagating(_) {
-      last Provider.list(_, listed) returned held
-        and slot == Slot { provider: old @name, target: listed }
-        and held.shows_only(finding.wanted)
-        and (finding.progress is :propagating(_)) == (old @needs_lookup).has(listed)
-    }
+  claim before Board.report_visit(slot, finding) {
+    finding.progress is not :propagating(_)
+      and (if finding.progress is :current {
+        was_listed_with_only(slot, finding.wanted)
+          and slot.provider == old @name
+          and not (old @needs_lookup).has(slot.target)
+      })
+  }
+
+  claim before Board.start_polling(slot, address) {
+    was_listed_with_only(slot, address)
+      and slot.provider == old @name
+      and (old @needs_lookup).has(slot.target)
   }
 
   // An edit that the provider turned away isn't left showing as sent.
   claim after Provider.apply(_, target, _) failed :throttled(_) | :refused(_) {
-    last Board.report(slot, finding) returned _
+    last Board.report_visit(slot, finding) returned _
       and slot.target == target
       and finding.progress is :queued | :failed(_)
+      and Board.start_polling never called
   }
 
   // Every pause that the provider asks for is taken, even as the worker stops.
@@ -219,7 +227,8 @@ fn Publisher.reconcile(edit self, index: Int) fails Setback {
   claim never uses tasks except [
     web.Client.send,
     Publisher.wait_before_edit,
-    Board.report,
+    Board.report_visit,
+    Board.start_polling,
     Board.note_edit,
     Board.forget_edit,
   ]
@@ -258,14 +267,23 @@ fn Publisher.reconcile(edit self, index: Int) fails Setback {
   }
 
   @jobs[index].note_visit(wanted, Clock.monotonic(), again_in)
-  @report(index, wanted, progress)
+  if progress is :propagating(_) {
+    if Board.start_polling(@slot(index), wanted) is some(line) { @news.push(line) }
+  } else {
+    @report(index, wanted, progress)
+  }
 }
 
 spec fn listed_name_lags() -> Bool {
   last Provider.list(_, listed) returned _
-    and last Board.report(slot, finding) returned _
+    and last Board.report_visit(slot, finding) returned _
     and slot.target == listed
     and finding.progress is not :current | :propagating(_)
+    and Board.start_polling never called
+}
+
+spec fn was_listed_with_only(slot: Slot, address: Addr) -> Bool {
+  last Provider.list(_, listed) returned held and listed == slot.target and held.shows_only(address)
 }
 
 // The listing goes stale meanwhile, so this is only for a provider that can't take two calls
@@ -324,7 +342,9 @@ fn Publisher.send(edit self, index: Int, change: Edit, wanted: PublicAddress) fa
 }
 
 fn Publisher.report(edit self, index: Int, wanted: PublicAddress, progress: Progress) {
-  if Board.report(@slot(index), Finding { wanted, progress }) is some(line) { @news.push(line) }
+  if Board.report_visit(@slot(index), Finding { wanted, progress }) is some(line) {
+    @news.push(line)
+  }
 }
 
 fn Publisher.slot(self, index: Int) -> Slot {

@@ -59,7 +59,7 @@ pub fn Resolver.keep_polling(self, interval: Duration) {
 
 fn Resolver.poll(self, slot: Slot, wanted: Addr) {
   // A name is current only if DNS has just given this address for it, and no other.
-  claim before Board.report_lookup(reported, finding) {
+  claim before Board.report_poll(reported, finding) {
     if finding.progress is :current {
       last Resolver.look_up(_, target) returned reply
         and target == reported.target
@@ -72,7 +72,7 @@ fn Resolver.poll(self, slot: Slot, wanted: Addr) {
     }
   }
 
-  claim before Board.report_lookup(reported, finding) {
+  claim before Board.report_poll(reported, finding) {
     if finding.progress is :current and @replaces_listing {
       dns_gave_only(reported.target, finding.wanted)
     }
@@ -80,7 +80,7 @@ fn Resolver.poll(self, slot: Slot, wanted: Addr) {
 
   progress = @progress(slot.target, wanted)
   if tasks.is_canceled() { return }
-  if Board.report_lookup(slot, Finding { wanted, progress }) is some(news) { Log.line(news) }
+  if Board.report_poll(slot, Finding { wanted, progress }) is some(news) { Log.line(news) }
 }
 
 fn Resolver.progress(self, target: Target, wanted: Addr) -> Progress {

@@ -166,14 +166,14 @@ fn Updater.visit(edit self, index: Int) {
   }
 
   // A name is current only if DNS has just shown this address, and no update puts that in doubt.
-  claim before Board.report_sighting(slot, finding) {
+  claim before Board.report_visit(slot, finding) {
     if finding.progress is :current {
       resolver.dns_gave_only(slot.target, finding.wanted) and Service.update never called
     }
   }
 
   // It's polled, and so can become current, only if its last update was accepted with this address.
-  claim before Board.report_sighting(slot, finding) {
+  claim before Board.report_visit(slot, finding) {
     if finding.progress is :current | :propagating(_) {
       (last Service.update(_, host, to) returned reply
           and host == slot.target.host
@@ -304,7 +304,7 @@ fn Updater.show_any_halt(edit self, index: Int) {
 
 fn Updater.report(edit self, index: Int, wanted: PublicAddress, progress: Progress) {
   finding = Finding { wanted, progress }
-  if Board.report_sighting(@slot(index), finding) is some(line) { @news.push(line) }
+  if Board.report_visit(@slot(index), finding) is some(line) { @news.push(line) }
 }
 
 fn Updater.log_news(edit self) {
