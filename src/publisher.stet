@@ -3,10 +3,10 @@
 import addr { Addr }
 import tasks
 import web
-import ./address { Family, PublicAddress }
-import ./board { Board, Finding, Progress, RecentEdit, Slot }
+import ./address { PublicAddress }
+import ./agenda { Agenda, disk_retry_gap }
+import ./board { Board, RecentEdit, Slot }
 import ./config { Timing }
-import ./job { Job }
 import ./ledger { Ledger }
 import ./name { Target }
 import ./pacer { Pacer }
@@ -16,31 +16,24 @@ import ./quota { Quota }
 import ./sent_edits { SentEdit, SentEdits }
 import ./status { Remembered }
 
-const disk_retry_gap = 10s
-
 pub type Publisher {
-  name: Text,
+  agenda: Agenda,
   api: Provider,
   quota: Quota,
   timing: Timing,
   needs_lookup: Set<Target>,
   edits_may_wait: Bool,
-  jobs: List<Job>,
   sent_edits: SentEdits,
-  // Lines for the log. Writing one can block, so they're held until the visit is over.
-  news: List<LogLine> = [],
 }
 
 pub fn Publisher.new(entry: config.Provider, mark: Str, timing: Timing, folder: Path) -> Publisher {
-  jobs = entry.targets.map(target => Job.new(target))
   Publisher {
-    name: entry.name,
+    agenda: Agenda.new(entry.name, entry.targets),
     api: Provider.new(entry, mark),
     quota: Quota.new(folder, entry.name, entry.limit),
     timing,
     needs_lookup: entry.needs_lookup,
     edits_may_wait: entry.edits_may_wait,
-    jobs,
     sent_edits: SentEdits.new(),
   }
 }
@@ -48,15 +41,15 @@ pub fn Publisher.new(entry: config.Provider, mark: Str, timing: Timing, folder: 
 // Takes up the count, the pause and the edits that earlier runs left.
 pub fn Publisher.carry_on(edit self, earlier: Remembered) {
   @quota.carry_on_with_count()
-  @quota.carry_on_with_pause(earlier.pause_left(@name))
+  @quota.carry_on_with_pause(earlier.pause_left(@agenda.provider))
   @carry_on_with_edits(earlier.recent_edits)
 }
 
 // Goes on waiting for these edits to show, though never for longer than a new one.
 fn Publisher.carry_on_with_edits(edit self, edits: [RecentEdit]) {
   for recent in edits {
-    if recent.slot.provider != @name { continue }
-    if not @jobs.any(each => each.target == recent.slot.target) { continue }
+    if recent.slot.provider != @agenda.provider { continue }
+    if not @agenda.jobs.any(each => each.target == recent.slot.target) { continue }
     left = min(recent.give_up_at - Clock.now(), @timing.resend_after)
     give_up_at = Clock.monotonic() + left
     @sent_edits.note(recent.slot.target, SentEdit {
@@ -89,9 +82,9 @@ pub fn Publisher.keep_publishing(edit self) {
 
   while @wait_for_room(2) {
     now = Clock.monotonic()
-    match @earliest_job() {
-      some((index, due_at)) if due_at <= now => @visit(index)
-      some((_, due_at)) => { _ = board.changed.wait(due_at - now) }
+    match @agenda.earliest_turn(_ => true) {
+      some(turn) if turn.due_at <= now => @visit(turn.index)
+      some(turn) => { _ = board.changed.wait(turn.due_at - now) }
       none => { _ = board.changed.wait() }
     }
   }
@@ -108,33 +101,20 @@ fn Publisher.wait_for_room(self, requests: Int) -> Bool {
   not tasks.is_canceled()
 }
 
-// A job whose family has no agreed address isn't due at all.
-fn Publisher.earliest_job(self) -> (Int, MonotonicTime)? {
-  addresses = Family.all.map(family => Board.agreed_address(family))
-  var earliest: (Int, MonotonicTime)? = none
-  for index, each in @jobs {
-    due_at = each.due_at(addresses[Int(each.target.family)] else continue)
-    if earliest is some((_, best)) and best <= due_at { continue }
-    earliest = (index, due_at)
-  }
-
-  earliest
-}
-
 fn Publisher.visit(edit self, index: Int) {
   // Good news about a name rests on its latest listing. If it uses a resolver, DNS decides.
   claim before Board.report_visit(slot, finding) {
     finding.progress is not :propagating(_)
       and (if finding.progress is :current {
         was_listed_with_only(slot, finding.wanted)
-          and slot.provider == old @name
+          and slot.provider == old @agenda.provider
           and not (old @needs_lookup).has(slot.target)
       })
   }
 
   claim before Board.start_polling(slot, address) {
     was_listed_with_only(slot, address)
-      and slot.provider == old @name
+      and slot.provider == old @agenda.provider
       and (old @needs_lookup).has(slot.target)
   }
 
@@ -154,7 +134,7 @@ fn Publisher.visit(edit self, index: Int) {
 
   @quota.reserve(2) catch e {
     if not tasks.is_canceled() {
-      Log.line("can't reserve calls to {@name}, so they wait: {e}")
+      Log.line("can't reserve calls to {@agenda.provider}, so they wait: {e}")
     }
 
     _ = tasks.sleep(disk_retry_gap)
@@ -165,27 +145,22 @@ fn Publisher.visit(edit self, index: Int) {
   @reconcile(index) catch e { setback = e }
   match setback {
     none => @quota.pacer.note_unthrottled_visit()
-    some(e) => @retry_later(index, e)
+    some(:throttled(asked)) => @retry_after_pause(index, asked)
+    some(:overloaded(asked)) => @retry_after_pause(index, asked)
+    some(:refused(reason) | :in_doubt(reason)) => @agenda.note_failure(index, reason)
   }
 
-  for line in replace(edit @news, []) { Log.line(line) }
+  @agenda.log_news()
 }
 
-fn Publisher.retry_later(edit self, index: Int, setback: Setback) {
+// Pauses the whole entry, and sends this job to the back of the line.
+fn Publisher.retry_after_pause(edit self, index: Int, asked: Duration?) {
   now = Clock.monotonic()
-  if setback is :throttled(asked) { @quota.pause(asked) }
-  if setback is :overloaded(asked) { @quota.pause(asked) }
+  @quota.pause(asked)
   if tasks.is_canceled() { return }
 
-  wanted = Board.standing(@jobs[index].target.family).address else return
-  match setback {
-    // It goes to the back of the line.
-    :throttled(_) | :overloaded(_) => @jobs[index].note_visit(wanted, now, 0s)
-    :refused(reason) | :in_doubt(reason) => {
-      @jobs[index].note_failure(wanted, now)
-      @report(index, wanted, :failed(reason))
-    }
-  }
+  wanted = Board.standing(@agenda.jobs[index].target.family).address else return
+  @agenda.jobs[index].note_visit(wanted, now, 0s)
 }
 
 // Lists one target's records and sends at most one edit, so each edit rests on a fresh listing.
@@ -237,13 +212,13 @@ fn Publisher.reconcile(edit self, index: Int) fails Setback {
   claim never uses Log except [web.Client.send]
   claim never uses Stdout
 
-  @jobs[index].begin_visit()
+  @agenda.jobs[index].begin_visit()
   listing = @list(index)
   listed_at = Clock.monotonic()
   var wanted = Board.standing(listing.target.family).address else return
   var step = @sent_edits.next_step(listing, wanted, listed_at)
   if @edits_may_wait and step is :send(_) {
-    @report(index, wanted, :queued)
+    @agenda.report(index, wanted, :queued)
     if not @wait_before_edit() { return }
     wanted = Board.standing(listing.target.family).address else return
     step = @sent_edits.next_step(listing, wanted, listed_at)
@@ -251,26 +226,23 @@ fn Publisher.reconcile(edit self, index: Int) fails Setback {
 
   // A grace has begun. The job is still due, so it'll start again once a round agrees.
   if step is :send(_) and Board.agreed_address(listing.target.family) != wanted {
-    return @report(index, wanted, :queued)
+    return @agenda.report(index, wanted, :queued)
   }
 
-  (progress, again_in) = match step {
-    :send(change) => {
-      @send(index, change, wanted)
-      (Progress.unconfirmed, @timing.poll_every)
-    }
-    :keep_polling => (Progress.unconfirmed, @timing.poll_every)
-    :current if @needs_lookup.has(listing.target) =>
-      (Progress.propagating(none), @timing.recheck_every)
-    :current => (Progress.current, @timing.recheck_every)
-    :blocked => (Progress.blocked, @timing.recheck_every)
-  }
+  if step is :send(change) { @send(index, change, wanted) }
 
-  @jobs[index].note_visit(wanted, Clock.monotonic(), again_in)
-  if progress is :propagating(_) {
-    if Board.start_polling(@slot(index), wanted) is some(line) { @news.push(line) }
+  again_in = if step is :send(_) | :keep_polling {
+    @timing.poll_every
   } else {
-    @report(index, wanted, progress)
+    @timing.recheck_every
+  }
+
+  @agenda.jobs[index].note_visit(wanted, Clock.monotonic(), again_in)
+  match step {
+    :send(_) | :keep_polling => @agenda.report(index, wanted, :unconfirmed)
+    :current if @needs_lookup.has(listing.target) => @agenda.start_polling(index, wanted)
+    :current => @agenda.report(index, wanted, :current)
+    :blocked => @agenda.report(index, wanted, :blocked)
   }
 }
 
@@ -297,7 +269,7 @@ fn Publisher.wait_before_edit(self) -> Bool {
 }
 
 fn Publisher.list(edit self, index: Int) -> Listing fails Setback {
-  listing = @api.list(@jobs[index].target) catch setback {
+  listing = @api.list(@agenda.jobs[index].target) catch setback {
     @quota.count_request(Clock.monotonic())
     fail setback
   }
@@ -308,10 +280,10 @@ fn Publisher.list(edit self, index: Int) -> Listing fails Setback {
 
 fn Publisher.send(edit self, index: Int, change: Edit, wanted: PublicAddress) fails Setback {
   // From here on, the name isn't known to have its old address, should that one come back.
-  @report(index, wanted, :unconfirmed)
+  @agenda.report(index, wanted, :unconfirmed)
 
   // The run may end before the provider answers.
-  slot = @slot(index)
+  slot = @agenda.slot(index)
   Board.note_edit(RecentEdit {
     slot,
     change: change.past(),
@@ -320,7 +292,7 @@ fn Publisher.send(edit self, index: Int, change: Edit, wanted: PublicAddress) fa
   })
 
   var setback: Setback? = none
-  @api.apply(@jobs[index].target, change) catch e { setback = e }
+  @api.apply(@agenda.jobs[index].target, change) catch e { setback = e }
 
   now = Clock.monotonic()
   @quota.count_request(now)
@@ -331,7 +303,7 @@ fn Publisher.send(edit self, index: Int, change: Edit, wanted: PublicAddress) fa
   } else {
     // It was turned away, so it's still owed.
     Board.forget_edit(slot)
-    @report(
+    @agenda.report(
       index,
       wanted,
       if setback is some(:refused(reason)) { :failed(reason) } else { :queued },
@@ -339,14 +311,4 @@ fn Publisher.send(edit self, index: Int, change: Edit, wanted: PublicAddress) fa
   }
 
   if setback is some(e) { fail e }
-}
-
-fn Publisher.report(edit self, index: Int, wanted: PublicAddress, progress: Progress) {
-  if Board.report_visit(@slot(index), Finding { wanted, progress }) is some(line) {
-    @news.push(line)
-  }
-}
-
-fn Publisher.slot(self, index: Int) -> Slot {
-  Slot { provider: @name, target: @jobs[index].target }
 }

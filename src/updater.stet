@@ -2,12 +2,12 @@
 import io
 import tasks
 import ./address { PublicAddress }
-import ./board { Board, Finding, Progress, Slot }
+import ./agenda { Agenda, Turn, disk_retry_gap }
+import ./board { Board, Progress }
 import ./config { Timing }
 import ./dyndns { Service }
 import ./history { History, UpdateStep }
 import ./history_file { HistoryFile }
-import ./job { Job }
 import ./ledger { Ledger }
 import ./name { HostName }
 import ./pacer { Pacer }
@@ -15,15 +15,12 @@ import ./quota { Quota }
 import ./resolver { Resolver }
 import ./status { Remembered }
 
-const disk_retry_gap = 10s
-
 pub type Updater {
-  name: Text,
+  agenda: Agenda,
   service: Service,
   dns: Resolver,
   quota: Quota,
   timing: Timing,
-  jobs: List<Job>,
   // The jobs whose updates wait only for the limit, a pause or a majority, in the order of their
   // turns.
   line: List<Int> = [],
@@ -31,19 +28,16 @@ pub type Updater {
   file: HistoryFile,
   // Set while the file may differ from the history.
   save_due_at: MonotonicTime? = none,
-  // Lines for the log. Writing one can block, so they're held until the visit is over.
-  news: List<LogLine> = [],
 }
 
 pub fn Updater.new(entry: config.Provider, username: Str, timing: Timing, folder: Path) -> Updater {
   dns_url = entry.resolver else panic("a dyndns2 entry has a resolver")
   Updater {
-    name: entry.name,
+    agenda: Agenda.new(entry.name, entry.targets),
     service: Service.new(entry.name, entry.url, username, entry.token),
     dns: Resolver.new(entry.name, dns_url, replaces_listing: true),
     quota: Quota.new(folder, entry.name, entry.limit),
     timing,
-    jobs: entry.targets.map(target => Job.new(target)),
     file: HistoryFile.new(folder, entry.name),
   }
 }
@@ -57,47 +51,43 @@ pub fn Updater.carry_on(edit self, earlier: Remembered) {
 
   // A pause is in both files, and either may have been damaged or not saved in time.
   in_history = @history.paused_until.map(until => until - Clock.monotonic()) else 0s
-  @quota.carry_on_with_pause(max(earlier.pause_left(@name), in_history))
+  @quota.carry_on_with_pause(max(earlier.pause_left(@agenda.provider), in_history))
 
-  for index in 0..@jobs.size { @show_any_halt(index) }
-  @log_news()
+  for index in 0..@agenda.jobs.size { @show_any_halt(index) }
+  @agenda.log_news()
 }
 
 // Runs until it's canceled.
 pub fn Updater.keep_updating(edit self) {
   while not tasks.is_canceled() {
     if @save_due_at is some(due_at) and due_at <= Clock.monotonic() { @try_save() }
-    @log_news()
+    @agenda.log_news()
 
     now = Clock.monotonic()
     longest_wait = @save_due_at.map(due_at => max(due_at - now, 0s)) else forever
-    match @earliest_job(now) {
-      some((index, due_at)) if due_at <= now => @visit(index)
-      some((_, due_at)) => { _ = board.changed.wait(min(due_at - now, longest_wait)) }
+    match @earliest_turn(now) {
+      some(turn) if turn.due_at <= now => @visit(turn.index)
+      some(turn) => { _ = board.changed.wait(min(turn.due_at - now, longest_wait)) }
       none => { _ = board.changed.wait(longest_wait) }
     }
   }
 
   as_cleanup(() => @try_save())
   @quota.close()
-  @log_news()
+  @agenda.log_news()
 }
 
 // Only the first job in line is due when there's room, so the others aren't looked up each time.
-fn Updater.earliest_job(self, now: MonotonicTime) -> (Int, MonotonicTime)? {
-  wanted = try Board.agreed_address(:ipv4)
-  var earliest: (Int, MonotonicTime)? = none
-  if @line.first() is some(index) {
-    earliest = (index, now + (@quota.pacer.delay(1, now) else return (index, now)))
-  }
+fn Updater.earliest_turn(self, now: MonotonicTime) -> Turn? {
+  if Board.agreed_address(:ipv4) is none { return none }
 
-  for index, each in @jobs {
-    due_at = each.due_at(wanted)
-    if earliest is some((_, best)) and best <= due_at { continue }
-    if @history.halt(each.target.host) is none { earliest = (index, due_at) }
-  }
+  in_line =
+    @line.first().map(index => Turn { index, due_at: now + (@quota.pacer.delay(1, now) else 0s) })
+  if in_line?.due_at == now { return in_line }
 
-  earliest
+  scheduled =
+    @agenda.earliest_turn(target => @history.halt(target.host) is none) else return in_line
+  if in_line is some(turn) and turn.due_at <= scheduled.due_at { in_line } else { scheduled }
 }
 
 // Looks one name up and sends at most one update, so each update rests on a fresh lookup.
@@ -184,8 +174,8 @@ fn Updater.visit(edit self, index: Int) {
     }
   }
 
-  @jobs[index].begin_visit()
-  target = @jobs[index].target
+  @agenda.jobs[index].begin_visit()
+  target = @agenda.jobs[index].target
   shown = @dns.sighting(target) catch e {
     return @retry_later(index, "its lookup failed: {e.operator_message()}")
   }
@@ -228,7 +218,7 @@ fn Updater.save_ahead(edit self, host: HostName, wanted: PublicAddress) fails io
 
 fn Updater.send(edit self, index: Int, host: HostName, wanted: PublicAddress) {
   // From here on, the name isn't known to have its old address, should that one come back.
-  @report(index, wanted, :unconfirmed)
+  @agenda.report(index, wanted, :unconfirmed)
   @leave_line(index)
   reply = @service.update(host, wanted)
 
@@ -246,7 +236,7 @@ fn Updater.send(edit self, index: Int, host: HostName, wanted: PublicAddress) {
   @try_save()
   if reply.outcome is :halts_entry(_) {
     @line.clear()
-    for other in 0..@jobs.size { @show_any_halt(other) }
+    for other in 0..@agenda.jobs.size { @show_any_halt(other) }
   } else {
     @show_any_halt(index)
   }
@@ -254,7 +244,7 @@ fn Updater.send(edit self, index: Int, host: HostName, wanted: PublicAddress) {
 
 // Reports where a name stands, and sets the time of its next visit.
 fn Updater.note_step(edit self, index: Int, wanted: PublicAddress, step: UpdateStep) {
-  latest = @history.last_updates.get(@jobs[index].target.host)
+  latest = @history.last_updates.get(@agenda.jobs[index].target.host)
   progress: Progress = match step {
     :halted => return
     :blocked => :blocked
@@ -269,24 +259,23 @@ fn Updater.note_step(edit self, index: Int, wanted: PublicAddress, step: UpdateS
   var again_in: Duration = @timing.recheck_every
   if step is :wait(until) { again_in = min(again_in, until - now) }
   if step is :send { _ = @line.push_unique(index) } else { @leave_line(index) }
-  @jobs[index].note_visit(wanted, now, again_in)
-  @report(index, wanted, progress)
+  @agenda.jobs[index].note_visit(wanted, now, again_in)
+  @agenda.report(index, wanted, progress)
 }
 
 fn Updater.retry_later(edit self, index: Int, reason: Str) {
   @leave_line(index)
-  if tasks.is_canceled() { return }
-
-  wanted = Board.standing(:ipv4).address else return
-  @jobs[index].note_failure(wanted, Clock.monotonic())
-  @report(index, wanted, :failed(reason))
+  @agenda.note_failure(index, reason)
 }
 
 fn Updater.leave_line(edit self, index: Int) { @line.retain(each => each != index) }
 
 fn Updater.try_save(edit self) {
   @file.save(@history) catch e {
-    if not tasks.is_canceled() { @news.push("can't save the updates of {@name}: {e}") }
+    if not tasks.is_canceled() {
+      @agenda.add_news("can't save the updates of {@agenda.provider}: {e}")
+    }
+
     @save_due_at = Clock.monotonic() + disk_retry_gap
     return
   }
@@ -295,20 +284,10 @@ fn Updater.try_save(edit self) {
 }
 
 fn Updater.show_any_halt(edit self, index: Int) {
-  slot = @slot(index)
+  slot = @agenda.slot(index)
   cause = @history.halt(slot.target.host) else return
-  problem = "{cause}. To lift the halt, stop the worker and run it once with --resume {@name}"
+  problem =
+    "{cause}. To lift the halt, stop the worker and run it once with --resume {@agenda.provider}"
   Board.note_halt(slot, problem)
-  @news.push("name {slot.target.host} at {@name}: halted: {problem}")
+  @agenda.add_news("name {slot.target.host} at {@agenda.provider}: halted: {problem}")
 }
-
-fn Updater.report(edit self, index: Int, wanted: PublicAddress, progress: Progress) {
-  finding = Finding { wanted, progress }
-  if Board.report_visit(@slot(index), finding) is some(line) { @news.push(line) }
-}
-
-fn Updater.log_news(edit self) {
-  for line in replace(edit @news, []) { Log.line(line) }
-}
-
-fn Updater.slot(self, index: Int) -> Slot { Slot { provider: @name, target: @jobs[index].target } }
