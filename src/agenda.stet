@@ -41,22 +41,22 @@ pub fn Agenda.earliest_turn(self, may_visit: fn(Target) -> Bool) -> Turn? {
   earliest
 }
 
-pub fn Agenda.report(edit self, index: Int, wanted: Addr, progress: Progress) {
-  finding = Finding { wanted, progress }
+pub fn Agenda.report(edit self, index: Int, shown: Addr, progress: Progress) {
+  finding = Finding { address: shown, progress }
   if Board.report_visit(@slot(index), finding) is some(line) { @add_news(line) }
 }
 
-pub fn Agenda.start_polling(edit self, index: Int, wanted: Addr) {
-  if Board.start_polling(@slot(index), wanted) is some(line) { @add_news(line) }
+pub fn Agenda.start_polling(edit self, index: Int, shown: Addr) {
+  if Board.start_polling(@slot(index), shown) is some(line) { @add_news(line) }
 }
 
 // Shows the name as failed, and puts its next visit off.
 pub fn Agenda.note_failure(edit self, index: Int, reason: Str) {
   if tasks.is_canceled() { return }
 
-  wanted = Board.standing(@jobs[index].target.family).address else return
-  @jobs[index].note_failure(wanted, Clock.monotonic())
-  @report(index, wanted, :failed(reason))
+  shown = Board.goal(@jobs[index].target.family)?.shown() else return
+  @jobs[index].note_failure(shown, Clock.monotonic())
+  @report(index, shown, :failed(reason))
 }
 
 pub fn Agenda.add_news(edit self, take line: LogLine) { @news.push(line) }

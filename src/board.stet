@@ -5,7 +5,7 @@ import tasks
 import ./address { Family, PublicAddress }
 import ./name { Target }
 import ./plan { PastEdit }
-import ./standing { GraceRounds, Standing }
+import ./standing { Goal, GraceRounds, Standing }
 import ./vote { Verdict }
 
 // Woken whenever the board changes.
@@ -14,7 +14,7 @@ pub const changed = tasks.Notify.new()
 pub shared port Board = State {
   hear,
   agreed_address,
-  standing,
+  goal,
   report_visit,
   start_polling,
   propagating,
@@ -38,8 +38,8 @@ pub data Slot { provider: Text, target: Target }
 pub data RecentEdit { slot: Slot, change: PastEdit, wanted: Addr, give_up_at: Moment }
 pub RecentEdit is Json
 
-// How far a name has come toward the address `wanted`.
-pub data Finding { wanted: Addr, progress: Progress }
+// How far a name has come toward an address.
+pub data Finding { address: Addr, progress: Progress }
 
 pub type Progress =
   | no_address
@@ -73,11 +73,12 @@ pub fn Progress.problem(self) -> Text? {
   }
 }
 
+data Standings { ipv4: Standing = Standing {}, ipv6: Standing = Standing {} }
+
 pub type State {
   pub readonly round: List<Testimony> = [],
   pub readonly grace_rounds: GraceRounds,
-  // For IPv4, and then for IPv6.
-  standings: [Standing; 2] = [Standing {}; 2],
+  standings: Standings = Standings {},
   pub readonly findings: Map<Slot, Finding> = Map(),
   // When each provider that has throttled may be called again.
   pub readonly pauses: Map<Text, Moment> = Map(),
@@ -127,10 +128,11 @@ fn State.hear(edit self, take round: List<Testimony>) -> List<LogLine> {
   }
 
   earlier = replace(edit @round, round)
-  @standings = [
-    @standings[0].after(verdict(@round, :ipv4), @grace_rounds),
-    @standings[1].after(verdict(@round, :ipv6), @grace_rounds),
-  ]
+  @standings = Standings {
+    ipv4: @standings.ipv4.after(verdict(@round, :ipv4), @grace_rounds),
+    ipv6: @standings.ipv6.after(verdict(@round, :ipv6), @grace_rounds),
+  }
+
   @announce()
 
   Family.all.filter_map(family => {
@@ -151,7 +153,22 @@ pub fn State.agreed_address(self, family: Family) -> PublicAddress? {
   verdict(@round, family).address()
 }
 
-pub fn State.standing(self, family: Family) -> Standing { @standings[Int(family)] }
+pub fn State.standing(self, family: Family) -> Standing {
+  match family {
+    :ipv4 => @standings.ipv4
+    :ipv6 => @standings.ipv6
+  }
+}
+
+// There's none if the family's names are `no_address`.
+pub fn State.goal(self, family: Family) -> Goal? {
+  claim if result is some(:agreed(address)) { @agreed_address(family) == address }
+  claim if result is some(:in_grace(_)) { @agreed_address(family) is none }
+  claim result?.shown() == @standing(family).address
+
+  if @agreed_address(family) is some(address) { return :agreed(address) }
+  :in_grace(try @standing(family).address)
+}
 
 // Takes what a visit found, in place of whatever was known.
 fn State.report_visit(edit self, slot: Slot, finding: Finding) -> LogLine? {
@@ -162,11 +179,11 @@ fn State.report_visit(edit self, slot: Slot, finding: Finding) -> LogLine? {
 
 // Has DNS polled for an address that a listing shows. The listing says nothing about DNS, so this
 // doesn't undo what polls for the same address have found.
-fn State.start_polling(edit self, slot: Slot, wanted: Addr) -> LogLine? {
-  claim @has_only_taken(old self, slot, Finding { wanted, progress: :propagating(none) })
+fn State.start_polling(edit self, slot: Slot, address: Addr) -> LogLine? {
+  claim @has_only_taken(old self, slot, Finding { address, progress: :propagating(none) })
 
-  if @progress_toward(slot, wanted) is :propagating(_) | :current { return none }
-  @record(slot, Finding { wanted, progress: :propagating(none) })
+  if @progress_toward(slot, address) is :propagating(_) | :current { return none }
+  @record(slot, Finding { address, progress: :propagating(none) })
 }
 
 // The names that this provider holds but DNS hasn't shown yet.
@@ -174,7 +191,7 @@ fn State.propagating(self, provider: Str) -> List<(Slot, Addr)> {
   var waiting = List<(Slot, Addr)>()
   for slot, finding in @findings {
     if slot.provider == provider and finding.progress is :propagating(_) and not @halts.has(slot) {
-      waiting.push((slot, finding.wanted))
+      waiting.push((slot, finding.address))
     }
   }
 
@@ -186,10 +203,10 @@ fn State.report_poll(edit self, slot: Slot, finding: Finding) -> LogLine? {
   claim @has_only_taken(old self, slot, finding)
   claim @findings.get(slot) == (old @findings).get(slot)
     or ((old @findings).get(slot) is some(earlier)
-      and earlier.wanted == finding.wanted
+      and earlier.address == finding.address
       and earlier.progress is :propagating(_))
 
-  if @progress_toward(slot, finding.wanted) is not :propagating(_) { return none }
+  if @progress_toward(slot, finding.address) is not :propagating(_) { return none }
   @record(slot, finding)
 }
 
@@ -214,7 +231,7 @@ fn State.record(edit self, slot: Slot, finding: Finding) -> LogLine? {
   @announce()
 
   var news: LogLine =
-    "name {slot.target.host} at {slot.provider} for {finding.wanted}: {label(finding.progress)}"
+    "name {slot.target.host} at {slot.provider} for {finding.address}: {label(finding.progress)}"
   if finding.progress.problem() is some(problem) { news.add(": {problem}") }
   news
 }
@@ -253,7 +270,7 @@ pub fn State.progress(self, slot: Slot) -> Progress {
     @findings.get(slot) is some(finding)
       and finding.progress is :current
       and @standing(slot.target.family).address is some(newest)
-      and finding.wanted == newest
+      and finding.address == newest
   }
 
   // Only a grace lets a name be current with no majority.
@@ -265,12 +282,12 @@ pub fn State.progress(self, slot: Slot) -> Progress {
   claim if @halts.has(slot) { result is :halted(_) }
 
   if @halts.get(slot) is some(problem) { return :halted(problem) }
-  wanted = @standing(slot.target.family).address else return :no_address
-  @progress_toward(slot, wanted)
+  shown = @standing(slot.target.family).address else return :no_address
+  @progress_toward(slot, shown)
 }
 
-fn State.progress_toward(self, slot: Slot, wanted: Addr) -> Progress {
-  if @findings.get(slot) is some(finding) and finding.wanted == wanted {
+fn State.progress_toward(self, slot: Slot, address: Addr) -> Progress {
+  if @findings.get(slot) is some(finding) and finding.address == address {
     finding.progress
   } else {
     :queued

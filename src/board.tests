@@ -14,27 +14,27 @@ fn State.agree_on(edit self, seen: Addr) {
 
 test "a lookup that the publisher has overtaken makes nothing current" {
   later = each(
-    Finding { wanted: home, progress: :blocked },
-    Finding { wanted: away, progress: :unconfirmed },
-    Finding { wanted: away, progress: :propagating(none) },
+    Finding { address: home, progress: :blocked },
+    Finding { address: away, progress: :unconfirmed },
+    Finding { address: away, progress: :propagating(none) },
   )
   var state = State.new()
   state.agree_on(home)
   _ = state.start_polling(vpn, home)
   _ = if later.progress is :propagating(_) {
-    state.start_polling(vpn, later.wanted)
+    state.start_polling(vpn, later.address)
   } else {
     state.report_visit(vpn, later)
   }
 
-  _ = state.report_poll(vpn, Finding { wanted: home, progress: :current })
+  _ = state.report_poll(vpn, Finding { address: home, progress: :current })
   expect state.progress(vpn) is not :current
 }
 
 test "a name stops being current as soon as another address is agreed" {
   var state = State.new()
   state.agree_on(home)
-  _ = state.report_visit(vpn, Finding { wanted: home, progress: :current })
+  _ = state.report_visit(vpn, Finding { address: home, progress: :current })
   expect state.progress(vpn) == :current
   state.agree_on(away)
   expect state.progress(vpn) == :queued
@@ -43,15 +43,15 @@ test "a name stops being current as soon as another address is agreed" {
 test "an updater's lookup can undo what DNS showed" {
   var state = State.new()
   state.agree_on(home)
-  _ = state.report_visit(vpn, Finding { wanted: home, progress: :current })
-  _ = state.report_visit(vpn, Finding { wanted: home, progress: :propagating(none) })
+  _ = state.report_visit(vpn, Finding { address: home, progress: :current })
+  _ = state.report_visit(vpn, Finding { address: home, progress: :propagating(none) })
   expect state.propagating("acme") == [(vpn, home)]
 }
 
 test "a halted name is halted whatever the witnesses say, and isn't polled" {
   var state = State.new()
   progress: Progress = each(:current, :propagating(none))
-  _ = state.report_visit(vpn, Finding { wanted: home, progress })
+  _ = state.report_visit(vpn, Finding { address: home, progress })
   state.note_halt(vpn, "abuse")
   expect state.progress(vpn) == :halted("abuse") and state.propagating("acme") == []
   state.agree_on(each(home, away))
@@ -106,7 +106,7 @@ test "a family rides on its last majority, if that was public and few enough rou
 test "the longest grace lasts 100 bad rounds, and the count goes on" {
   var state = State.new(100)
   state.agree_on(home)
-  _ = state.report_visit(vpn, Finding { wanted: home, progress: :current })
+  _ = state.report_visit(vpn, Finding { address: home, progress: :current })
   for count in 1..=300 {
     _ = state.hear([Testimony { witness: "w", family: :ipv4 }])
     expect state.progress(vpn) == if count <= 100 { :current } else { :no_address }

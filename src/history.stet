@@ -34,22 +34,24 @@ pub fn History.without_halts(self) -> History {
 pub fn History.next_step(
   self,
   host: HostName,
-  shown: Sighting,
+  sighting: Sighting,
   wanted: PublicAddress,
   timing: Timing,
   now: MonotonicTime,
 ) -> UpdateStep {
-  claim if result is :send { @allows(host, wanted, timing, now) and shown is not :foreign }
+  claim if result is :send {
+    @allows(host, wanted, timing, now) and sighting is not :foreign
+  }
 
   // A name that's ours is current just if DNS shows the address, and that can't be a cached answer
   // from before its last update.
   claim if result is not :halted | :blocked {
-    (result is :current) == (shown == :one(wanted) and @has_no_other_update(host, wanted))
+    (result is :current) == (sighting == :one(wanted) and @has_no_other_update(host, wanted))
   }
 
   // A name is left alone only for cause, and a new address never waits for an accepted one.
   claim (result is :halted) == (@name_halts.has(host) or @entry_halt is not none)
-  claim if result is :blocked { shown is :foreign }
+  claim if result is :blocked { sighting is :foreign }
   claim if result is :wait(until) {
     now < until
       and @last_updates.get(host) is some(latest)
@@ -58,11 +60,11 @@ pub fn History.next_step(
   }
 
   if @halt(host) is not none { return :halted }
-  if shown is :foreign { return :blocked }
+  if sighting is :foreign { return :blocked }
 
-  is_shown = shown == :one(wanted)
-  latest = @last_updates.get(host) else return if is_shown { :current } else { :send }
-  if is_shown and latest.is_accepted(wanted) { return :current }
+  is_in_dns = sighting == :one(wanted)
+  latest = @last_updates.get(host) else return if is_in_dns { :current } else { :send }
+  if is_in_dns and latest.is_accepted(wanted) { return :current }
 
   until = latest.ended_at + (latest.wait_before(wanted, timing) else return :send)
   if now < until { :wait(until) } else { :send }

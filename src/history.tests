@@ -11,15 +11,15 @@ fn after_updates(updates: [(PublicAddress, Outcome)]) -> History {
   history
 }
 
-fn History.step_toward_home(self, shown: Sighting, timing: Timing = Timing {}) -> UpdateStep {
-  @next_step(vpn, shown, home, timing, Clock.monotonic())
+fn History.step_toward_home(self, sighting: Sighting, timing: Timing = Timing {}) -> UpdateStep {
+  @next_step(vpn, sighting, home, timing, Clock.monotonic())
 }
 
 fn wait_of(length: Duration) -> UpdateStep { :wait(Clock.monotonic() + length) }
 
 test "with no update, DNS decides" {
   steps = [Sighting.nothing, :one(away), :one(home), :foreign].map(
-    shown => History {}.step_toward_home(shown)
+    sighting => History {}.step_toward_home(sighting)
   )
   expect steps == [:send, :send, :current, :blocked]
 }

@@ -13,7 +13,7 @@ import ./pacer { Pacer }
 import ./plan { Edit, Listing }
 import ./provider { Provider, Setback }
 import ./quota { Quota }
-import ./sent_edits { SentEdit, SentEdits }
+import ./sent_edits { EditStep, SentEdit, SentEdits }
 import ./status { Remembered }
 
 pub type Publisher {
@@ -106,7 +106,7 @@ fn Publisher.visit(edit self, index: Int) {
   claim before Board.report_visit(slot, finding) {
     finding.progress is not :propagating(_)
       and (if finding.progress is :current {
-        was_listed_with_only(slot, finding.wanted)
+        was_listed_with_only(slot, finding.address)
           and slot.provider == old @agenda.provider
           and not (old @needs_lookup).has(slot.target)
       })
@@ -159,8 +159,8 @@ fn Publisher.retry_after_pause(edit self, index: Int, asked: Duration?) {
   @quota.pause(asked)
   if tasks.is_canceled() { return }
 
-  wanted = Board.standing(@agenda.jobs[index].target.family).address else return
-  @agenda.jobs[index].note_visit(wanted, now, 0s)
+  goal = Board.goal(@agenda.jobs[index].target.family) else return
+  @agenda.jobs[index].note_visit(goal.shown(), now, 0s)
 }
 
 // Lists one target's records and sends at most one edit, so each edit rests on a fresh listing.
@@ -168,7 +168,7 @@ fn Publisher.reconcile(edit self, index: Int) fails Setback {
   claim before Provider.apply(_, target, change) {
     last Provider.list(_, listed) returned held
       and listed == target
-      and last Board.agreed_address(family) returned some(newest)
+      and last Board.goal(family) returned some(:agreed(newest))
       and family == target.family
       and held.allows(change, newest)
       and held.has_address_after([change], newest)
@@ -176,8 +176,8 @@ fn Publisher.reconcile(edit self, index: Int) fails Setback {
 
   // The address is read after every wait, so nothing can hold up the edit that carries it.
   claim before Provider.apply(_, _, _) {
-    (after Provider.list returned _ { Board.agreed_address called })
-      and (after Publisher.wait_before_edit returned _ { Board.agreed_address called })
+    (after Provider.list returned _ { Board.goal called })
+      and (after Publisher.wait_before_edit returned _ { Board.goal called })
   }
 
   // Where edits may wait, each one goes only once there's room for it.
@@ -215,35 +215,32 @@ fn Publisher.reconcile(edit self, index: Int) fails Setback {
   @agenda.jobs[index].begin_visit()
   listing = @list(index)
   listed_at = Clock.monotonic()
-  var wanted = Board.standing(listing.target.family).address else return
-  var step = @sent_edits.next_step(listing, wanted, listed_at)
-  if @edits_may_wait and step is :send(_) {
-    @agenda.report(index, wanted, :queued)
+  var goal = Board.goal(listing.target.family) else return
+  var step = @sent_edits.next_step(listing, goal, listed_at)
+  if @edits_may_wait and step is :send(_, _) | :await_majority {
+    @agenda.report(index, goal.shown(), :queued)
     if not @wait_before_edit() { return }
-    wanted = Board.standing(listing.target.family).address else return
-    step = @sent_edits.next_step(listing, wanted, listed_at)
+    goal = Board.goal(listing.target.family) else return
+    step = @sent_edits.next_step(listing, goal, listed_at)
   }
 
-  // A grace has begun. The job is still due, so it'll start again once a round agrees.
-  if step is :send(_) and Board.agreed_address(listing.target.family) != wanted {
-    return @agenda.report(index, wanted, :queued)
-  }
+  if step is :send(change, agreed) { @send(index, change, agreed) }
+  @note_step(index, goal.shown(), step)
+}
 
-  if step is :send(change) { @send(index, change, wanted) }
-
-  again_in = if step is :send(_) | :keep_polling {
-    @timing.poll_every
-  } else {
-    @timing.recheck_every
-  }
-
-  @agenda.jobs[index].note_visit(wanted, Clock.monotonic(), again_in)
+// Reports where a name stands, and sets the time of its next visit.
+fn Publisher.note_step(edit self, index: Int, shown: PublicAddress, step: EditStep) {
   match step {
-    :send(_) | :keep_polling => @agenda.report(index, wanted, :unconfirmed)
-    :current if @needs_lookup.has(listing.target) => @agenda.start_polling(index, wanted)
-    :current => @agenda.report(index, wanted, :current)
-    :blocked => @agenda.report(index, wanted, :blocked)
+    :send(_, _) | :keep_polling => @agenda.report(index, shown, :unconfirmed)
+    :current if @needs_lookup.has(@agenda.jobs[index].target) => @agenda.start_polling(index, shown)
+    :current => @agenda.report(index, shown, :current)
+    :blocked => @agenda.report(index, shown, :blocked)
+    // The job stays due, so it'll start again once a round agrees.
+    :await_majority => return @agenda.report(index, shown, :queued)
   }
+
+  again_in = if step is :current | :blocked { @timing.recheck_every } else { @timing.poll_every }
+  @agenda.jobs[index].note_visit(shown, Clock.monotonic(), again_in)
 }
 
 spec fn listed_name_lags() -> Bool {
@@ -278,16 +275,16 @@ fn Publisher.list(edit self, index: Int) -> Listing fails Setback {
   listing
 }
 
-fn Publisher.send(edit self, index: Int, change: Edit, wanted: PublicAddress) fails Setback {
+fn Publisher.send(edit self, index: Int, change: Edit, agreed: PublicAddress) fails Setback {
   // From here on, the name isn't known to have its old address, should that one come back.
-  @agenda.report(index, wanted, :unconfirmed)
+  @agenda.report(index, agreed, :unconfirmed)
 
   // The run may end before the provider answers.
   slot = @agenda.slot(index)
   Board.note_edit(RecentEdit {
     slot,
     change: change.past(),
-    wanted,
+    wanted: agreed,
     give_up_at: Clock.now() + @timing.resend_after,
   })
 
@@ -299,13 +296,13 @@ fn Publisher.send(edit self, index: Int, change: Edit, wanted: PublicAddress) fa
   @quota.pacer.note_edit(was_throttled: setback is some(:throttled(_)))
   if setback is none | some(:overloaded(_) | :in_doubt(_)) {
     give_up_at = now + @timing.resend_after
-    @sent_edits.note(slot.target, SentEdit { change: change.past(), wanted, give_up_at })
+    @sent_edits.note(slot.target, SentEdit { change: change.past(), wanted: agreed, give_up_at })
   } else {
     // It was turned away, so it's still owed.
     Board.forget_edit(slot)
     @agenda.report(
       index,
-      wanted,
+      agreed,
       if setback is some(:refused(reason)) { :failed(reason) } else { :queued },
     )
   }

@@ -66,7 +66,7 @@ fn Resolver.poll(self, slot: Slot, wanted: Addr) {
         and (any answer in reply.answers { answer.kind == target.family.record_number })
         and every answer in reply.answers {
           if answer.kind == target.family.record_number {
-            address.parse(answer.content) == finding.wanted
+            address.parse(answer.content) == finding.address
           }
         }
     }
@@ -74,13 +74,13 @@ fn Resolver.poll(self, slot: Slot, wanted: Addr) {
 
   claim before Board.report_poll(reported, finding) {
     if finding.progress is :current and @replaces_listing {
-      dns_gave_only(reported.target, finding.wanted)
+      dns_gave_only(reported.target, finding.address)
     }
   }
 
   progress = @progress(slot.target, wanted)
   if tasks.is_canceled() { return }
-  if Board.report_poll(slot, Finding { wanted, progress }) is some(news) { Log.line(news) }
+  if Board.report_poll(slot, Finding { address: wanted, progress }) is some(news) { Log.line(news) }
 }
 
 fn Resolver.progress(self, target: Target, wanted: Addr) -> Progress {

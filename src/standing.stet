@@ -21,3 +21,14 @@ pub fn Standing.after(self, verdict: Verdict, grace_rounds: GraceRounds) -> Stan
   bad_rounds = @bad_rounds + 1
   Standing { address: if bad_rounds <= grace_rounds { @address } else { none }, bad_rounds }
 }
+
+// The address that a family's names are compared with. Only an agreed one may be published. In a
+// grace, it's the last that was agreed, and it's only shown.
+pub type Goal = agreed(PublicAddress) | in_grace(PublicAddress)
+
+// The address that names show their states for.
+pub fn Goal.shown(self) -> PublicAddress {
+  match self {
+    :agreed(address) | :in_grace(address) => address
+  }
+}

@@ -100,9 +100,9 @@ fn Updater.visit(edit self, index: Int) {
 
   // DNS has just shown that the name is nobody else's.
   claim before Service.update(_, host, _) {
-    last Resolver.sighting(_, target) returned shown
+    last Resolver.sighting(_, target) returned sighting
       and target.host == host
-      and shown is not :foreign
+      and sighting is not :foreign
   }
 
   // The next run would know of the update, even if this one were killed.
@@ -115,11 +115,11 @@ fn Updater.visit(edit self, index: Int) {
 
   // The address is read after every wait, so it's the newest.
   claim before Service.update(_, _, to) {
-    last Board.agreed_address(family) returned some(newest)
+    last Board.goal(family) returned some(:agreed(newest))
       and family == :ipv4
       and newest == to
-      and (after Resolver.sighting returned _ { Board.agreed_address called })
-      and (after HistoryFile.save returned _ { Board.agreed_address called })
+      and (after Resolver.sighting returned _ { Board.goal called })
+      and (after HistoryFile.save returned _ { Board.goal called })
   }
 
   // There's one update at most, within the limit and after any pause, and it's counted.
@@ -158,7 +158,7 @@ fn Updater.visit(edit self, index: Int) {
   // A name is current only if DNS has just shown this address, and no update puts that in doubt.
   claim before Board.report_visit(slot, finding) {
     if finding.progress is :current {
-      resolver.dns_gave_only(slot.target, finding.wanted) and Service.update never called
+      resolver.dns_gave_only(slot.target, finding.address) and Service.update never called
     }
   }
 
@@ -167,38 +167,40 @@ fn Updater.visit(edit self, index: Int) {
     if finding.progress is :current | :propagating(_) {
       (last Service.update(_, host, to) returned reply
           and host == slot.target.host
-          and to == finding.wanted
+          and to == finding.address
           and reply.outcome is :accepted)
-        or ((old @history).has_no_other_update(slot.target.host, finding.wanted)
+        or ((old @history).has_no_other_update(slot.target.host, finding.address)
           and every Service.update returned other { other.outcome is not :unknown(_) })
     }
   }
 
   @agenda.jobs[index].begin_visit()
   target = @agenda.jobs[index].target
-  shown = @dns.sighting(target) catch e {
+  sighting = @dns.sighting(target) catch e {
     return @retry_later(index, "its lookup failed: {e.operator_message()}")
   }
 
-  wanted = Board.standing(:ipv4).address else return
-  var step = @history.next_step(target.host, shown, wanted, @timing, Clock.monotonic())
-  if step is :send and Board.agreed_address(:ipv4) == wanted and @has_turn(index) {
-    @save_ahead(target.host, wanted) catch e {
+  goal = Board.goal(:ipv4) else return
+  shown = goal.shown()
+  var step = @history.next_step(target.host, sighting, shown, @timing, Clock.monotonic())
+  if step is :send and goal is :agreed(_) and @has_turn(index) {
+    @save_ahead(target.host, shown) catch e {
       return @retry_later(index, "its update can't be saved, so it isn't sent: {e}")
     }
 
     // The disk may have been slow. The job is still due, so it'll start again.
-    if tasks.is_canceled() or Board.standing(:ipv4).address != wanted { return }
+    newest = Board.goal(:ipv4) else return
+    if tasks.is_canceled() or newest.shown() != shown { return }
 
-    // If a grace has begun, the job waits in line until a round agrees.
-    if Board.agreed_address(:ipv4) != wanted { return @note_step(index, wanted, step) }
-    @send(index, target.host, wanted)
+    if newest is :agreed(agreed) {
+      @send(index, target.host, agreed)
 
-    // What DNS showed dates from before the update.
-    step = @history.next_step(target.host, :nothing, wanted, @timing, Clock.monotonic())
+      // What DNS showed dates from before the update.
+      step = @history.next_step(target.host, :nothing, agreed, @timing, Clock.monotonic())
+    }
   }
 
-  @note_step(index, wanted, step)
+  @note_step(index, shown, step)
 }
 
 fn Updater.has_turn(self, index: Int) -> Bool {
@@ -206,25 +208,25 @@ fn Updater.has_turn(self, index: Int) -> Bool {
 }
 
 // Saves what the next run has to know if this one ends before the update's reply is saved.
-fn Updater.save_ahead(edit self, host: HostName, wanted: PublicAddress) fails io.Error {
+fn Updater.save_ahead(edit self, host: HostName, agreed: PublicAddress) fails io.Error {
   @quota.reserve(1)
 
   var at_worst = copy @history
   ends_by = Clock.monotonic() + dyndns.call_timeout
-  at_worst.note(host, wanted, :unknown("the run ended before the reply was saved"), ends_by)
+  at_worst.note(host, agreed, :unknown("the run ended before the reply was saved"), ends_by)
   @save_due_at = Clock.monotonic()
   @file.save(at_worst)
 }
 
-fn Updater.send(edit self, index: Int, host: HostName, wanted: PublicAddress) {
+fn Updater.send(edit self, index: Int, host: HostName, agreed: PublicAddress) {
   // From here on, the name isn't known to have its old address, should that one come back.
-  @agenda.report(index, wanted, :unconfirmed)
+  @agenda.report(index, agreed, :unconfirmed)
   @leave_line(index)
-  reply = @service.update(host, wanted)
+  reply = @service.update(host, agreed)
 
   now = Clock.monotonic()
   @quota.count_request(now)
-  @history.note(host, wanted, reply.outcome, now)
+  @history.note(host, agreed, reply.outcome, now)
   if reply.pause is some(asked) {
     @quota.pause(asked)
     @history.paused_until = @quota.pacer.paused_until
@@ -242,14 +244,15 @@ fn Updater.send(edit self, index: Int, host: HostName, wanted: PublicAddress) {
   }
 }
 
-// Reports where a name stands, and sets the time of its next visit.
-fn Updater.note_step(edit self, index: Int, wanted: PublicAddress, step: UpdateStep) {
+// Reports where a name stands, and sets the time of its next visit. An update that's still to be
+// sent waits in line.
+fn Updater.note_step(edit self, index: Int, shown: PublicAddress, step: UpdateStep) {
   latest = @history.last_updates.get(@agenda.jobs[index].target.host)
   progress: Progress = match step {
     :halted => return
     :blocked => :blocked
     :current => :current
-    _ if latest is some(update) and update.is_accepted(wanted) => :propagating(none)
+    _ if latest is some(update) and update.is_accepted(shown) => :propagating(none)
     :wait(_) if latest?.doubt is some(doubt) =>
       :failed("the outcome of its last update is unknown: {doubt.reason}")
     :wait(_) | :send => :queued
@@ -259,8 +262,8 @@ fn Updater.note_step(edit self, index: Int, wanted: PublicAddress, step: UpdateS
   var again_in: Duration = @timing.recheck_every
   if step is :wait(until) { again_in = min(again_in, until - now) }
   if step is :send { _ = @line.push_unique(index) } else { @leave_line(index) }
-  @agenda.jobs[index].note_visit(wanted, now, again_in)
-  @agenda.report(index, wanted, progress)
+  @agenda.jobs[index].note_visit(shown, now, again_in)
+  @agenda.report(index, shown, progress)
 }
 
 fn Updater.retry_later(edit self, index: Int, reason: Str) {
