@@ -3,8 +3,8 @@ import error
 import settings
 import web
 import ./address { PublicAddress }
+import ./http_reply
 import ./name { HostName }
-import ./provider
 
 pub const call_timeout = 20s
 
@@ -58,7 +58,7 @@ pub fn Service.update(self, host: HostName, to: PublicAddress) -> Reply {
   }
 
   body = response.lossy_text()
-  read_reply(body.words().first() else "", response.status, provider.asked_pause(response))
+  read_reply(body.words().first() else "", response.status, http_reply.asked_pause(response))
 }
 
 fn read_reply(word: Str, status: u16, retry_after: Duration?) -> Reply {

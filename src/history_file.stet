@@ -4,8 +4,8 @@ import crc
 import io
 import json { Json, RawJson }
 import ./history { Doubt, History, Update }
+import ./http_reply
 import ./name { HostName }
-import ./provider
 
 pub type HistoryFile { path: Path }
 
@@ -79,6 +79,6 @@ fn Saved.history(self, date: Moment, now: MonotonicTime) -> History {
     ),
     name_halts: @name_halts,
     entry_halt: @entry_halt,
-    paused_until: @paused_until.map(until => now + min(until - date, provider.longest_pause)),
+    paused_until: @paused_until.map(until => now + min(until - date, http_reply.longest_pause)),
   }
 }

@@ -3,17 +3,14 @@
 import error
 import json { Json }
 import settings
-import time
 import web
 import ./config
+import ./http_reply
 import ./name { Target }
 import ./plan { Edit, Listing, Record, Records }
 
 // This TTL lets the provider choose.
 const automatic_ttl = 1
-
-// A Retry-After beyond this is taken for a mistake.
-pub const longest_pause = 24h
 
 // The pause for a 429 whose Retry-After is unknown. It's the longest that the worker takes unasked.
 const unread_pause = 5m
@@ -61,7 +58,11 @@ pub fn Provider.list(self, target: Target) -> Listing fails Setback {
   path: Url = "/zones/{target.zone}/dns_records?name={target.host}&per_page={plan.max_records}"
   response = @call(path, "GET", :empty)
   records = @read_records(response, target.family.record_type) catch setback {
-    fail if asked_pause(response) is some(asked) { Setback.overloaded(asked) } else { setback }
+    fail if http_reply.asked_pause(response) is some(asked) {
+      Setback.overloaded(asked)
+    } else {
+      setback
+    }
   }
 
   Listing { target, mark: @mark, records }
@@ -73,7 +74,7 @@ fn Provider.read_records(self, response: web.Response, kind: Str) -> Records fai
     fail Setback.refused(e.operator_message())
   }
 
-  if response.status == 206
+  if http_reply.is_partial(response)
       or (page.result_info is some(info)
         and (info.total_pages > 1 or info.total_count > page.result.size)) {
     fail Setback.refused("the provider listed only some of this name's records")
@@ -121,7 +122,7 @@ fn Provider.call(self, path: Url, method: Str, body: web.Body) -> web.Response f
   sent = @api.send(path, request)
   var explanation = ""
   if sent is :response(response) and (not response.ok() or @failure_in_body(response) is not none) {
-    retry_after = asked_pause(response)
+    retry_after = http_reply.asked_pause(response)
     if response.status == 429 { fail Setback.throttled(retry_after) }
     if retry_after is some(asked) {
       was_turned_away = 300 <= response.status < 500 or response.status == 503
@@ -138,15 +139,6 @@ fn Provider.call(self, path: Url, method: Str, body: web.Body) -> web.Response f
     reason = e.operator_message() + explanation
     fail if e.had_no_effect() { Setback.refused(reason) } else { Setback.in_doubt(reason) }
   }
-}
-
-// A date in Retry-After is on the provider's clock, which the office's may not match.
-pub fn asked_pause(response: web.Response) -> Duration? {
-  now = Clock.now()
-  response.retry_after(
-    time.parse_http(response.header("date") else "", now) else now,
-    longest_pause,
-  )
 }
 
 // A response can report a failure in its body even though its status is 200.

@@ -1,9 +1,9 @@
 // One provider entry's limit and pauses, which outlast a run.
 import rate_limit { WindowLimit }
 import ./board { Board }
+import ./http_reply
 import ./ledger { Ledger }
 import ./pacer { Pacer }
-import ./provider
 
 pub type Quota { name: Text, pub pacer: Pacer, ledger: Ledger }
 
@@ -20,7 +20,7 @@ pub fn Quota.carry_on_with_count(edit self) {
 
 // Carries on with a pause that an earlier run began. The date may have been set back since then.
 pub fn Quota.carry_on_with_pause(edit self, left: Duration) {
-  if left > 0s { @pause(min(left, provider.longest_pause)) }
+  if left > 0s { @pause(min(left, http_reply.longest_pause)) }
 }
 
 // Makes sure that the next run would know of this many more calls.

@@ -8,6 +8,7 @@ import tasks
 import web
 import ./address
 import ./board { Board, Finding, Progress, Slot }
+import ./http_reply
 import ./name { Target }
 
 const max_lookups_at_once = 8
@@ -137,7 +138,7 @@ fn Resolver.look_up(self, target: Target) -> Reply fails error.Error {
     fail error.other("the resolver answered with DNS code {reply.status}")
   }
 
-  if reply.is_truncated == true or response.status == 206 {
+  if reply.is_truncated == true or http_reply.is_partial(response) {
     fail error.other("the resolver's answer was truncated")
   }
 

@@ -7,6 +7,7 @@ import web
 import ./address { family_of }
 import ./board { Board, Testimony }
 import ./config
+import ./http_reply
 
 const max_answer_bytes = 1 << 20
 
@@ -43,7 +44,7 @@ fn Witness.testimony(self) -> Testimony {
 
 fn Witness.ask(self) -> Addr fails error.Error {
   response = @api.request("/", web.Request { max_body: max_answer_bytes })
-  if response.status == 206 { fail error.other("it gave only part of its answer") }
+  if http_reply.is_partial(response) { fail error.other("it gave only part of its answer") }
 
   // What's left of an address that was cut short can be another address.
   if response.may_have_dropped and @entry.field is none and not response.body.ends_with("\n") {
