@@ -4,10 +4,10 @@ import settings
 import sockets
 import tasks
 import ./board { Board, Slot }
+import ./cloudflare { Cloudflare }
 import ./config { Config }
 import ./dyndns
 import ./history_file { HistoryFile }
-import ./provider
 import ./publisher { Publisher }
 import ./resolver { Resolver }
 import ./status { Remembered, StatusFile }
@@ -15,8 +15,8 @@ import ./updater { Updater }
 import ./witness { Witness }
 
 // So the claims on `reconcile` and its callers cover every call to a provider.
-claim never uses provider.Provider.list except [Publisher.reconcile]
-claim never uses provider.Provider.apply except [Publisher.reconcile]
+claim never uses Cloudflare.list except [Publisher.reconcile]
+claim never uses Cloudflare.apply except [Publisher.reconcile]
 
 claim never uses Publisher.reconcile except [Publisher.visit]
 claim never uses Publisher.visit except [Publisher.keep_publishing]
@@ -26,8 +26,8 @@ claim never uses dyndns.Service.update except [Updater.visit]
 
 claim never uses network except [
   dyndns.Service.update,
-  provider.Provider.list,
-  provider.Provider.apply,
+  Cloudflare.list,
+  Cloudflare.apply,
   Witness.ask,
   Resolver.look_up,
 ]

@@ -6,19 +6,19 @@ import web
 import ./address { PublicAddress }
 import ./agenda { Agenda, disk_retry_gap }
 import ./board { Board, RecentEdit, Slot }
+import ./cloudflare { Cloudflare, Setback }
 import ./config { Timing }
 import ./ledger { Ledger }
 import ./name { Target }
 import ./pacer { Pacer }
 import ./plan { Edit, Listing }
-import ./provider { Provider, Setback }
 import ./quota { Quota }
 import ./sent_edits { EditStep, SentEdit, SentEdits }
 import ./status { Remembered }
 
 pub type Publisher {
   agenda: Agenda,
-  api: Provider,
+  api: Cloudflare,
   quota: Quota,
   timing: Timing,
   needs_lookup: Set<Target>,
@@ -29,7 +29,7 @@ pub type Publisher {
 pub fn Publisher.new(entry: config.Provider, mark: Str, timing: Timing, folder: Path) -> Publisher {
   Publisher {
     agenda: Agenda.new(entry.name, entry.targets),
-    api: Provider.new(entry, mark),
+    api: Cloudflare.new(entry, mark),
     quota: Quota.new(folder, entry.name, entry.limit),
     timing,
     needs_lookup: entry.needs_lookup,
@@ -119,7 +119,7 @@ fn Publisher.visit(edit self, index: Int) {
   }
 
   // An edit that the provider turned away isn't left showing as sent.
-  claim after Provider.apply(_, target, _) failed :throttled(_) | :refused(_) {
+  claim after Cloudflare.apply(_, target, _) failed :throttled(_) | :refused(_) {
     last Board.report_visit(slot, finding) returned _
       and slot.target == target
       and finding.progress is :queued | :failed(_)
@@ -165,8 +165,8 @@ fn Publisher.retry_after_pause(edit self, index: Int, asked: Duration?) {
 
 // Lists one target's records and sends at most one edit, so each edit rests on a fresh listing.
 fn Publisher.reconcile(edit self, index: Int) fails Setback {
-  claim before Provider.apply(_, target, change) {
-    last Provider.list(_, listed) returned held
+  claim before Cloudflare.apply(_, target, change) {
+    last Cloudflare.list(_, listed) returned held
       and listed == target
       and last Board.goal(family) returned some(:agreed(newest))
       and family == target.family
@@ -175,28 +175,28 @@ fn Publisher.reconcile(edit self, index: Int) fails Setback {
   }
 
   // The address is read after every wait, so nothing can hold up the edit that carries it.
-  claim before Provider.apply(_, _, _) {
-    (after Provider.list returned _ { Board.goal called })
+  claim before Cloudflare.apply(_, _, _) {
+    (after Cloudflare.list returned _ { Board.goal called })
       and (after Publisher.wait_before_edit returned _ { Board.goal called })
   }
 
   // Where edits may wait, each one goes only once there's room for it.
-  claim before Provider.apply(_, _, _) {
+  claim before Cloudflare.apply(_, _, _) {
     Publisher.wait_before_edit never returned false
       and (if old @edits_may_wait { last Publisher.wait_before_edit returned true })
   }
 
   // A name whose listing calls for an edit lags before any more time is spent on it.
   claim before Publisher.wait_before_edit(_) { listed_name_lags() }
-  claim before Provider.apply(_, _, _) { listed_name_lags() }
+  claim before Cloudflare.apply(_, _, _) { listed_name_lags() }
 
   // Nothing comes between a listing and its edit, unless the operator has allowed that.
   claim if not old @edits_may_wait { Publisher.wait_before_edit never called }
 
   // It makes two calls at most, and counts each one, however it ends.
-  claim Provider.list.calls.size <= 1 and Provider.apply.calls.size <= 1
-  claim Pacer.count_request.calls.size == Provider.list.calls.size + Provider.apply.calls.size
-  claim Ledger.count_request.calls.size == Provider.list.calls.size + Provider.apply.calls.size
+  claim Cloudflare.list.calls.size <= 1 and Cloudflare.apply.calls.size <= 1
+  claim Pacer.count_request.calls.size == Cloudflare.list.calls.size + Cloudflare.apply.calls.size
+  claim Ledger.count_request.calls.size == Cloudflare.list.calls.size + Cloudflare.apply.calls.size
 
   // It has no other way to wait. The board's methods can wake tasks, but can't wait.
   claim never uses tasks except [
@@ -244,7 +244,7 @@ fn Publisher.note_step(edit self, index: Int, shown: PublicAddress, step: EditSt
 }
 
 spec fn listed_name_lags() -> Bool {
-  last Provider.list(_, listed) returned _
+  last Cloudflare.list(_, listed) returned _
     and last Board.report_visit(slot, finding) returned _
     and slot.target == listed
     and finding.progress is not :current | :propagating(_)
@@ -252,7 +252,9 @@ spec fn listed_name_lags() -> Bool {
 }
 
 spec fn was_listed_with_only(slot: Slot, address: Addr) -> Bool {
-  last Provider.list(_, listed) returned held and listed == slot.target and held.shows_only(address)
+  last Cloudflare.list(_, listed) returned held
+    and listed == slot.target
+    and held.shows_only(address)
 }
 
 // The listing goes stale meanwhile, so this is only for a provider that can't take two calls

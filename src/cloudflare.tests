@@ -6,7 +6,7 @@ import ./name { HostName }
 
 const vpn = Target { zone: "z", host: HostName("vpn.example.com"), family: :ipv4 }
 
-fn acme() -> Provider {
+fn acme() -> Cloudflare {
   entry = config.Provider {
     name: "acme",
     url: "https://acme.example/v4",
@@ -18,7 +18,7 @@ fn acme() -> Provider {
     needs_lookup: Set(),
   }
 
-  Provider.new(entry, "mine")
+  Cloudflare.new(entry, "mine")
 }
 
 test "each edit is one request, which says no more than it has to" {

@@ -1,4 +1,4 @@
-// A name provider's API, which is Cloudflare's. Each call is exactly one request, with no retries,
+// A client for Cloudflare's API for DNS records. Each call is exactly one request, with no retries,
 // so that the caller can count them.
 import error
 import json { Json }
@@ -18,7 +18,7 @@ const unread_pause = 5m
 // How much of a provider's error message is shown.
 const max_message_bytes = 500
 
-pub type Provider { api: web.Client, mark: Text, token: settings.Secret }
+pub type Cloudflare { api: web.Client, mark: Text, token: settings.Secret }
   // The client would wait for either, and its retries wouldn't be counted.
   claim @api.retry is none and @api.max_rate is none
 
@@ -32,7 +32,7 @@ pub type Setback =
 data Page is Json { result: List<Record>, result_info: PageInfo? = none }
 data PageInfo { total_pages: Int = 1, total_count: Int = 0 }
 
-pub fn Provider.new(entry: config.Provider, mark: Str) -> Provider {
+pub fn Cloudflare.new(entry: config.Provider, mark: Str) -> Cloudflare {
   auth = web.bearer_from_secret("{entry.token.expose()}", entry.url) catch _ {
     fail error.other("provider {entry.name} needs an https URL, and a token with no spaces")
   }
@@ -40,12 +40,12 @@ pub fn Provider.new(entry: config.Provider, mark: Str) -> Provider {
   // Connections that are kept open go dead when the office's address changes.
   network = web.Network { reuse: :never }
   api = web.Client { site: web.site(entry.url), auth, timeout: 20s, network }
-  Provider { api, mark, token: entry.token }
+  Cloudflare { api, mark, token: entry.token }
 }
 
-pub fn Provider.list(self, target: Target) -> Listing fails Setback {
+pub fn Cloudflare.list(self, target: Target) -> Listing fails Setback {
   claim if succeeds { result.target == target and result.mark == @mark }
-  claim before Provider.call(_, _, method, _) { method == "GET" }
+  claim before Cloudflare.call(_, _, method, _) { method == "GET" }
   claim web.Client.send.calls.size <= 1
 
   // So no record is taken to be stale, and edited, when nobody can say where it points.
@@ -68,7 +68,7 @@ pub fn Provider.list(self, target: Target) -> Listing fails Setback {
   Listing { target, mark: @mark, records }
 }
 
-fn Provider.read_records(self, response: web.Response, kind: Str) -> Records fails Setback {
+fn Cloudflare.read_records(self, response: web.Response, kind: Str) -> Records fails Setback {
   if @failure_in_body(response) is some(reason) { fail Setback.refused(reason) }
   page = response.parse_json<Page>() catch error.Error(e) {
     fail Setback.refused(e.operator_message())
@@ -88,7 +88,7 @@ fn Provider.read_records(self, response: web.Response, kind: Str) -> Records fai
     else fail Setback.refused("the provider listed too many records, or two with one id")
 }
 
-pub fn Provider.apply(self, target: Target, change: Edit) fails Setback {
+pub fn Cloudflare.apply(self, target: Target, change: Edit) fails Setback {
   claim web.Client.send.calls.size <= 1
 
   records: Url = "/zones/{target.zone}/dns_records"
@@ -111,7 +111,7 @@ pub fn Provider.apply(self, target: Target, change: Edit) fails Setback {
   if @failure_in_body(response) is some(reason) { fail Setback.in_doubt(reason) }
 }
 
-fn Provider.call(self, path: Url, method: Str, body: web.Body) -> web.Response fails Setback {
+fn Cloudflare.call(self, path: Url, method: Str, body: web.Body) -> web.Response fails Setback {
   // A 429 asks for a pause, however little of it arrives.
   claim every web.Client.send returned sent {
     if sent.status() == 429 { fails Setback.throttled(_) }
@@ -142,7 +142,7 @@ fn Provider.call(self, path: Url, method: Str, body: web.Body) -> web.Response f
 }
 
 // A response can report a failure in its body even though its status is 200.
-fn Provider.failure_in_body(self, response: web.Response) -> Text? {
+fn Cloudflare.failure_in_body(self, response: web.Response) -> Text? {
   document = try document_in(response)
   if (try document.root().as_object()).any(member => reports_failure(member)) {
     "the provider says that the call failed: {@first_error(response) else "it gave no reason"}"
@@ -160,7 +160,7 @@ fn reports_failure(member: json.Member) -> Bool {
 }
 
 // This goes to the log and the status, and a provider may quote the request in it.
-fn Provider.first_error(self, response: web.Response) -> Text? {
+fn Cloudflare.first_error(self, response: web.Response) -> Text? {
   document = try document_in(response)
   message = try document.at("errors").item(0).at("message").as_text()
   message.replace(@token.expose(), "[token]").first_bytes(max_message_bytes)
