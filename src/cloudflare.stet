@@ -29,6 +29,12 @@ pub type Setback =
   | refused(Text)
   | in_doubt(Text)
 
+// A failure that a body reports, as it can even with status 200.
+data Complaint { message: Text? }
+
+// Why the body of a call that has succeeded can't be used.
+data Unusable { reason: Text }
+
 data Page is Json { result: List<Record>, result_info: PageInfo? = none }
 data PageInfo { total_pages: Int = 1, total_count: Int = 0 }
 
@@ -45,7 +51,7 @@ pub fn Cloudflare.new(entry: config.Provider, mark: Str) -> Cloudflare {
 
 pub fn Cloudflare.list(self, target: Target) -> Listing fails Setback {
   claim if succeeds { result.target == target and result.mark == @mark }
-  claim before Cloudflare.call(_, _, method, _) { method == "GET" }
+  claim before Cloudflare.call<Records>(_, _, method, _, _) { method == "GET" }
   claim web.Client.send.calls.size <= 1
 
   // So no record is taken to be stale, and edited, when nobody can say where it points.
@@ -56,43 +62,35 @@ pub fn Cloudflare.list(self, target: Target) -> Listing fails Setback {
   }
 
   path: Url = "/zones/{target.zone}/dns_records?name={target.host}&per_page={plan.max_records}"
-  response = @call(path, "GET", :empty)
-  records = @read_records(response, target.family.record_type) catch setback {
-    fail if http_reply.asked_pause(response) is some(asked) {
-      Setback.overloaded(asked)
-    } else {
-      setback
-    }
-  }
-
+  records =
+    @call(path, "GET", :empty, response => read_records(response, target.family.record_type))
   Listing { target, mark: @mark, records }
 }
 
-fn Cloudflare.read_records(self, response: web.Response, kind: Str) -> Records fails Setback {
-  if @failure_in_body(response) is some(reason) { fail Setback.refused(reason) }
+fn read_records(response: web.Response, kind: Str) -> Records fails Unusable {
   page = response.parse_json<Page>() catch error.Error(e) {
-    fail Setback.refused(e.operator_message())
+    fail Unusable { reason: e.operator_message() }
   }
 
   if http_reply.is_partial(response)
       or (page.result_info is some(info)
         and (info.total_pages > 1 or info.total_count > page.result.size)) {
-    fail Setback.refused("the provider listed only some of this name's records")
+    fail Unusable { reason: "the provider listed only some of this name's records" }
   }
 
   if page.result.any(record => record.kind == kind and record.content is none) {
-    fail Setback.refused("the provider listed an {kind} record with no content")
+    fail Unusable { reason: "the provider listed an {kind} record with no content" }
   }
 
   Records.of(page.result)
-    else fail Setback.refused("the provider listed too many records, or two with one id")
+    else fail Unusable { reason: "the provider listed too many records, or two with one id" }
 }
 
 pub fn Cloudflare.apply(self, target: Target, change: Edit) fails Setback {
   claim web.Client.send.calls.size <= 1
 
   records: Url = "/zones/{target.zone}/dns_records"
-  response = match change {
+  match change {
     :create(to) => {
       record = json.object()
         .put("type", target.family.record_type)
@@ -100,54 +98,83 @@ pub fn Cloudflare.apply(self, target: Target, change: Edit) fails Setback {
         .put("content", "{to}")
         .put("ttl", automatic_ttl)
         .put("comment", @mark)
-      @call(records, "POST", :json(record.finish()))
+      @call(records, "POST", :json(record.finish()), _ => {})
     }
     // Sending only the address keeps the record's TTL and its other settings.
-    :update(id, to) =>
-      @call("{records}/{id}", "PATCH", :json(json.object().put("content", "{to}").finish()))
-    :delete(id) => @call("{records}/{id}", "DELETE", :empty)
+    :update(id, to) => @call(
+      "{records}/{id}",
+      "PATCH",
+      :json(json.object().put("content", "{to}").finish()),
+      _ => {},
+    )
+    :delete(id) => @call("{records}/{id}", "DELETE", :empty, _ => {})
   }
-
-  if @failure_in_body(response) is some(reason) { fail Setback.in_doubt(reason) }
 }
 
-fn Cloudflare.call(self, path: Url, method: Str, body: web.Body) -> web.Response fails Setback {
+// Sends one request. This is the one place that says what a reply means, and the first step that
+// fails decides. If none does, it returns what `read_body` makes of the reply.
+fn Cloudflare.call<T: Owned>(
+  self,
+  path: Url,
+  method: Str,
+  body: web.Body,
+  read_body: fn(web.Response) -> T fails Unusable,
+) -> T fails Setback {
   // A 429 asks for a pause, however little of it arrives.
   claim every web.Client.send returned sent {
     if sent.status() == 429 { fails Setback.throttled(_) }
   }
 
-  // With `truncate_body`, Retry-After is kept even if the body breaks off.
+  // With `truncate_body`, a failure's Retry-After is kept even if its body breaks off. But if the
+  // worker is stopped during the body, the client keeps only the status.
   request = web.Request { method, body, truncate_body: true }
   sent = @api.send(path, request)
-  var explanation = ""
-  if sent is :response(response) and (not response.ok() or @failure_in_body(response) is not none) {
-    retry_after = http_reply.asked_pause(response)
-    if response.status == 429 { fail Setback.throttled(retry_after) }
-    if retry_after is some(asked) {
-      was_turned_away = 300 <= response.status < 500 or response.status == 503
-      fail if was_turned_away { Setback.throttled(asked) } else { Setback.overloaded(asked) }
-    }
-
-    if @first_error(response) is some(message) { explanation = ": {message}" }
+  (pause, complaint) = match sent {
+    :response(response) => (http_reply.asked_pause(response), @complaint_in(response))
+    else => (none, none)
   }
 
-  // The client keeps only the status if the worker is stopped during the body.
-  if sent.status() == 429 { fail Setback.throttled(unread_pause) }
+  // 1. It's a 429, or a failure with Retry-After.
+  match (sent.status(), pause) {
+    (some(429), _) =>
+      fail Setback.throttled(if sent is :response(_) { pause } else { unread_pause })
+    (some(300..=499 | 503), some(asked)) => fail Setback.throttled(asked)
+    (some(200..=299), _) if complaint is none => {}
+    (_, some(asked)) => fail Setback.overloaded(asked)
+    else => {}
+  }
 
-  sent.require_success(request) catch e {
-    reason = e.operator_message() + explanation
+  // 2. Its status is a failure, or the reply was lost.
+  response = sent.require_success(request) catch e {
+    reason = e.operator_message() + (complaint?.message.map(message => ": {message}") else "")
     fail if e.had_no_effect() { Setback.refused(reason) } else { Setback.in_doubt(reason) }
+  }
+
+  // 3. Its body contradicts its status.
+  if complaint is some(given) {
+    reason = "the provider says that the call failed: {given.message else "it gave no reason"}"
+    fail if method == "GET" { Setback.refused(reason) } else { Setback.in_doubt(reason) }
+  }
+
+  // 4. Its body can't be used.
+  read_body(response) catch e {
+    fail if pause is some(asked) { Setback.overloaded(asked) } else { Setback.refused(e.reason) }
   }
 }
 
-// A response can report a failure in its body even though its status is 200.
-fn Cloudflare.failure_in_body(self, response: web.Response) -> Text? {
-  document = try document_in(response)
-  if (try document.root().as_object()).any(member => reports_failure(member)) {
-    "the provider says that the call failed: {@first_error(response) else "it gave no reason"}"
-  } else {
-    none
+fn Cloudflare.complaint_in(self, response: web.Response) -> Complaint? {
+  // This has to take every body that a Page can be read from, or a failure could pass for a
+  // listing.
+  options = json.Options { allow_duplicates: true, keep_deeper_raw: true }
+  document = json.parse_with(response.full_body(), options) catch _ { return none }
+  if not (try document.root().as_object()).any(member => reports_failure(member)) { return none }
+
+  // This goes to the log and the status, and a provider may quote the request in it.
+  message = document.at("errors").item(0).at("message").as_text()
+  Complaint {
+    message: message.map(
+      text => Text(text.replace(@token.expose(), "[token]").first_bytes(max_message_bytes))
+    ),
   }
 }
 
@@ -157,17 +184,4 @@ fn reports_failure(member: json.Member) -> Bool {
     "errors" => member.value.item(0).has_value()
     else => false
   }
-}
-
-// This goes to the log and the status, and a provider may quote the request in it.
-fn Cloudflare.first_error(self, response: web.Response) -> Text? {
-  document = try document_in(response)
-  message = try document.at("errors").item(0).at("message").as_text()
-  message.replace(@token.expose(), "[token]").first_bytes(max_message_bytes)
-}
-
-// This has to take every body that a Page can be read from, or a failure could pass for a listing.
-fn document_in(response: web.Response) -> json.Doc? {
-  options = json.Options { allow_duplicates: true, keep_deeper_raw: true }
-  json.parse_with(response.full_body(), options) catch _ { none }
 }
