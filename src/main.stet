@@ -8,6 +8,7 @@ import ./cloudflare { Cloudflare }
 import ./config { Config }
 import ./dyndns
 import ./history_file { HistoryFile }
+import ./poller { Poller }
 import ./publisher { Publisher }
 import ./resolver { Resolver }
 import ./status { Remembered, StatusFile }
@@ -36,7 +37,7 @@ claim never uses network except [
 claim never uses Board.hear except [witness.keep_asking]
 claim never uses Board.report_visit except [Publisher.visit, Updater.visit]
 claim never uses Board.start_polling except [Publisher.visit]
-claim never uses Board.report_poll except [Resolver.poll]
+claim never uses Board.report_poll except [Poller.poll]
 
 // Keeps host names pointed at this office's changing internet addresses.
 data Options {
@@ -73,13 +74,16 @@ fn Keeper.keep_names(edit self) {
   }
 }
 
+fn poller_for(entry: config.Provider) -> Poller? {
+  aliases: poller.Aliases = if entry.api is :cloudflare { :followed } else { :foreign }
+  Poller { provider: entry.name, dns: Resolver.new(try entry.resolver), aliases }
+}
+
 // Works until it's canceled. It fails only if it can't start.
 fn run(setup: Config, folder: Path) {
   witnesses = setup.witnesses.map(entry => Witness.new(entry))
   var keepers = setup.providers.map(entry => Keeper.new(entry, setup, folder))
-  resolvers = setup.providers.filter_map(
-    entry => entry.resolver.map(url => Resolver.new(entry.name, url, entry.api is :dyndns2(_)))
-  )
+  pollers = setup.providers.filter_map(entry => poller_for(entry))
 
   _lock = lock_folder(folder)
   slots = setup.providers.flat_map(entry => entry.targets.map(target => Slot {
@@ -95,7 +99,7 @@ fn run(setup: Config, folder: Path) {
 
     _ = tasks.all(
       () => tasks.each(edit keepers, (_, each) => each.keep_names()),
-      () => tasks.map(resolvers, each => each.keep_polling(setup.timing.poll_every)),
+      () => tasks.map(pollers, each => each.keep_polling(setup.timing.poll_every)),
       () => witness.keep_asking(witnesses, setup.timing.ask_every),
       () => status_file.keep_saving(),
     )

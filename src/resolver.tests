@@ -13,31 +13,6 @@ test "an address is visible once DNS gives it and no other" {
   expect not is_visible([(16, "2a00::1")])
 }
 
-test "an answer that comes with an error code shows nothing" {
-  target = Target { zone: "z", host: HostName("vpn.example.com"), family: :ipv4 }
-  body = `{"Status":2,"Answer":[{"type":1,"data":"8.8.8.8"}]}`
-  with Http = web.FakeHttp { replies: [web.reply(200, body)] } {
-    progress = Resolver.new("acme", "https://dns.example").progress(target, :v4(0x0808_0808))
-    expect progress is :propagating(some(_))
-  }
-}
-
-test "an answer with every part of the format is read" {
-  target = Target { zone: "z", host: HostName("vpn.example.com"), family: :ipv4 }
-  body = `
-    {
-      "Status": 0, "TC": false, "RD": true, "RA": true, "AD": false, "CD": false,
-      "Question": [{"name": "vpn.example.com.", "type": 1}],
-      "Answer": [{"name": "vpn.example.com.", "type": 1, "TTL": 300, "data": "8.8.8.8"}],
-      "Comment": "Response from 192.0.2.53."
-    }
-    `
-  with Http = web.FakeHttp { replies: [web.reply(200, body)] } {
-    progress = Resolver.new("acme", "https://dns.example").progress(target, :v4(0x0808_0808))
-    expect progress == :current
-  }
-}
-
 // ## In place of a listing
 
 const vpn = Target { zone: "", host: HostName("vpn.example.com"), family: :ipv4 }
@@ -49,7 +24,7 @@ fn dns_reply(status: Int, answers: [(Int, Str)]) -> web.SendResult {
 
 fn sighting_of(status: Int, answers: [(Int, Str)]) -> Sighting {
   with Http = web.FakeHttp { replies: [dns_reply(status, answers)] } {
-    Resolver.new("dyn", "https://dns.example").sighting(vpn)
+    Resolver.new("https://dns.example").sighting(vpn)
   }
 }
 
@@ -83,7 +58,7 @@ test "an answer counts just if nothing in it may mark it as truncated" {
     each("", `,"Answer":[{"type":1,"data":"8.8.8.8"}]`, `,"Answer":[{"type":5,"data":"b."}]`)
   body = "\{\"Status\":{each(0, 3)}{answers}{flag}}"
   with Http = web.FakeHttp { replies: [web.reply(200, body)] } {
-    dns = Resolver.new("dyn", "https://dns.example")
+    dns = Resolver.new("https://dns.example")
     if is_whole { _ = dns.sighting(vpn) } else { expect dns.sighting(vpn) fails _ }
   }
 }
@@ -91,20 +66,11 @@ test "an answer counts just if nothing in it may mark it as truncated" {
 test "an answer counts just if its status says that it's whole and has succeeded" {
   status = u16(each(200..600))
   with Http = web.FakeHttp { replies: [web.reply(status, `{"Status":0}`)] } {
-    dns = Resolver.new("dyn", "https://dns.example")
+    dns = Resolver.new("https://dns.example")
     if status < 300 and status is not 204 | 206 {
       expect dns.sighting(vpn) == :nothing
     } else {
       expect dns.sighting(vpn) fails _
     }
-  }
-}
-
-test "a poll takes an address behind a CNAME only if a listing has vouched for the name" {
-  replaces_listing = each(true, false)
-  with Http = web.FakeHttp { replies: [dns_reply(0, [(5, "other.example."), (1, "8.8.8.8")])] } {
-    dns = Resolver.new("dyn", "https://dns.example", replaces_listing)
-    expect dns.progress(vpn, :v4(0x0808_0808))
-      == if replaces_listing { :propagating(none) } else { :current }
   }
 }

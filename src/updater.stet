@@ -35,7 +35,7 @@ pub fn Updater.new(entry: config.Provider, username: Str, timing: Timing, folder
   Updater {
     agenda: Agenda.new(entry.name, entry.targets),
     service: Service.new(entry.name, entry.url, username, entry.token),
-    dns: Resolver.new(entry.name, dns_url, replaces_listing: true),
+    dns: Resolver.new(dns_url),
     quota: Quota.new(folder, entry.name, entry.limit),
     timing,
     file: HistoryFile.new(folder, entry.name),
