@@ -4,7 +4,7 @@ import error
 import json { Json }
 import settings
 import web
-import ./config
+import ./config { Account }
 import ./http_reply
 import ./name { Target }
 import ./plan { Edit, Listing, Record, Records }
@@ -38,15 +38,15 @@ data Unusable { reason: Text }
 data Page is Json { result: List<Record>, result_info: PageInfo? = none }
 data PageInfo { total_pages: Int = 1, total_count: Int = 0 }
 
-pub fn Cloudflare.new(entry: config.Provider, mark: Str) -> Cloudflare {
-  auth = web.bearer_from_secret("{entry.token.expose()}", entry.url) catch _ {
-    fail error.other("provider {entry.name} needs an https URL, and a token with no spaces")
+pub fn Cloudflare.new(account: Account, mark: Str) -> Cloudflare {
+  auth = web.bearer_from_secret("{account.token.expose()}", account.url) catch _ {
+    fail error.other("provider {account.name} needs an https URL, and a token with no spaces")
   }
 
   // Connections that are kept open go dead when the office's address changes.
   network = web.Network { reuse: :never }
-  api = web.Client { site: web.site(entry.url), auth, timeout: 20s, network }
-  Cloudflare { api, mark, token: entry.token }
+  api = web.Client { site: web.site(account.url), auth, timeout: 20s, network }
+  Cloudflare { api, mark, token: account.token }
 }
 
 pub fn Cloudflare.list(self, target: Target) -> Listing fails Setback {

@@ -7,18 +7,14 @@ import ./name { HostName }
 const vpn = Target { zone: "z", host: HostName("vpn.example.com"), family: :ipv4 }
 
 fn acme() -> Cloudflare {
-  entry = config.Provider {
+  account = Account {
     name: "acme",
     url: "https://acme.example/v4",
     token: settings.Secret.of("placeholder-token"),
     limit: rate_limit.WindowLimit { n: 2, per: 1s },
-    edits_may_wait: false,
-    resolver: none,
-    targets: [vpn],
-    needs_lookup: Set(),
   }
 
-  Cloudflare.new(entry, "mine")
+  Cloudflare.new(account, "mine")
 }
 
 test "each edit is one request, which says no more than it has to" {

@@ -14,7 +14,7 @@ pub data Config {
   grace_rounds: GraceRounds,
   timing: Timing,
   witnesses: List<Witness>,
-  providers: List<Provider>,
+  entries: List<Entry>,
 }
 
 pub data Timing {
@@ -28,21 +28,36 @@ pub data Timing {
 // With a `field`, the witness answers with a JSON object that has the address there.
 pub data Witness { label: Text, family: Family, url: Url, field: Text? }
 
-pub data Provider {
-  name: Text,
-  url: Url,
-  token: settings.Secret,
-  limit: WindowLimit,
+// One item of the file's `providers`.
+pub type Entry = cloudflare(CloudflareEntry) | dyndns2(DyndnsEntry)
+
+// What both kinds of entry have. For dyndns2, the token is the password.
+pub data Account { name: Text, url: Url, token: settings.Secret, limit: WindowLimit }
+
+pub data CloudflareEntry {
+  account: Account,
   edits_may_wait: Bool,
   resolver: Url?,
   targets: List<Target>,
   // The targets that aren't current until the resolver gives their address.
   needs_lookup: Set<Target>,
-  api: Api = :cloudflare,
 }
 
-// A dyndns2 provider always has a resolver, and its token is the password.
-pub type Api = cloudflare | dyndns2(username: Text)
+pub data DyndnsEntry { account: Account, username: Text, resolver: Url, targets: List<Target> }
+
+pub fn Entry.account(self) -> Account {
+  match self {
+    :cloudflare(entry) => entry.account
+    :dyndns2(entry) => entry.account
+  }
+}
+
+pub fn Entry.targets(self) -> List<Target> {
+  match self {
+    :cloudflare(entry) => entry.targets
+    :dyndns2(entry) => entry.targets
+  }
+}
 
 // These bounds are those of the rate limiter.
 pub type Interval = time.Seconds
@@ -55,37 +70,38 @@ type Word = Text where not it.is_blank(), "can't be blank"
 // It's part of a file's name, which has room for 255 bytes, and where each byte may take three.
 type ProviderName = Word where it.size <= 64, "a provider's name can be at most 64 bytes of UTF-8"
 
+// The file as it's written, before it's checked.
 data File {
   owner: Word,
   grace_rounds: GraceRounds = 0,
   timing: Timing = Timing {},
-  witnesses: List<WitnessEntry>,
-  providers: List<ProviderEntry>,
+  witnesses: List<RawWitness>,
+  providers: List<RawEntry>,
 }
 
-data WitnessEntry { url: Setting, family: Family = :ipv4, field: Text? = none }
+data RawWitness { url: Setting, family: Family = :ipv4, field: Text? = none }
 
-data ProviderEntry {
+data RawEntry {
   name: ProviderName,
   api: ApiName = :cloudflare,
   url: Setting,
   token: Setting,
-  limit: LimitEntry,
+  limit: RawLimit,
   resolver: Setting?? = none,  // the only key that may be null
   // Just for Cloudflare's API.
   edits_may_wait: Bool? = none,
-  zones: List<ZoneEntry>? = none,
+  zones: List<RawZone>? = none,
   // Just for dyndns2.
   username: Word? = none,
   names: List<Text>? = none,
 }
 
-ProviderEntry is Json { null_is_none = false }
+RawEntry is Json { null_is_none = false }
 
 type ApiName = cloudflare | dyndns2
 
-data LimitEntry { requests: Requests, per: Interval }
-data ZoneEntry { id: Word, ipv4: List<Text> = [], ipv6: List<Text> = [], use_resolver: Bool = true }
+data RawLimit { requests: Requests, per: Interval }
+data RawZone { id: Word, ipv4: List<Text> = [], ipv6: List<Text> = [], use_resolver: Bool = true }
 
 File is Json
 
@@ -97,7 +113,7 @@ pub fn read_file(path: Path) -> Config {
     grace_rounds: file.grace_rounds,
     timing: file.timing,
     witnesses: file.witnesses.map(entry => entry.checked()),
-    providers: file.providers.map(entry => entry.checked()),
+    entries: file.providers.map(entry => entry.checked()),
   }
 
   config.check()
@@ -107,19 +123,21 @@ pub fn read_file(path: Path) -> Config {
 fn Config.check(self) {
   // One service under two spellings could outvote the others.
   refuse_repeats("witness", @witnesses.map(witness => "{witness.label} {witness.family.name}"))
-  refuse_repeats("provider", @providers.map(provider => provider.name))
-  if @providers.is_empty() { fail invalid("there are no providers") }
+  refuse_repeats("provider", @entries.map(entry => entry.account().name))
+  if @entries.is_empty() { fail invalid("there are no providers") }
 
-  for provider in @providers {
-    if provider.targets.is_empty() { fail invalid("provider {provider.name} has no names") }
-    if provider.api is :cloudflare and provider.limit.n == 1 and not provider.edits_may_wait {
+  for entry in @entries {
+    account = entry.account()
+    targets = entry.targets()
+    if targets.is_empty() { fail invalid("provider {account.name} has no names") }
+    if entry is :cloudflare(cloudflare) and account.limit.n == 1 and not cloudflare.edits_may_wait {
       fail invalid(
-        "provider {provider.name} needs a limit of 2 requests or more, so that an edit can follow its listing at once. Or set edits_may_wait, and a record that's taken over during the wait may be overwritten"
+        "provider {account.name} needs a limit of 2 requests or more, so that an edit can follow its listing at once. Or set edits_may_wait, and a record that's taken over during the wait may be overwritten"
       )
     }
 
-    refuse_repeats("name", provider.targets.map(target => "{target}"))
-    for target in provider.targets {
+    refuse_repeats("name", targets.map(target => "{target}"))
+    for target in targets {
       if not @witnesses.any(witness => witness.family == target.family) {
         fail invalid("{target.host} needs a witness for {target.family.name}")
       }
@@ -133,28 +151,29 @@ fn Config.check(self) {
 // Each entry keeps its own count and pauses, so two for one account would break its limit.
 fn Config.refuse_shared_accounts(self) {
   var names = Map<(Text, Text), Text>()
-  for provider in @providers {
-    account = (
-      provider.normalized_url(),
-      match provider.api {
-        :cloudflare => "token {provider.token.expose()}"
-        :dyndns2(username) => "username {username}"
+  for entry in @entries {
+    account = entry.account()
+    identity = (
+      account.normalized_url(),
+      match entry {
+        :cloudflare(_) => "token {account.token.expose()}"
+        :dyndns2(dyndns) => "username {dyndns.username}"
       },
     )
 
-    if names.get(account) is some(earlier) {
-      fail invalid(match provider.api {
-        :cloudflare => "providers {earlier} and {provider.name} have the same URL and token, so they are one account that is listed twice. Merge them, and set use_resolver to false in the zone entries whose names DNS never shows"
-        :dyndns2(_) => "providers {earlier} and {provider.name} have the same URL and username, so they are one account that is listed twice. Merge their names"
+    if names.get(identity) is some(earlier) {
+      fail invalid(match entry {
+        :cloudflare(_) => "providers {earlier} and {account.name} have the same URL and token, so they are one account that is listed twice. Merge them, and set use_resolver to false in the zone entries whose names DNS never shows"
+        :dyndns2(_) => "providers {earlier} and {account.name} have the same URL and username, so they are one account that is listed twice. Merge their names"
       })
     }
 
-    names[account] = provider.name
+    names[identity] = account.name
   }
 }
 
 // The same text for every spelling of one URL. It's only for comparing.
-fn Provider.normalized_url(self) -> Text {
+fn Account.normalized_url(self) -> Text {
   (service, parts) = locate(@url, "provider {@name}")
   scheme = parts.normalized_scheme() else panic("a checked URL has a scheme")
   port = parts.port else if scheme == "https" { 443 } else { 80 }
@@ -165,17 +184,18 @@ fn Provider.normalized_url(self) -> Text {
 // Two entries for one API would each send every edit to a name that they shared.
 fn Config.refuse_shared_records(self) {
   var seen = Set<(Text, Text, Target)>()
-  for provider in @providers {
-    (service, parts) = locate(provider.url, "provider {provider.name}")
-    for target in provider.targets {
+  for entry in @entries {
+    account = entry.account()
+    (service, parts) = locate(account.url, "provider {account.name}")
+    for target in entry.targets() {
       if not seen.add((service, parts.path.trim_suffix("/"), target)) {
-        fail invalid("name {target.host} is listed twice for the URL of provider {provider.name}")
+        fail invalid("name {target.host} is listed twice for the URL of provider {account.name}")
       }
     }
   }
 }
 
-fn WitnessEntry.checked(self) -> Witness {
+fn RawWitness.checked(self) -> Witness {
   location = checked_url(@url, "a witness")
   (label, _) = locate(location, "a witness")
   Witness { label, family: @family, url: location, field: @field }
@@ -195,54 +215,66 @@ fn locate(location: Url, whose: LogLine) -> (Text, url.Parts) {
   (service, parts)
 }
 
-fn ProviderEntry.checked(self) -> Provider {
-  (api, zones) = match @api {
-    :cloudflare => @cloudflare_keys()
-    :dyndns2 => @dyndns2_keys()
+fn RawEntry.checked(self) -> Entry {
+  match @api {
+    :cloudflare => :cloudflare(@as_cloudflare())
+    :dyndns2 => :dyndns2(@as_dyndns())
   }
+}
 
+fn RawEntry.as_cloudflare(self) -> CloudflareEntry {
+  if @username is not none { fail @stray_key("username") }
+  if @names is not none { fail @stray_key("names") }
+  zones = @zones else fail @missing_key("zones")
   resolver = @resolver else none
   resolved_zones = zones.filter(zone => zone.use_resolver and resolver is not none)
-  Provider {
+  CloudflareEntry {
+    account: @account(),
+    edits_may_wait: @edits_may_wait else false,
+    resolver: resolver.map(setting => @resolver_url(setting)),
+    targets: zones.flat_map(zone => zone.targets()),
+    needs_lookup: Set.of(resolved_zones.flat_map(zone => zone.targets())),
+  }
+}
+
+fn RawEntry.as_dyndns(self) -> DyndnsEntry {
+  if @zones is not none { fail @stray_key("zones") }
+  if @edits_may_wait is not none { fail @stray_key("edits_may_wait") }
+  some(some(resolver)) = @resolver else fail @missing_key("resolver")
+  username = @username else fail @missing_key("username")
+  names = @names else fail @missing_key("names")
+  DyndnsEntry {
+    account: @account(),
+    username,
+    resolver: @resolver_url(resolver),
+    targets: RawZone { id: "dyndns2", ipv4: names }.targets(),
+  }
+}
+
+fn RawEntry.account(self) -> Account {
+  Account {
     name: @name,
     url: checked_url(@url, "provider {@name}"),
     token: settings.Secret.of(@token),
     limit: WindowLimit { n: @limit.requests, per: @limit.per },
-    edits_may_wait: @edits_may_wait else false,
-    resolver: resolver.map(setting => checked_url(setting, "the resolver of {@name}")),
-    targets: zones.flat_map(zone => zone.targets()),
-    needs_lookup: Set.of(resolved_zones.flat_map(zone => zone.targets())),
-    api,
   }
 }
 
-fn ProviderEntry.cloudflare_keys(self) -> (Api, List<ZoneEntry>) {
-  if @username is not none { fail @stray_key("username") }
-  if @names is not none { fail @stray_key("names") }
-  (:cloudflare, @zones else fail @missing_key("zones"))
+fn RawEntry.resolver_url(self, setting: Setting) -> Url {
+  checked_url(setting, "the resolver of {@name}")
 }
 
-// A dyndns2 service has no zones, so all its names go in one.
-fn ProviderEntry.dyndns2_keys(self) -> (Api, List<ZoneEntry>) {
-  if @zones is not none { fail @stray_key("zones") }
-  if @edits_may_wait is not none { fail @stray_key("edits_may_wait") }
-  if @resolver is not some(some(_)) { fail @missing_key("resolver") }
-  username = @username else fail @missing_key("username")
-  names = @names else fail @missing_key("names")
-  (:dyndns2(username), [ZoneEntry { id: "dyndns2", ipv4: names }])
-}
-
-fn ProviderEntry.missing_key(self, key: LogLine) -> settings.Invalid {
+fn RawEntry.missing_key(self, key: LogLine) -> settings.Invalid {
   invalid("provider {@name} needs the key {key}, since its api is {@api.name}")
 }
 
-fn ProviderEntry.stray_key(self, key: LogLine) -> settings.Invalid {
+fn RawEntry.stray_key(self, key: LogLine) -> settings.Invalid {
   invalid("provider {@name} can't have the key {key}, since its api is {@api.name}")
 }
 
-fn ZoneEntry.targets(self) -> List<Target> { @targets_in(:ipv4, @ipv4) + @targets_in(:ipv6, @ipv6) }
+fn RawZone.targets(self) -> List<Target> { @targets_in(:ipv4, @ipv4) + @targets_in(:ipv6, @ipv6) }
 
-fn ZoneEntry.targets_in(self, family: Family, hosts: [Text]) -> List<Target> {
+fn RawZone.targets_in(self, family: Family, hosts: [Text]) -> List<Target> {
   hosts.map(text => {
     host = HostName.parse(text) else fail invalid("{text} isn't a host name")
 

@@ -5,7 +5,7 @@ import sockets
 import tasks
 import ./board { Board, Slot }
 import ./cloudflare { Cloudflare }
-import ./config { Config }
+import ./config { Config, Entry }
 import ./dyndns
 import ./history_file { HistoryFile }
 import ./poller { Poller }
@@ -53,10 +53,10 @@ Options is cli.Cli {
 // What keeps one provider entry's names up to date.
 type Keeper = cloudflare(Publisher) | dyndns2(Updater)
 
-fn Keeper.new(entry: config.Provider, setup: Config, folder: Path) -> Keeper {
-  match entry.api {
-    :cloudflare => :cloudflare(Publisher.new(entry, setup.mark, setup.timing, folder))
-    :dyndns2(username) => :dyndns2(Updater.new(entry, username, setup.timing, folder))
+fn Keeper.new(entry: Entry, setup: Config, folder: Path) -> Keeper {
+  match entry {
+    :cloudflare(each) => :cloudflare(Publisher.new(each, setup.mark, setup.timing, folder))
+    :dyndns2(each) => :dyndns2(Updater.new(each, setup.timing, folder))
   }
 }
 
@@ -74,22 +74,17 @@ fn Keeper.keep_names(edit self) {
   }
 }
 
-fn poller_for(entry: config.Provider) -> Poller? {
-  aliases: poller.Aliases = if entry.api is :cloudflare { :followed } else { :foreign }
-  Poller { provider: entry.name, dns: Resolver.new(try entry.resolver), aliases }
-}
-
 // Works until it's canceled. It fails only if it can't start.
 fn run(setup: Config, folder: Path) {
   witnesses = setup.witnesses.map(entry => Witness.new(entry))
-  var keepers = setup.providers.map(entry => Keeper.new(entry, setup, folder))
-  pollers = setup.providers.filter_map(entry => poller_for(entry))
+  var keepers = setup.entries.map(entry => Keeper.new(entry, setup, folder))
+  pollers = setup.entries.filter_map(entry => Poller.for_entry(entry))
 
   _lock = lock_folder(folder)
-  slots = setup.providers.flat_map(entry => entry.targets.map(target => Slot {
-    provider: entry.name,
-    target,
-  }))
+  slots = setup.entries.flat_map(entry => {
+    provider = entry.account().name
+    entry.targets().map(target => Slot { provider, target })
+  })
 
   status_file = StatusFile { path: "{folder}/status.json", slots }
   earlier = status_file.recall()
@@ -110,11 +105,12 @@ fn run(setup: Config, folder: Path) {
 fn lift_halts(setup: Config, folder: Path, name: Str) {
   claim never uses network
 
-  entry = setup.providers.first_where(each => each.name == name and each.api is :dyndns2(_))
-    else fail settings.invalid("--resume", "there's no dyndns2 entry named {name}")
+  if not setup.entries.any(entry => entry is :dyndns2(each) and each.account.name == name) {
+    fail settings.invalid("--resume", "there's no dyndns2 entry named {name}")
+  }
 
   _lock = lock_folder(folder)
-  file = HistoryFile.new(folder, entry.name)
+  file = HistoryFile.new(folder, name)
   file.save(file.recall().without_halts())
 }
 

@@ -4,17 +4,28 @@ import addr { Addr }
 import tasks
 import ./address
 import ./board { Board, Finding, Progress, Slot }
+import ./config { Entry }
 import ./name { Target }
 import ./resolver { Resolver }
 
 const max_lookups_at_once = 8
 
-pub data Poller { provider: Text, dns: Resolver, aliases: Aliases }
+pub type Poller { provider: Text, dns: Resolver, aliases: Aliases }
 
 // What a CNAME in an answer means.
-pub type Aliases =
+type Aliases =
   | followed  // A listing has shown whose the name is, so only the addresses matter.
   | foreign   // There's no listing, so it's the only sign that the name is someone else's.
+
+// There's none for a Cloudflare entry with no resolver.
+pub fn Poller.for_entry(entry: Entry) -> Poller? {
+  (url, aliases) = match entry {
+    :cloudflare(each) => (try each.resolver, Aliases.followed)
+    :dyndns2(each) => (each.resolver, Aliases.foreign)
+  }
+
+  Poller { provider: entry.account().name, dns: Resolver.new(url), aliases }
+}
 
 // Runs until it's canceled.
 pub fn Poller.keep_polling(self, interval: Duration) {

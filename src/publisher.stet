@@ -7,7 +7,7 @@ import ./address { PublicAddress }
 import ./agenda { Agenda, disk_retry_gap }
 import ./board { Board, RecentEdit, Slot }
 import ./cloudflare { Cloudflare, Setback }
-import ./config { Timing }
+import ./config { CloudflareEntry, Timing }
 import ./ledger { Ledger }
 import ./name { Target }
 import ./pacer { Pacer }
@@ -26,11 +26,11 @@ pub type Publisher {
   sent_edits: SentEdits,
 }
 
-pub fn Publisher.new(entry: config.Provider, mark: Str, timing: Timing, folder: Path) -> Publisher {
+pub fn Publisher.new(entry: CloudflareEntry, mark: Str, timing: Timing, folder: Path) -> Publisher {
   Publisher {
-    agenda: Agenda.new(entry.name, entry.targets),
-    api: Cloudflare.new(entry, mark),
-    quota: Quota.new(folder, entry.name, entry.limit),
+    agenda: Agenda.new(entry.account.name, entry.targets),
+    api: Cloudflare.new(entry.account, mark),
+    quota: Quota.new(folder, entry.account),
     timing,
     needs_lookup: entry.needs_lookup,
     edits_may_wait: entry.edits_may_wait,

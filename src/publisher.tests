@@ -20,11 +20,15 @@ TickingClock is Clock {
 with Fs, Disk, FileInfo, FileControl = FakeDisk.new()
 
 test "an edit waits for the limit even if it falls due just as its listing is read" {
-  entry = config.Provider {
+  account = config.Account {
     name: "acme",
     url: "https://acme.example/v4",
     token: settings.Secret.of("placeholder-token"),
     limit: WindowLimit { n: 1, per: 10s },
+  }
+
+  entry = CloudflareEntry {
+    account,
     edits_may_wait: true,
     resolver: none,
     targets: [Target { zone: "z", host: HostName("vpn.example.com"), family: :ipv4 }],

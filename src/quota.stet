@@ -1,14 +1,18 @@
 // One provider entry's limit and pauses, which outlast a run.
-import rate_limit { WindowLimit }
 import ./board { Board }
+import ./config { Account }
 import ./http_reply
 import ./ledger { Ledger }
 import ./pacer { Pacer }
 
 pub type Quota { name: Text, pub pacer: Pacer, ledger: Ledger }
 
-pub fn Quota.new(folder: Path, name: Str, limit: WindowLimit) -> Quota {
-  Quota { name, pacer: Pacer.new(limit), ledger: Ledger.new(folder, name, limit) }
+pub fn Quota.new(folder: Path, account: Account) -> Quota {
+  Quota {
+    name: account.name,
+    pacer: Pacer.new(account.limit),
+    ledger: Ledger.new(folder, account.name, account.limit),
+  }
 }
 
 // Carries on with the count of earlier runs. Saving it at once dates what they had reserved, which

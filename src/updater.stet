@@ -4,7 +4,7 @@ import tasks
 import ./address { PublicAddress }
 import ./agenda { Agenda, Turn, disk_retry_gap }
 import ./board { Board, Progress }
-import ./config { Timing }
+import ./config { DyndnsEntry, Timing }
 import ./dyndns { Service }
 import ./history { History, UpdateStep }
 import ./history_file { HistoryFile }
@@ -30,15 +30,15 @@ pub type Updater {
   save_due_at: MonotonicTime? = none,
 }
 
-pub fn Updater.new(entry: config.Provider, username: Str, timing: Timing, folder: Path) -> Updater {
-  dns_url = entry.resolver else panic("a dyndns2 entry has a resolver")
+pub fn Updater.new(entry: DyndnsEntry, timing: Timing, folder: Path) -> Updater {
+  account = entry.account
   Updater {
-    agenda: Agenda.new(entry.name, entry.targets),
-    service: Service.new(entry.name, entry.url, username, entry.token),
-    dns: Resolver.new(dns_url),
-    quota: Quota.new(folder, entry.name, entry.limit),
+    agenda: Agenda.new(account.name, entry.targets),
+    service: Service.new(account.name, account.url, entry.username, account.token),
+    dns: Resolver.new(entry.resolver),
+    quota: Quota.new(folder, account),
     timing,
-    file: HistoryFile.new(folder, entry.name),
+    file: HistoryFile.new(folder, account.name),
   }
 }
 
