@@ -3,7 +3,7 @@ import addr { Addr }
 import json { Json }
 import tasks
 import ./address { Family, PublicAddress }
-import ./name { Target }
+import ./name { Target, ZonedTarget }
 import ./plan { PastEdit }
 import ./standing { Goal, GraceRounds, Standing }
 import ./vote { Verdict }
@@ -34,8 +34,11 @@ pub Testimony is Json
 // A name at a provider. Several providers may serve the same name.
 pub data Slot { provider: Text, target: Target }
 
+// Where a Cloudflare edit went.
+pub data ZonedSlot { provider: Text, target: ZonedTarget }
+
 // An edit that may have been carried out, and has until `give_up_at` to show in a listing.
-pub data RecentEdit { slot: Slot, change: PastEdit, wanted: Addr, give_up_at: Moment }
+pub data RecentEdit { slot: ZonedSlot, change: PastEdit, wanted: Addr, give_up_at: Moment }
 pub RecentEdit is Json
 
 // How far a name has come toward an address.
@@ -82,7 +85,7 @@ pub type State {
   pub readonly findings: Map<Slot, Finding> = Map(),
   // When each provider that has throttled may be called again.
   pub readonly pauses: Map<Text, Moment> = Map(),
-  pub readonly edits: Map<Slot, RecentEdit> = Map(),
+  pub readonly edits: Map<ZonedSlot, RecentEdit> = Map(),
   // Why each halted name gets no update. This holds whatever the witnesses say.
   pub readonly halts: Map<Slot, Text> = Map(),
   changes: Int = 0,
@@ -250,7 +253,7 @@ fn State.note_edit(edit self, recent: RecentEdit) {
   @announce()
 }
 
-fn State.forget_edit(edit self, slot: Slot) {
+fn State.forget_edit(edit self, slot: ZonedSlot) {
   claim @has_same_rounds(old self) and @findings == old @findings
 
   _ = @edits.swap_remove(slot)

@@ -5,7 +5,7 @@ const away: Addr = :v4(0x0909_0909)
 
 const vpn = Slot {
   provider: "acme",
-  target: Target { zone: "z", host: HostName("vpn.example.com"), family: :ipv4 },
+  target: Target { host: HostName("vpn.example.com"), family: :ipv4 },
 }
 
 fn State.agree_on(edit self, seen: Addr) {

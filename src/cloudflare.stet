@@ -6,7 +6,7 @@ import settings
 import web
 import ./config { Account }
 import ./http_reply
-import ./name { Target }
+import ./name { ZonedTarget }
 import ./plan { Edit, Listing, Record, Records }
 
 // This TTL lets the provider choose.
@@ -49,22 +49,21 @@ pub fn Cloudflare.new(account: Account, mark: Str) -> Cloudflare {
   Cloudflare { api, mark, token: account.token }
 }
 
-pub fn Cloudflare.list(self, target: Target) -> Listing fails Setback {
-  claim if succeeds { result.target == target and result.mark == @mark }
+pub fn Cloudflare.list(self, zoned: ZonedTarget) -> Listing fails Setback {
+  claim if succeeds { result.target == zoned.target() and result.mark == @mark }
   claim before Cloudflare.call<Records>(_, _, method, _, _) { method == "GET" }
   claim web.Client.send.calls.size <= 1
 
   // So no record is taken to be stale, and edited, when nobody can say where it points.
   claim if succeeds {
     every record in result.records {
-      if record.kind == target.family.record_type { record.content is not none }
+      if record.kind == zoned.family.record_type { record.content is not none }
     }
   }
 
-  path: Url = "/zones/{target.zone}/dns_records?name={target.host}&per_page={plan.max_records}"
-  records =
-    @call(path, "GET", :empty, response => read_records(response, target.family.record_type))
-  Listing { target, mark: @mark, records }
+  path: Url = "/zones/{zoned.zone}/dns_records?name={zoned.host}&per_page={plan.max_records}"
+  records = @call(path, "GET", :empty, response => read_records(response, zoned.family.record_type))
+  Listing { target: zoned.target(), mark: @mark, records }
 }
 
 fn read_records(response: web.Response, kind: Str) -> Records fails Unusable {
@@ -86,15 +85,15 @@ fn read_records(response: web.Response, kind: Str) -> Records fails Unusable {
     else fail Unusable { reason: "the provider listed too many records, or two with one id" }
 }
 
-pub fn Cloudflare.apply(self, target: Target, change: Edit) fails Setback {
+pub fn Cloudflare.apply(self, zoned: ZonedTarget, change: Edit) fails Setback {
   claim web.Client.send.calls.size <= 1
 
-  records: Url = "/zones/{target.zone}/dns_records"
+  records: Url = "/zones/{zoned.zone}/dns_records"
   match change {
     :create(to) => {
       record = json.object()
-        .put("type", target.family.record_type)
-        .put("name", "{target.host}")
+        .put("type", zoned.family.record_type)
+        .put("name", "{zoned.host}")
         .put("content", "{to}")
         .put("ttl", automatic_ttl)
         .put("comment", @mark)

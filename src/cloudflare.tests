@@ -4,7 +4,7 @@ import time
 import ./address
 import ./name { HostName }
 
-const vpn = Target { zone: "z", host: HostName("vpn.example.com"), family: :ipv4 }
+const vpn = ZonedTarget { zone: "z", host: HostName("vpn.example.com"), family: :ipv4 }
 
 fn acme() -> Cloudflare {
   account = Account {
@@ -176,7 +176,7 @@ test "only the type being published needs content, and the others count as they 
 ) {
   (kind, right) = each((Kind.a, "8.8.8.8"), (Kind.aaaa, "2a00::1"))
   wanted: address.PublicAddress = address.parse(right) else panic("it's an address")
-  target = Target { ..vpn, family: address.family_of(wanted) }
+  target = ZonedTarget { ..vpn, family: address.family_of(wanted) }
   replies = [none, some(each(right, "5.5.5.5", "example.net"))].map(
     filler => listing_reply(records, right, filler)
   )

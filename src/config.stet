@@ -6,7 +6,7 @@ import system { Setting }
 import time
 import url
 import ./address { Family }
-import ./name { HostName, Target }
+import ./name { HostName, Target, ZonedTarget }
 import ./standing { GraceRounds }
 
 pub data Config {
@@ -38,7 +38,7 @@ pub data CloudflareEntry {
   account: Account,
   edits_may_wait: Bool,
   resolver: Url?,
-  targets: List<Target>,
+  targets: List<ZonedTarget>,
   // The targets that aren't current until the resolver gives their address.
   needs_lookup: Set<Target>,
 }
@@ -54,7 +54,7 @@ pub fn Entry.account(self) -> Account {
 
 pub fn Entry.targets(self) -> List<Target> {
   match self {
-    :cloudflare(entry) => entry.targets
+    :cloudflare(entry) => entry.targets.map(zoned => zoned.target())
     :dyndns2(entry) => entry.targets
   }
 }
@@ -183,15 +183,23 @@ fn Account.normalized_url(self) -> Text {
 
 // Two entries for one API would each send every edit to a name that they shared.
 fn Config.refuse_shared_records(self) {
-  var seen = Set<(Text, Text, Target)>()
+  var seen = Set<(Text, Text, Text, Target)>()
   for entry in @entries {
     account = entry.account()
     (service, parts) = locate(account.url, "provider {account.name}")
-    for target in entry.targets() {
-      if not seen.add((service, parts.path.trim_suffix("/"), target)) {
+    for (group, target) in entry.grouped_targets() {
+      if not seen.add((service, parts.path.trim_suffix("/"), group, target)) {
         fail invalid("name {target.host} is listed twice for the URL of provider {account.name}")
       }
     }
+  }
+}
+
+// For comparing entries. Cloudflare's names are grouped by zone, and dyndns2's are all one group.
+fn Entry.grouped_targets(self) -> List<(Text, Target)> {
+  match self {
+    :cloudflare(entry) => entry.targets.map(zoned => (zoned.zone, zoned.target()))
+    :dyndns2(entry) => entry.targets.map(target => ("dyndns2", target))
   }
 }
 
@@ -233,7 +241,9 @@ fn RawEntry.as_cloudflare(self) -> CloudflareEntry {
     edits_may_wait: @edits_may_wait else false,
     resolver: resolver.map(setting => @resolver_url(setting)),
     targets: zones.flat_map(zone => zone.targets()),
-    needs_lookup: Set.of(resolved_zones.flat_map(zone => zone.targets())),
+    needs_lookup: Set.of(
+      resolved_zones.flat_map(zone => zone.targets()).map(zoned => zoned.target())
+    ),
   }
 }
 
@@ -247,7 +257,7 @@ fn RawEntry.as_dyndns(self) -> DyndnsEntry {
     account: @account(),
     username,
     resolver: @resolver_url(resolver),
-    targets: RawZone { id: "dyndns2", ipv4: names }.targets(),
+    targets: names.map(text => Target { host: checked_host(text), family: :ipv4 }),
   }
 }
 
@@ -272,16 +282,20 @@ fn RawEntry.stray_key(self, key: LogLine) -> settings.Invalid {
   invalid("provider {@name} can't have the key {key}, since its api is {@api.name}")
 }
 
-fn RawZone.targets(self) -> List<Target> { @targets_in(:ipv4, @ipv4) + @targets_in(:ipv6, @ipv6) }
+fn RawZone.targets(self) -> List<ZonedTarget> {
+  @targets_in(:ipv4, @ipv4) + @targets_in(:ipv6, @ipv6)
+}
 
-fn RawZone.targets_in(self, family: Family, hosts: [Text]) -> List<Target> {
-  hosts.map(text => {
-    host = HostName.parse(text) else fail invalid("{text} isn't a host name")
+fn RawZone.targets_in(self, family: Family, hosts: [Text]) -> List<ZonedTarget> {
+  hosts.map(text => ZonedTarget { zone: @id, host: checked_host(text), family })
+}
 
-    // A provider adds its zone's name to a short one on a create, but not in a listing.
-    if not Text(host).has('.') { fail invalid("name {text} has to be written in full") }
-    Target { zone: @id, host, family }
-  })
+fn checked_host(text: Text) -> HostName {
+  host = HostName.parse(text) else fail invalid("{text} isn't a host name")
+
+  // A provider adds its zone's name to a short one on a create, but not in a listing.
+  if not Text(host).has('.') { fail invalid("name {text} has to be written in full") }
+  host
 }
 
 // The message leaves the URL out, since it may hold a key.

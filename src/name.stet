@@ -6,12 +6,17 @@ import ./address { Family }
 pub type HostName = distinct Text where is_host_name(it)
 
 // A host's IPv4 and IPv6 records change separately, so each is a target of its own.
-pub data Target { zone: Text, host: HostName, family: Family }
-pub Target is Json
+pub data Target { host: HostName, family: Family }
 
 pub Target is Shown {
   fn text(self) -> Text { "{@host} {@family.record_type}" }
 }
+
+// A target at Cloudflare, whose API reaches records by their zone.
+pub data ZonedTarget { zone: Text, host: HostName, family: Family }
+pub ZonedTarget is Json
+
+pub fn ZonedTarget.target(self) -> Target { Target { host: @host, family: @family } }
 
 pub fn HostName.parse(text: Str) -> HostName? { HostName.of(text.trim_suffix(".").lower_ascii()) }
 

@@ -1,5 +1,5 @@
 const office: PublicAddress = :v4(0x0808_0808)
-const vpn = Target { zone: "z", host: HostName("vpn.example.com"), family: :ipv4 }
+const vpn = Target { host: HostName("vpn.example.com"), family: :ipv4 }
 
 fn ours(id: Str, content: Str) -> Record {
   Record { id, name: "vpn.example.com", kind: "A", content, comment: "mine" }

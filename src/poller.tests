@@ -3,7 +3,7 @@ import ./name { HostName }
 
 // How far a name has come toward 8.8.8.8, if a poll gets this answer.
 fn progress_after(body: Str, aliases: Aliases = :followed) -> Progress {
-  target = Target { zone: "z", host: HostName("vpn.example.com"), family: :ipv4 }
+  target = Target { host: HostName("vpn.example.com"), family: :ipv4 }
   poller = Poller { provider: "acme", dns: Resolver.new("https://dns.example"), aliases }
   with Http = web.FakeHttp { replies: [web.reply(200, body)] } {
     poller.progress(target, :v4(0x0808_0808))

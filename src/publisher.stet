@@ -5,11 +5,11 @@ import tasks
 import web
 import ./address { PublicAddress }
 import ./agenda { Agenda, disk_retry_gap }
-import ./board { Board, RecentEdit, Slot }
+import ./board { Board, RecentEdit, Slot, ZonedSlot }
 import ./cloudflare { Cloudflare, Setback }
 import ./config { CloudflareEntry, Timing }
 import ./ledger { Ledger }
-import ./name { Target }
+import ./name { Target, ZonedTarget }
 import ./pacer { Pacer }
 import ./plan { Edit, Listing }
 import ./quota { Quota }
@@ -18,6 +18,7 @@ import ./status { Remembered }
 
 pub type Publisher {
   agenda: Agenda,
+  zones: List<Text>,  // one for each of the agenda's jobs
   api: Cloudflare,
   quota: Quota,
   timing: Timing,
@@ -28,7 +29,8 @@ pub type Publisher {
 
 pub fn Publisher.new(entry: CloudflareEntry, mark: Str, timing: Timing, folder: Path) -> Publisher {
   Publisher {
-    agenda: Agenda.new(entry.account.name, entry.targets),
+    agenda: Agenda.new(entry.account.name, entry.targets.map(zoned => zoned.target())),
+    zones: entry.targets.map(zoned => zoned.zone),
     api: Cloudflare.new(entry.account, mark),
     quota: Quota.new(folder, entry.account),
     timing,
@@ -49,14 +51,13 @@ pub fn Publisher.carry_on(edit self, earlier: Remembered) {
 fn Publisher.carry_on_with_edits(edit self, edits: [RecentEdit]) {
   for recent in edits {
     if recent.slot.provider != @agenda.provider { continue }
-    if not @agenda.jobs.any(each => each.target == recent.slot.target) { continue }
+    target = recent.slot.target.target()
+    index = @agenda.jobs.find_where(job => job.target == target) else continue
+    if @zones[index] != recent.slot.target.zone { continue }
+
     left = min(recent.give_up_at - Clock.now(), @timing.resend_after)
     give_up_at = Clock.monotonic() + left
-    @sent_edits.note(recent.slot.target, SentEdit {
-      change: recent.change,
-      wanted: recent.wanted,
-      give_up_at,
-    })
+    @sent_edits.note(target, SentEdit { change: recent.change, wanted: recent.wanted, give_up_at })
 
     Board.note_edit(RecentEdit { ..recent, give_up_at: Clock.now() + left })
   }
@@ -119,9 +120,9 @@ fn Publisher.visit(edit self, index: Int) {
   }
 
   // An edit that the provider turned away isn't left showing as sent.
-  claim after Cloudflare.apply(_, target, _) failed :throttled(_) | :refused(_) {
+  claim after Cloudflare.apply(_, edited, _) failed :throttled(_) | :refused(_) {
     last Board.report_visit(slot, finding) returned _
-      and slot.target == target
+      and slot.target == edited.target()
       and finding.progress is :queued | :failed(_)
       and Board.start_polling never called
   }
@@ -165,11 +166,11 @@ fn Publisher.retry_after_pause(edit self, index: Int, asked: Duration?) {
 
 // Lists one target's records and sends at most one edit, so each edit rests on a fresh listing.
 fn Publisher.reconcile(edit self, index: Int) fails Setback {
-  claim before Cloudflare.apply(_, target, change) {
+  claim before Cloudflare.apply(_, edited, change) {
     last Cloudflare.list(_, listed) returned held
-      and listed == target
+      and listed == edited
       and last Board.goal(family) returned some(:agreed(newest))
-      and family == target.family
+      and family == edited.family
       and held.allows(change, newest)
       and held.has_address_after([change], newest)
   }
@@ -246,14 +247,14 @@ fn Publisher.note_step(edit self, index: Int, shown: PublicAddress, step: EditSt
 spec fn listed_name_lags() -> Bool {
   last Cloudflare.list(_, listed) returned _
     and last Board.report_visit(slot, finding) returned _
-    and slot.target == listed
+    and slot.target == listed.target()
     and finding.progress is not :current | :propagating(_)
     and Board.start_polling never called
 }
 
 spec fn was_listed_with_only(slot: Slot, address: Addr) -> Bool {
   last Cloudflare.list(_, listed) returned held
-    and listed == slot.target
+    and listed.target() == slot.target
     and held.shows_only(address)
 }
 
@@ -268,7 +269,7 @@ fn Publisher.wait_before_edit(self) -> Bool {
 }
 
 fn Publisher.list(edit self, index: Int) -> Listing fails Setback {
-  listing = @api.list(@agenda.jobs[index].target) catch setback {
+  listing = @api.list(@zoned_target(index)) catch setback {
     @quota.count_request(Clock.monotonic())
     fail setback
   }
@@ -282,7 +283,7 @@ fn Publisher.send(edit self, index: Int, change: Edit, agreed: PublicAddress) fa
   @agenda.report(index, agreed, :unconfirmed)
 
   // The run may end before the provider answers.
-  slot = @agenda.slot(index)
+  slot = ZonedSlot { provider: @agenda.provider, target: @zoned_target(index) }
   Board.note_edit(RecentEdit {
     slot,
     change: change.past(),
@@ -291,14 +292,18 @@ fn Publisher.send(edit self, index: Int, change: Edit, agreed: PublicAddress) fa
   })
 
   var setback: Setback? = none
-  @api.apply(@agenda.jobs[index].target, change) catch e { setback = e }
+  @api.apply(slot.target, change) catch e { setback = e }
 
   now = Clock.monotonic()
   @quota.count_request(now)
   @quota.pacer.note_edit(was_throttled: setback is some(:throttled(_)))
   if setback is none | some(:overloaded(_) | :in_doubt(_)) {
     give_up_at = now + @timing.resend_after
-    @sent_edits.note(slot.target, SentEdit { change: change.past(), wanted: agreed, give_up_at })
+    @sent_edits.note(slot.target.target(), SentEdit {
+      change: change.past(),
+      wanted: agreed,
+      give_up_at,
+    })
   } else {
     // It was turned away, so it's still owed.
     Board.forget_edit(slot)
@@ -310,4 +315,9 @@ fn Publisher.send(edit self, index: Int, change: Edit, agreed: PublicAddress) fa
   }
 
   if setback is some(e) { fail e }
+}
+
+fn Publisher.zoned_target(self, index: Int) -> ZonedTarget {
+  target = @agenda.jobs[index].target
+  ZonedTarget { zone: @zones[index], host: target.host, family: target.family }
 }

@@ -31,7 +31,7 @@ test "an edit waits for the limit even if it falls due just as its listing is re
     account,
     edits_may_wait: true,
     resolver: none,
-    targets: [Target { zone: "z", host: HostName("vpn.example.com"), family: :ipv4 }],
+    targets: [ZonedTarget { zone: "z", host: HostName("vpn.example.com"), family: :ipv4 }],
     needs_lookup: Set(),
   }
 

@@ -1,7 +1,7 @@
 import ./name { HostName }
 
 fn is_visible(answers: [(Int, Str)]) -> Bool {
-  target = Target { zone: "z", host: HostName("vpn.example.com"), family: :ipv6 }
+  target = Target { host: HostName("vpn.example.com"), family: :ipv6 }
   reply = Reply { status: 0, answers: answers.map(((kind, content)) => Answer { kind, content }) }
   reply.shows_only(target, :v6(0x2a00_0000_0000_0000, 1))
 }
@@ -15,7 +15,7 @@ test "an address is visible once DNS gives it and no other" {
 
 // ## In place of a listing
 
-const vpn = Target { zone: "", host: HostName("vpn.example.com"), family: :ipv4 }
+const vpn = Target { host: HostName("vpn.example.com"), family: :ipv4 }
 
 fn dns_reply(status: Int, answers: [(Int, Str)]) -> web.SendResult {
   reply = Reply { status, answers: answers.map(((kind, content)) => Answer { kind, content }) }

@@ -2,7 +2,7 @@ import ./name { HostName }
 
 const home: PublicAddress = :v4(0x0808_0808)
 const away: PublicAddress = :v4(0x0909_0909)
-const vpn = Target { zone: "z", host: HostName("vpn.example.com"), family: :ipv4 }
+const vpn = Target { host: HostName("vpn.example.com"), family: :ipv4 }
 
 fn holding(content: Addr) -> Listing {
   record = plan.Record {

@@ -149,6 +149,14 @@ test "a restart while an edit has yet to show changes neither the edits nor the 
   })
 }
 
+test "a new run doesn't wait for an edit that went to another zone" {
+  in_office(() => {
+    write_status_with_edit("vpn.example.com", "ipv4", "8.8.8.8", zone: "y")
+    _ = start_worker()
+    expect states() == "current current throttled"
+  })
+}
+
 test "a new run doesn't wait for an edit that was refused" {
   in_office(() => {
     Peers.edit_refusal = 403
@@ -179,19 +187,23 @@ test "a damaged status is reported and replaced" {
 }
 
 // As an earlier version could leave it, with a pause at bolt and a create at acme.
-fn write_status_with_edit(host: Str, family: Str, content: Str) {
+fn write_status_with_edit(host: Str, family: Str, content: Str, zone: Str = "z") {
   text = `
     {
       "throttled_until": {"bolt": "2999-01-01T00:00:00Z"},
       "recent_edits": [{
-        "slot": {"provider": "acme", "target": {"zone": "z", "host": "<host>", "family": "<family>"}},
+        "slot": {"provider": "acme", "target": {"zone": "<zone>", "host": "<host>", "family": "<family>"}},
         "change": {"create": "<content>"}, "wanted": "<content>", "give_up_at": "2999-01-01T00:00:00Z"
       }]
     }
     `
   write_file(
     "state/status.json",
-    text.replace("<host>", host).replace("<family>", family).replace("<content>", content),
+    text
+      .replace("<zone>", zone)
+      .replace("<host>", host)
+      .replace("<family>", family)
+      .replace("<content>", content),
   )
 }
 
