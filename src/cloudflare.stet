@@ -51,7 +51,7 @@ pub fn Cloudflare.new(account: Account, mark: Str) -> Cloudflare {
 
 pub fn Cloudflare.list(self, zoned: ZonedTarget) -> Listing fails Setback {
   claim if succeeds { result.target == zoned.target() and result.mark == @mark }
-  claim before Cloudflare.call<Records>(_, _, method, _, _) { method == "GET" }
+  claim before Cloudflare.call(_, _, method, _, _) { method == "GET" }
   claim web.Client.send.calls.size <= 1
 
   // So no record is taken to be stale, and edited, when nobody can say where it points.

@@ -16,7 +16,11 @@ pub Target is Shown {
 pub data ZonedTarget { zone: Text, host: HostName, family: Family }
 pub ZonedTarget is Json
 
-pub fn ZonedTarget.target(self) -> Target { Target { host: @host, family: @family } }
+pub fn ZonedTarget.target(self) -> Target {
+  claim result.host == @host and result.family == @family
+
+  Target { host: @host, family: @family }
+}
 
 pub fn HostName.parse(text: Str) -> HostName? { HostName.of(text.trim_suffix(".").lower_ascii()) }
 

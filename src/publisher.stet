@@ -1,5 +1,5 @@
-// Keeps one provider's names pointed at the agreed addresses. Each provider has a task of its own,
-// so a slow one holds up no other.
+// Keeps one Cloudflare entry's names pointed at the agreed addresses. Each entry has a task of its
+// own, so a slow one holds up no other.
 import addr { Addr }
 import tasks
 import web
@@ -58,7 +58,6 @@ fn Publisher.carry_on_with_edits(edit self, edits: [RecentEdit]) {
     left = min(recent.give_up_at - Clock.now(), @timing.resend_after)
     give_up_at = Clock.monotonic() + left
     @sent_edits.note(target, SentEdit { change: recent.change, wanted: recent.wanted, give_up_at })
-
     Board.note_edit(RecentEdit { ..recent, give_up_at: Clock.now() + left })
   }
 }
@@ -174,6 +173,9 @@ fn Publisher.reconcile(edit self, index: Int) fails Setback {
       and held.allows(change, newest)
       and held.has_address_after([change], newest)
   }
+
+  // The listing, and so the edit, goes to the job's own zone.
+  claim before Cloudflare.list(_, listed) { (old @zones).get(index) == listed.zone }
 
   // The address is read after every wait, so nothing can hold up the edit that carries it.
   claim before Cloudflare.apply(_, _, _) {
