@@ -28,7 +28,8 @@
 11. A grace never lasts beyond `grace_rounds` bad rounds in a row, and nothing is published during
     one. A bad round never takes a name out of `lagging` by itself.
 12. Nothing is published, and no name becomes `current`, on the word of an answer that says it's
-    failed or incomplete, as status 206 and DNS's mark of truncation do.
+    failed or incomplete, as status 206 and DNS's mark of truncation do. It counts as a call or a
+    lookup that failed.
 
 Renaming an entry is an exception to 6, 8 and 9, since all that's saved goes by the entry's name.
 
@@ -40,18 +41,22 @@ Renaming an entry is an exception to 6, 8 and 9, since all that's saved goes by 
   on its host, the spelling of an IP address, a default port, escapes in its path, a final slash or an
   empty query. Another query is another URL, and usernames are compared exactly.
 - Two entries with one URL can't share a name in one zone, or at all if they're dyndns2 entries.
+- One zone id may be in several of an entry's `zones`, but a name only once for each family, even
+  under two ids. An entry's `api` is `cloudflare` by default, and may say so.
 
-### Addresses
+### Addresses and the grace
 - A witness that fails, takes over 10 s, redirects or gives the other family's address still counts
   toward the total.
 - Over plain HTTP, a bare address with no length or final newline may be cut short, so it's no vote.
 - "Private" means anything that isn't public, so multicast and documentation ranges too, and all of
   NAT64's 64:ff9b::/96.
 - Zeros in front of an IPv4 number are padding and not octal, and `::ffff:a.b.c.d` is `a.b.c.d`.
-- In a grace, listings and rechecks wait for a majority, as edits and updates do. A call that's under
-  way still counts, and DNS is still polled, so a name can begin or stop lagging by what those find.
-  Any majority sets `bad_rounds` to 0, and one for an address that isn't public leaves no grace until
-  a public one is agreed. Each family has its own count, and a new run has nothing to ride on.
+- In a grace, listings wait for a majority, as edits and updates do. A call that's under way still
+  counts, and DNS is still polled, so a name can begin or stop lagging by what those find. Any
+  majority ends it, and after one for an address that isn't public there's none until a public one is
+  agreed. Each family has its own grace, and a new run has nothing to ride on.
+- In the status's `addresses`, `address` is the one that's agreed or being ridden on, `verdict` tells
+  what the latest round saw, and `bad_rounds` counts those in a row, with or without a grace.
 
 ### Cloudflare's records
 - Nothing is created beside someone else's record of the same type, or beside a CNAME. A record of
@@ -69,8 +74,7 @@ Renaming an entry is an exception to 6, 8 and 9, since all that's saved goes by 
   `queued`, or `failed` if it was refused with no pause. One that may have been carried out stays
   `unconfirmed` after a pause.
 - Until an edit shows or `resend_after` is up, its name gets no other, even after a restart. An update
-  or a delete has shown once its record is gone, isn't the worker's or has the edit's address. A
-  create has shown once the name has any record of its type, or a CNAME.
+  or a delete has shown once its record is gone, isn't the worker's or has the edit's address.
 - A provider's error message is shown with its token hidden, and cut to 500 bytes.
 
 ### Limits, pauses and the state folder
@@ -86,9 +90,26 @@ Renaming an entry is an exception to 6, 8 and 9, since all that's saved goes by 
 - The limit comes before the address on a full disk. The worker can't start on one, and publishes
   nothing if it fills before the run's first call. Later, it makes no more calls in each period than
   it last reserved. A status that can't be saved is logged, and doesn't stop the publishing.
-- Only one worker may use a state folder.
+- Only one worker may use a state folder. Its witnesses and entries are all worked on at once.
 
 ### dyndns2
+- A name needs an update if DNS doesn't give the address, or if its last update had another address
+  or an unknown outcome. One that was turned down never counts as the last.
+- A reply's first word decides, and has to match exactly, in lower case. No other part of its body is
+  shown or saved. A 429 or any Retry-After also pauses the entry, even if the update was accepted.
+
+  | Reply | What follows |
+  |-|-|
+  | `good`, `nochg` | The name is `propagating` until DNS shows the address |
+  | `nohost`, `notfqdn`, `numhost` | The name is `halted` |
+  | `badauth`, `badagent`, `abuse`, `!donator`, or status 401 with no known word | All the entry's names are `halted` |
+  | `911`, `dnserr` | It's turned down, and the entry pauses for 30 minutes |
+  | Status 429 with no known word | It's turned down |
+  | Anything else or none, even if the call couldn't connect | The outcome is unknown, and the name is `failed` |
+
+- After an unknown outcome, an update with any address waits `resend_after`, even if `repeat_after`
+  is shorter. Further repeats of one address wait twice as long each time, up to `repeat_after`. Waits
+  count from the end of the call.
 - Lookups use none of the limit, and go on during a pause. Names that wait for the limit or a pause
   take turns, and are looked up again after the wait. One address that DNS gives twice isn't several.
 - If a lookup fails, or gives an address that can't be read, the name is `failed`. That, or an update
@@ -96,13 +117,9 @@ Renaming an entry is an exception to 6, 8 and 9, since all that's saved goes by 
 - A poll only ever makes a name `current`. If it fails, or shows a CNAME or several addresses, the
   name stays `propagating` until its recheck. A name whose last update was accepted is `propagating`
   again if a recheck finds another address.
-- A reply's first word has to match exactly, in lower case, and no other part of its body is shown or
-  saved. Any reply with Retry-After pauses its entry, even one that accepts the update.
-- An update that was turned down never counts as the last. One that couldn't connect has an unknown
-  outcome, like any other with no reply.
-- After an unknown outcome, an update with any address waits `resend_after`, even if `repeat_after`
-  is shorter. Waits count from the end of the call.
 - A reply that can't be saved still counts for the rest of the run, and saving it is tried again
   every 10 s.
 - A halt of the whole entry covers names that are added later. A name that leaves the config keeps
   its halt and its last update.
+- `--resume` lifts an entry's halts, and keeps its count, its pause and its past updates. It exits
+  with 0, or with 2 if there's no such dyndns2 entry or a worker is using the folder.
